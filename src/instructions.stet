@@ -79,6 +79,26 @@ pub fn Instruction.target(self) -> Address? {
   }
 }
 
+// Returns the same instruction, with its target, if it has one, moved to `new_address(target)`.
+pub fn Instruction.retargeted(self, new_address: fn(Address) -> Address) -> Instruction {
+  match self {
+    :jump(target) => :jump(new_address(target))
+    :branch(condition, tested, target) => :branch(condition, tested, new_address(target))
+    :call(target) => :call(new_address(target))
+    else => self
+  }
+}
+
+// Returns, for each address, whether a jump, a branch or a call leads to it.
+pub fn targets(code: [Instruction]) -> List<Bool> {
+  var is_target = List.filled(code.size, false)
+  for instruction in code {
+    if instruction.target() is some(target) { is_target[target] = true }
+  }
+
+  is_target
+}
+
 test "an instruction needs the units of its operation, and no others" {
   needed = Unit.all.filter(unit => Instruction.compute(:vector_dot, 1, 2, 3).needs(unit))
   expect needed == [:multiplier, :vector]
