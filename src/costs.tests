@@ -1,0 +1,22 @@
+import ./samples { round_costs, round_table }
+
+test "break-even times, worked by hand" {
+  expect round_costs().full_cycle() == 100
+  expect Unit.all.map(unit => round_costs().break_even(unit)) == [100, 200, 50, far]
+}
+
+test "rows may come in any order, among comments and blank lines" {
+  shuffled = "# costs\n\n" + round_table.lines().reversed().join("  # a note\r\n")
+  expect parse(shuffled) == round_costs()
+  expect parse(shuffled).of(:divider) == UnitCosts { leak: 10, wake_cycles: 8, wake_energy: 1800 }
+}
+
+test "a table needs each row once, with numbers in range" {
+  expect parse("") fails :missing("multiplier")
+  expect parse(round_table.replace("core 60", "")) fails :missing("core")
+  expect parse(round_table + "\ncore 1") fails :repeated(6, "core")
+  expect parse(round_table + "\nvector 1 1 1") fails :repeated(6, "vector")
+  expect parse(
+    each("radio 1 2 3", "vector 1 2", "core -1", "core 4294967296", "vector 1 65536 1")
+  ) fails :bad_row(1, _)
+}
