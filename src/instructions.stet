@@ -72,6 +72,8 @@ pub fn Instruction.needs(self, unit: Unit) -> Bool {
   self is :compute(operation, _, _, _) and unit.is_in(operation.units)
 }
 
+pub fn Instruction.is_switch(self) -> Bool { self is :sleep(_) | :wake(_, _) }
+
 pub fn Instruction.target(self) -> Address? {
   match self {
     :jump(target) | :branch(_, _, target) | :call(target) => target

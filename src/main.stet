@@ -3,20 +3,33 @@ import cli
 import io
 import system
 import ./assembly
+import ./costs { Costs }
 import ./image
 import ./instructions { Instruction }
+import ./machine { Trial }
+import ./report
+
+const default_steps: u32 = 10_000_000
 
 // Puts a processor's idle units to sleep, by adding instructions to its firmware.
 type Command =
   | asm(source: cli.File, Writing)  // assemble text into an image
   | list(image: cli.File)           // print an image as assembly text
+  | run(image: cli.File, Running)   // run an image, and print its output and energy
 
 data Writing {
   out: cli.File,  // where to write the image
 }
 
+data Running {
+  costs: cli.File,             // the table of costs
+  steps: u32 = default_steps,  // stop after N instructions
+  seed: u64 = 1,               // choose the sensor's readings
+}
+
 Command is cli.Cli
 Writing is cli.Cli { out as "-o --out" }
+Running is cli.Cli { costs as "-c --costs" }
 
 // Each case holds the message for the user.
 type Failure = refused(Text) | unreadable(Text) | unwritable(Text)
@@ -38,6 +51,7 @@ fn perform(command: Command) fails Failure {
   match command {
     :asm(source, options) => assemble(source.path(), options.out.path())
     :list(file) => print(assembly.listing(read_image(file.path()), at => "{at}"))
+    :run(file, options) => run(file.path(), options)
   }
 }
 
@@ -47,8 +61,22 @@ fn assemble(source: Path, out: Path) fails Failure {
   write_image(out, code, inputs: [source])
 }
 
+fn run(path: Path, options: Running) fails Failure {
+  code = read_image(path)
+  table = read_costs(options.costs.path())
+  trial = Trial { steps: options.steps, seed: options.seed }
+  outcome = machine.run(code, table, trial, value => Console.print("{value}"))
+  if outcome.ending is :fault(_, _) { fail refusal(path, "the firmware {outcome.ending}") }
+  io.print_error(report.of_run(outcome, table))
+}
+
 fn read_text(path: Path) -> Text fails Failure {
   io.read_text(path) catch e { fail :unreadable(e.unquoted()) }
+}
+
+fn read_costs(path: Path) -> Costs fails Failure {
+  text = read_text(path)
+  costs.parse(text) catch e { fail refusal(path, e.text()) }
 }
 
 fn read_image(path: Path) -> List<Instruction> fails Failure {

@@ -1,5 +1,6 @@
 // These tests run the real main on a simulated machine.
 import server/scenarios { CommandResult, check_all_or_nothing, read_file, run_command, write_file }
+import ./samples { round_table }
 
 const square = """
   in r1
@@ -10,12 +11,18 @@ const square = """
   halt
   """
 
-// Runs a test's commands on a machine that has square.s, and its image in square.img.
+// Runs a test's commands on a machine that has a table of costs, square.s, and its image in
+// square.img.
 fn with_tool(scene: fn()) {
-  scenarios.run(main, autostart: false, files: [("square.s", square)], () => {
-    expect run_command("asm square.s -o square.img") == CommandResult {}
-    scene()
-  })
+  scenarios.run(
+    main,
+    autostart: false,
+    files: [("square.s", square), ("costs", round_table)],
+    () => {
+      expect run_command("asm square.s -o square.img") == CommandResult {}
+      scene()
+    },
+  )
 }
 
 fn complaint(exit_code: Int, message: Str) -> CommandResult {
@@ -61,5 +68,30 @@ test "whatever fails, an image is the old one or the new one" with scenarios {
   with_tool(() => {
     write_file("other.s", "halt")
     check_all_or_nothing("asm other.s -o square.img", reads: ["list square.img"])
+  })
+}
+
+test "run prints the output, and then the time and energy" with scenarios {
+  with_tool(() => {
+    write_file("nine.s", "addi r1, r0, 3\nmul r1, r1, r1\nout r1\nhalt")
+    expect run_command("asm nine.s -o nine.img") == CommandResult {}
+    expect run_command("run nine.img -c costs") == CommandResult {
+      stdout: "9\n",
+      stderr: "The firmware halted after 4 instructions, 5 cycles and 500 fJ.\n",
+    }
+
+    expect run_command("run square.img -c costs --seed 2").stdout
+      != run_command("run square.img -c costs").stdout
+  })
+}
+
+test "run reports a fault and a bad table" with scenarios {
+  with_tool(() => {
+    write_file("bad.s", "sleep divider\nrem r1, r1, r1")
+    expect run_command("asm bad.s -o bad.img") == CommandResult {}
+    expect run_command("run bad.img -c costs")
+      == complaint(1, "bad.img: the firmware used the divider unit before it was ready, at 1")
+    expect run_command("run square.img -c square.s")
+      == complaint(1, "square.s: line 1: expected core and one number, or a unit and three")
   })
 }

@@ -1,0 +1,182 @@
+// Runs firmware cycle by cycle, and keeps count of each unit's time asleep.
+import crc
+import random
+import ./costs { Costs }
+import ./instructions { Instruction, Operation, Register, Unit, Units }
+
+const memory_words = 1 << 16
+const max_call_depth = 1 << 16
+
+pub data Trial {
+  steps: u32,  // Sleeps and wakes aren't counted, so both images stop at one place.
+  seed: u64,   // This chooses the sensor's readings.
+}
+
+pub type Ending = halted | out_of_steps | fault(at: Int, Fault)
+pub type Fault = not_ready(Unit) | stack_full | stack_empty | past_the_end
+
+Ending is Shown {
+  fn text(self) -> Text {
+    match self {
+      :halted => "halted"
+      :out_of_steps => "was stopped"
+      :fault(at, :not_ready(unit)) => "used the {unit.name} unit before it was ready, at {at}"
+      :fault(at, :stack_full) => "overflowed the return stack, at {at}"
+      :fault(at, :stack_empty) => "returned without a call, at {at}"
+      :fault(_, :past_the_end) => "ran past the last instruction"
+    }
+  }
+}
+
+pub data Sleeps { count: Int = 0, cycles: Int = 0 }
+
+pub data Run {
+  ending: Ending = :out_of_steps,
+  steps: Int = 0,
+  cycles: Int = 0,
+  switches: Int = 0,      // Each sleep or wake instruction takes a cycle,
+  stall_cycles: Int = 0,  // and a wake may stall for more.
+  sleeps: [Sleeps; 4] = [Sleeps {}; 4],
+}
+
+pub fn Run.energy(self, costs: Costs) -> i128 {
+  var total = i128(@cycles) * costs.full_cycle()
+  for unit in Unit.all {
+    sleeps = @sleeps[Int(unit)]
+    total += i128(sleeps.count) * costs.of(unit).wake_energy
+    total -= i128(sleeps.cycles) * costs.of(unit).leak
+  }
+
+  total
+}
+
+type Power = asleep(since: Int) | awake(ready_at: Int)
+
+type Machine {
+  costs: Costs,
+  sensor: random.Rng,
+  memory: List<u32>,
+  registers: [u32; 16] = [0; 16],
+  stack: List<Int> = [],
+  power: [Power; 4] = [:awake(0); 4],
+  at: Int = 0,
+  run: Run = Run {},
+}
+
+// Passes each value that the firmware outputs to `output`.
+pub fn run<E>(code: [Instruction], costs: Costs, trial: Trial, output: fn(u32) fails E) -> Run {
+  memory = List.filled(memory_words, u32(0))
+  var machine = Machine { costs, sensor: random.new(trial.seed), memory }
+  while machine.run.steps < trial.steps {
+    if machine.step(code, output) is some(ending) {
+      machine.run.ending = ending
+      break
+    }
+  }
+
+  // Waking everything counts the sleeps that are still going on.
+  for unit in Unit.all { machine.wake(unit.bit) }
+  machine.run
+}
+
+// Carries out one instruction, and returns an Ending if that was the last.
+inline fn Machine.step<E>(edit self, code: [Instruction], output: fn(u32) fails E) -> Ending? {
+  at = @at
+  instruction = code.get(at) else return :fault(at, :past_the_end)
+  @at += 1
+  match instruction {
+    :compute(operation, to, left, right) => {
+      if @unready(operation.units) is some(unit) { return :fault(at, :not_ready(unit)) }
+      @set(to, compute(operation, @registers[left], @registers[right]))
+    }
+    :add_constant(to, from, value) => @set(to, @registers[from] +% u32.wrap(value))
+    :load(to, base, offset) => @set(to, @memory[@address(base, offset)])
+    :store(from, base, offset) => @memory[@address(base, offset)] = @registers[from]
+    :input(to) => @set(to, u32(@sensor.next() >> 32))
+    :output(from) => output(@registers[from])
+    :delay(_) | :halt => {}
+    :jump(target) => @at = target
+    :branch(condition, tested, target) => if (@registers[tested] == 0) == (condition is :zero) {
+      @at = target
+    }
+    :call(target) => {
+      if @stack.size == max_call_depth { return :fault(at, :stack_full) }
+      @stack.push(at + 1)
+      @at = target
+    }
+    :ret => @at = @stack.pop() else return :fault(at, :stack_empty)
+    :sleep(units) => @sleep(units)
+    :wake(units, stall) => {
+      @wake(units)
+      @run.stall_cycles += stall
+    }
+  }
+
+  @run.cycles += instruction.cycles()
+  if instruction.is_switch() { @run.switches += 1 } else { @run.steps += 1 }
+  if instruction is :halt { :halted } else { none }
+}
+
+// r0 is always zero.
+fn Machine.set(edit self, register: Register, value: u32) {
+  if register != 0 { @registers[register] = value }
+}
+
+// An address in memory is the low 16 bits of the sum.
+fn Machine.address(self, base: Register, offset: i16) -> u16 {
+  u16.wrap(@registers[base]) +% u16.wrap(offset)
+}
+
+fn Machine.unready(self, units: Units) -> Unit? {
+  if units == 0 { return none }
+  for unit in Unit.all {
+    is_ready = @power[Int(unit)] is :awake(ready_at) and ready_at <= @run.cycles
+    if unit.is_in(units) and not is_ready { return unit }
+  }
+
+  none
+}
+
+// A unit still leaks during the cycle of the sleep instruction.
+fn Machine.sleep(edit self, units: Units) {
+  for unit in Unit.all {
+    if unit.is_in(units) and @power[Int(unit)] is :awake(_) {
+      @power[Int(unit)] = :asleep(@run.cycles + 1)
+      @run.sleeps[Int(unit)].count += 1
+    }
+  }
+}
+
+// A unit leaks during the first cycle of the wake instruction, and starts to wake after it.
+fn Machine.wake(edit self, units: Units) {
+  for unit in Unit.all {
+    if unit.is_in(units) and @power[Int(unit)] is :asleep(since) {
+      @run.sleeps[Int(unit)].cycles += @run.cycles - since
+      @power[Int(unit)] = :awake(@run.cycles + 1 + @costs.of(unit).wake_cycles)
+    }
+  }
+}
+
+// Numbers are unsigned, and wrap. The vector operations work on four lanes of one byte each.
+fn compute(operation: Operation, left: u32, right: u32) -> u32 {
+  match operation {
+    :add => left +% right
+    :subtract => left -% right
+    :bit_and => left & right
+    :bit_or => left | right
+    :bit_xor => left ^ right
+    :shift_left => left <<% (right & 31)
+    :shift_right => left >> (right & 31)
+    :less => if left < right { 1 } else { 0 }
+    :multiply => left *% right
+    :divide => if right == 0 { 0xffff_ffff } else { left / right }
+    :remainder => if right == 0 { left } else { left % right }
+    :vector_add => ((left & 0x7f7f_7f7f) + (right & 0x7f7f_7f7f)) ^ ((left ^ right) & 0x8080_8080)
+    :vector_dot => {
+      var sum = u32(0)
+      for shift in 0..32 by 8 { sum += ((left >> shift) & 0xff) * ((right >> shift) & 0xff) }
+      sum
+    }
+    :crc => crc.crc32(left, right.le_bytes())
+  }
+}

@@ -1,0 +1,62 @@
+import ./samples { program, round_costs }
+
+fn run_source(source: Str, steps: u32 = 100_000) -> Run {
+  run(program(source), round_costs(), Trial { steps, seed: 1 }, _ => {})
+}
+
+fn outputs(source: Str) -> List<u32> {
+  var values = List<u32>()
+  _ = run(
+    program(source),
+    round_costs(),
+    Trial { steps: 100, seed: 1 },
+    value => values.push(value),
+  )
+  values
+}
+
+test "operations, worked by hand" {
+  expect Operation.all[..11].map(operation => compute(operation, 14, 3))
+    == [17, 11, 2, 15, 13, 112, 1, 0, 42, 4, 2]
+  expect compute(:divide, 7, 0) == 0xffff_ffff and compute(:remainder, 7, 0) == 7
+  expect compute(:vector_add, 0xff80_7f01, 0x0180_0102) == 0x0000_8003
+  expect compute(:vector_dot, 0xff03_0201, 0xff06_0504) == 255 * 255 + 18 + 10 + 4
+  expect compute(:crc, 0, 0) == 0x2144_df1c
+}
+
+test "loops, calls, memory and r0" {
+  expect outputs("addi r1,r0,3 / top: call f / addi r1,r1,-1 / bnz r1,top / halt / f: out r1 / ret")
+    == [3, 2, 1]
+  expect outputs("addi r1,r0,9 / store r1,r0,-1 / load r2,r1,-10 / out r2 / halt") == [9]
+  expect outputs("addi r0,r0,9 / bz r0,end / out r0 / end: out r0 / halt") == [0]
+}
+
+test "a unit is ready exactly its wake time after the wake" {
+  used_after = [
+    ("delay 9", false),
+    ("wake multiplier / delay 4", false),
+    ("wake multiplier / delay 5", true),
+    ("wake multiplier, 2 / delay 2", false),
+    ("wake multiplier, 5", true),
+  ]
+  for (waking, is_ready) in used_after {
+    ending = run_source("sleep multiplier / {waking} / vdot r1,r1,r1 / halt").ending
+    expect if is_ready { ending is :halted } else { ending is :fault(_, :not_ready(:multiplier)) }
+  }
+}
+
+test "energy, worked by hand" {
+  nap = run_source("sleep multiplier / delay 100 / wake multiplier / halt")
+  expect nap.cycles == 103 and nap.switches == 2 and nap.steps == 2
+
+  // That was a sleep of just the break-even time, so it made no difference.
+  expect nap.energy(round_costs()) == run_source("delay 100 / halt").energy(round_costs())
+  expect run_source("sleep vector / delay 9 / halt").energy(round_costs()) == 1100 + 800 - 200
+}
+
+test "each way for a run to end" {
+  expect run_source("top: jump top", steps: 5) == Run { steps: 5, cycles: 10 }
+  expect run_source("top: call top").ending == :fault(0, :stack_full)
+  expect run_source("ret").ending == :fault(0, :stack_empty)
+  expect run_source("in r1").ending == :fault(1, :past_the_end)
+}
