@@ -2,12 +2,8 @@
 //
 //   core        30000                 what a cycle costs, apart from the units
 //   multiplier  2500   6   90000      leak per cycle, cycles to wake, energy of a sleep and wake
+import ./timing { Cycles, far }
 import ./instructions { Unit }
-
-// Longer stretches of time count as this long, which is more than any break-even time.
-pub const far = 1 << 60
-
-pub type Cycles = Int where 0 <= it <= far
 
 pub data UnitCosts { leak: u32, wake_cycles: u16, wake_energy: u32 }
 

@@ -74,6 +74,10 @@ pub fn Instruction.needs(self, unit: Unit) -> Bool {
 
 pub fn Instruction.is_switch(self) -> Bool { self is :sleep(_) | :wake(_, _) }
 
+pub fn Instruction.switches(self, unit: Unit) -> Bool {
+  self is :sleep(units) | :wake(units, _) and unit.is_in(units)
+}
+
 pub fn Instruction.target(self) -> Address? {
   match self {
     :jump(target) | :branch(_, _, target) | :call(target) => target

@@ -1,0 +1,114 @@
+// How control moves through an image, whatever the data: any branch may go either way.
+import graph { Graph }
+import ./timing { Cycles, Nearest, later }
+import ./instructions { Instruction, Unit }
+
+pub type Flow {
+  // The fewest cycles from each address until its routine has returned, if it can.
+  pub readonly to_return: List<Cycles?>,
+  pub readonly is_reached: List<Bool>,
+
+  // A routine is the code that's joined by anything but calls and returns, so two that jump into
+  // each other are one. This is the number of each address's routine.
+  pub readonly routine: List<u32>,
+  calls: Graph,  // from each routine to those that it calls
+}
+
+pub type BadFlow = runs_past_the_end | returns_without_a_call
+
+BadFlow is Shown {
+  fn text(self) -> Text {
+    match self {
+      :runs_past_the_end => "a path runs past the last instruction"
+      :returns_without_a_call => "a path from reset returns without a call"
+    }
+  }
+}
+
+pub fn Flow.of(code: [Instruction]) -> Flow fails BadFlow {
+  if code.is_empty() { fail :runs_past_the_end }
+  to_return = cycles_to_return(code)
+  if to_return[0] is not none { fail :returns_without_a_call }
+
+  is_reached = successors(code, at => continues(code[at], to_return)).reached([0])
+  last = code.size - 1
+  if is_reached[last] and continues(code[last], to_return) { fail :runs_past_the_end }
+
+  routines = Graph
+    .filled_by(code.size, (edit local, at) => {
+      if not is_reached[at] { return }
+      if continues(code[at], to_return) { local.add(at + 1) }
+      if code[at] is :jump(target) | :branch(_, _, target) { local.add(target) }
+    })
+    .connected_components()
+  calls = Graph.filled_by(routines.count, (edit callees, caller) => {
+    for at in routines.members(caller) {
+      if is_reached[at] and code[at] is :call(target) { callees.add(routines.labels[target]) }
+    }
+  })
+
+  Flow { to_return, is_reached, routine: routines.labels, calls }
+}
+
+pub fn Flow.routine_count(self) -> Size { @calls.node_count }
+
+// Returns, for each routine, whether it or anything that it calls uses or switches the unit. The
+// first routine counts too, since it starts with the unit awake. The rest are *passive*: they leave
+// the unit as they find it, so each caller can have it asleep or awake.
+pub fn Flow.active_routines(self, code: [Instruction], unit: Unit) -> List<Bool> {
+  var touches = List.filled(@routine_count(), false)
+  touches[@routine[0]] = true
+  for at, instruction in code {
+    if instruction.needs(unit) or instruction.switches(unit) { touches[@routine[at]] = true }
+  }
+
+  @calls.ancestors(touches)
+}
+
+// Whether the instruction below this one can be the next of its routine to run.
+pub fn continues(instruction: Instruction, to_return: [Cycles?]) -> Bool {
+  if instruction is :call(target) { to_return[target] is not none } else { has_next(instruction) }
+}
+
+fn has_next(instruction: Instruction) -> Bool { instruction is not :jump(_) | :ret | :halt }
+
+// Links each address to its target, and to the next address if `leads_on` says so.
+fn successors(code: [Instruction], leads_on: fn(Int) -> Bool) -> Graph {
+  Graph.filled_by(code.size, (edit edges, at) => {
+    if at + 1 < code.size and leads_on(at) { edges.add(at + 1) }
+    if code[at].target() is some(target) { edges.add(target) }
+  })
+}
+
+// This is Dijkstra's search backward from every return, as Knuth extended it to grammars: a call
+// has a distance once both its routine and the code below it have one. So recursion is no trouble.
+fn cycles_to_return(code: [Instruction]) -> List<Cycles?> {
+  predecessors = successors(code, at => has_next(code[at])).reversed()
+  var best = List<Cycles?>.filled(code.size, none), queue = Nearest()
+  for at, instruction in code {
+    if instruction is :ret {
+      best[at] = instruction.cycles()
+      queue.push(at, instruction.cycles())
+    }
+  }
+
+  while queue.pop() is some((at, cycles)) {
+    if best[at] != cycles { continue }
+    for before in predecessors.successors(at) {
+      rest = match code[before] {
+        :call(target) => {
+          (some(callee), some(some(below))) = (best[target], best.get(before + 1)) else continue
+          later(callee, below)
+        }
+        else => cycles
+      }
+
+      total = later(rest, code[before].cycles())
+      if best[before] is some(known) and known <= total { continue }
+      best[before] = total
+      queue.push(before, total)
+    }
+  }
+
+  best
+}
