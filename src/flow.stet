@@ -66,7 +66,9 @@ pub fn Flow.active_routines(self, code: [Instruction], unit: Unit) -> List<Bool>
 }
 
 // Whether the instruction below this one can be the next of its routine to run.
-pub fn continues(instruction: Instruction, to_return: [Cycles?]) -> Bool {
+pub fn Flow.continues(self, instruction: Instruction) -> Bool { continues(instruction, @to_return) }
+
+fn continues(instruction: Instruction, to_return: [Cycles?]) -> Bool {
   if instruction is :call(target) { to_return[target] is not none } else { has_next(instruction) }
 }
 

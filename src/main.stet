@@ -4,6 +4,7 @@ import io
 import system
 import ./assembly
 import ./costs { Costs }
+import ./flow { Flow }
 import ./image
 import ./instructions { Instruction }
 import ./machine { Trial }
@@ -14,11 +15,15 @@ const default_steps: u32 = 10_000_000
 // Puts a processor's idle units to sleep, by adding instructions to its firmware.
 type Command =
   | asm(source: cli.File, Writing)  // assemble text into an image
-  | list(image: cli.File)           // print an image as assembly text
+  | list(image: cli.File, Listing)  // print an image as assembly text
   | run(image: cli.File, Running)   // run an image, and print its output and energy
 
 data Writing {
   out: cli.File,  // where to write the image
+}
+
+data Listing {
+  distances: Bool,  // show the fewest cycles to each unit's next use
 }
 
 data Running {
@@ -29,6 +34,7 @@ data Running {
 
 Command is cli.Cli
 Writing is cli.Cli { out as "-o --out" }
+Listing is cli.Cli
 Running is cli.Cli { costs as "-c --costs" }
 
 // Each case holds the message for the user.
@@ -50,7 +56,7 @@ fn main() -> u8 {
 fn perform(command: Command) fails Failure {
   match command {
     :asm(source, options) => assemble(source.path(), options.out.path())
-    :list(file) => print(assembly.listing(read_image(file.path()), at => "{at}"))
+    :list(file, options) => list(file.path(), options)
     :run(file, options) => run(file.path(), options)
   }
 }
@@ -59,6 +65,13 @@ fn assemble(source: Path, out: Path) fails Failure {
   text = read_text(source)
   code = assembly.assemble(text) catch e { fail refusal(source, e.text()) }
   write_image(out, code, inputs: [source])
+}
+
+fn list(path: Path, options: Listing) fails Failure {
+  code = read_image(path)
+  if not options.distances { return print(assembly.listing(code, at => "{at}")) }
+  flow = Flow.of(code) catch e { fail refusal(path, e.text()) }
+  print(report.of_distances(code, flow))
 }
 
 fn run(path: Path, options: Running) fails Failure {

@@ -95,3 +95,15 @@ test "run reports a fault and a bad table" with scenarios {
       == complaint(1, "square.s: line 1: expected core and one number, or a unit and three")
   })
 }
+
+test "list shows the distance to each unit's next use" with scenarios {
+  with_tool(() => {
+    expect run_command("list square.img --distances").stdout.lines()[..5] == [
+      "  in r1                        ; 0  multiplier 1",
+      "  mul r2, r1, r1               ; 1  multiplier 0",
+      "  delay 1000                   ; 2  multiplier 1000",
+      "  mul r2, r2, r1               ; 3  multiplier 0",
+      "  out r2                       ; 4",
+    ]
+  })
+}

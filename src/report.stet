@@ -1,6 +1,26 @@
 // What the commands tell the user.
+import ./assembly
 import ./costs { Costs }
+import ./flow { Flow }
+import ./instructions { Instruction, Unit }
 import ./machine { Run }
+import ./routes { Routes }
+import ./timing { far }
+
+// A listing that gives the distance to each unit's next use, wherever there's one ahead.
+pub fn of_distances(code: [Instruction], flow: Flow) -> Text {
+  distances =
+    Unit.all.map(unit => Routes.of(code, flow, unit).distances(code, it => it.needs(unit)))
+  assembly.listing(code, at => {
+    var comment = "{at}"
+    for unit in Unit.all {
+      distance = distances[Int(unit)][at]
+      if distance < far { comment.add("  {unit.name} {distance}") }
+    }
+
+    comment
+  })
+}
 
 pub fn of_run(run: Run, costs: Costs) -> Text {
   "The firmware {run.ending} after {run.steps.with_noun("instruction", "instructions")}, "

@@ -1,4 +1,5 @@
 // What the tests of several modules share.
+import random
 import ./assembly
 import ./costs { Costs }
 import ./instructions { Instruction }
@@ -19,4 +20,76 @@ pub fn round_costs() -> Costs {
 // Assembles text whose lines may be joined by " / ".
 pub fn program(source: Str) -> List<Instruction> {
   assembly.assemble(source.replace(" / ", "\n")) catch e { panic("{e}") }
+}
+
+// In a tame program, only the first two routines use units, and the second has one caller. A wild
+// one also has shared routines, recursion and jumps from one routine into another.
+pub type Shape = tame | wild
+
+// Returns a program whose branches follow the sensor, so that runs take many different paths.
+pub fn random_program(seed: u32, shape: Shape) -> List<Instruction> {
+  var rng = random.new(seed), lines: List<Text> = ["addi r15, r0, 31"]
+  sizes = List.filled_by(3 + rng.below(3), _ => 2 + rng.below(12))
+  for routine, size in sizes {
+    uses_units = routine < 2 or (shape is :wild and rng.chance(0.5))
+    for position in 0..size {
+      lines.push("at_{routine}_{position}:")
+      if routine == 0 and position == 1 { lines.push("call at_1_0") }
+      is_stray = shape is :wild and rng.chance(0.15)
+      into = if is_stray and routine > 0 { rng.below(sizes.size) } else { routine }
+      label = "at_{into}_{rng.below(sizes[into] + 1)}"
+      first_callee = if is_stray {
+        0
+      } else {
+        max(routine + 1, if shape is :tame { 2 } else { 1 })
+      }
+
+      lines.push(match rng.below(20) {
+        0..=3 if uses_units => "{pick(edit rng, ["mul", "div", "vadd", "vdot", "crc"])} r2, r2, r3"
+        4..=6 => "delay {1 + rng.below(6)}"
+        7..=10 => "delay {1 + rng.below(400)}"
+        11..=13 => "in r1 / shr r1, r1, r15 / {pick(edit rng, ["bz", "bnz"])} r1, {label}"
+        14..=16 if first_callee < sizes.size =>
+          "call at_{first_callee + rng.below(sizes.size - first_callee)}_0"
+        17 if rng.chance(0.4) => pick(edit rng, ["jump {label}", "halt"])
+        else => "in r3 / add r2, r2, r3 / out r2"
+      })
+    }
+
+    lines.push("at_{routine}_{size}: {if routine == 0 { "halt" } else { "ret" }}")
+  }
+
+  program(lines.join(" / "))
+}
+
+fn pick(edit rng: random.Rng, choices: [Text]) -> Text { choices[rng.below(choices.size)] }
+
+// An address with one particular stack, and the positions of the moves that can follow it.
+pub data Move { at: Int, next: List<Int> }
+
+// Lists all that a program can do with up to four calls open, starting from reset.
+pub fn all_moves(code: [Instruction]) -> List<Move> {
+  var states: List<(Int, List<Int>)> = [(0, [])], positions = Map.of_pairs([(states[0], 0)])
+  var moves = List<Move>()
+  while moves.size < states.size {
+    (at, stack) = copy states[moves.size]
+    following: List<(Int, List<Int>)> = match code[at] {
+      :halt => []
+      :jump(target) => [(target, stack)]
+      :branch(_, _, target) => [(target, stack), (at + 1, stack)]
+      :call(target) => if stack.size < 4 { [(target, stack + [at + 1])] } else { [] }
+      :ret => [(stack[stack.size - 1], copy stack[..stack.size - 1])]
+      else => [(at + 1, stack)]
+    }
+
+    for state in following {
+      if positions.has(state) { continue }
+      positions[state] = states.size
+      states.push(state)
+    }
+
+    moves.push(Move { at, next: following.map(state => positions.get(state) else panic("added")) })
+  }
+
+  moves
 }

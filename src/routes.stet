@@ -1,0 +1,115 @@
+// Every way through an image, as one unit sees it.
+//
+// A call to a passive routine is a single edge, as long as that routine's shortest run. An active
+// routine is shared by its callers, so its returns lead to all of them.
+import graph { Network }
+import ./flow { Flow }
+import ./instructions { Instruction, Unit }
+import ./timing { Cycles, Nearest, far, later }
+
+// A place for new instructions. Only the code above passes `above_label`, while jumps to the
+// address pass `below_label` too.
+pub type Gap = above_label(u32) | below_label(u32)
+
+pub type Link =
+  | gap(Gap)  // The unit may be switched along this edge.
+  | tied      // There's no room for a switch, so the unit is the same at both ends.
+  | passive   // This edge is in a passive routine, or leads into one.
+
+// `cycles` pass before the edge's gap is reached.
+pub data Edge { from: u32, to: u32, cycles: Cycles, link: Link }
+
+// Node n is the moment when the instruction at address n starts. After those come a node for reset,
+// one for each routine's return, and one for each label.
+pub type Routes {
+  pub readonly edges: List<Edge>,
+  pub readonly node_count: Size,
+  pub readonly reset: u32,
+  pub readonly is_active: List<Bool>,  // for each routine
+  forward: Network,
+  backward: Network,
+}
+
+pub fn Routes.of(code: [Instruction], flow: Flow, unit: Unit) -> Routes {
+  is_active = flow.active_routines(code, unit)
+  reset = u32(code.size)
+  var edges = List<Edge>(), node_count = code.size + 1 + flow.routine_count()
+
+  // This is the node that control arrives at for each address, which is its label if it has one.
+  var arrival = List.filled_by(code.size, at => u32(at))
+  for at, is_target in instructions.targets(code) {
+    if not is_target or not flow.is_reached[at] { continue }
+    arrival[at] = u32(node_count)
+    node_count += 1
+    link: Link = if is_active[flow.routine[at]] { :gap(:below_label(u32(at))) } else { :passive }
+    edges.push(Edge { from: arrival[at], to: u32(at), cycles: 0, link })
+  }
+
+  edges.push(Edge { from: reset, to: arrival[0], cycles: 0, link: :gap(:above_label(0)) })
+  for at, instruction in code {
+    if not flow.is_reached[at] { continue }
+    in_active = is_active[flow.routine[at]]
+    var from = u32(at), cycles: Cycles = instruction.cycles()
+    if instruction.target() is some(target) {
+      link: Link = if is_active[flow.routine[target]] { :tied } else { :passive }
+      edges.push(Edge { from, to: arrival[target], cycles, link })
+    }
+
+    if instruction is :ret and in_active {
+      edges.push(Edge { from, to: return_node(flow, at), cycles, link: :tied })
+    }
+
+    if not flow.continues(instruction) { continue }
+    if instruction is :call(target) {
+      if is_active[flow.routine[target]] {
+        (from, cycles) = (return_node(flow, target), 0)
+      } else {
+        cycles = later(cycles, flow.to_return[target] else panic("a call that continues returns"))
+      }
+    }
+
+    link: Link = if in_active { :gap(:above_label(u32(at + 1))) } else { :passive }
+    edges.push(Edge { from, to: arrival[at + 1], cycles, link })
+  }
+
+  ends = edges.map(edge => (Int(edge.from), Int(edge.to)))
+  forward = Network.from_edges(node_count, ends) else panic("each edge joins two nodes")
+  backward = forward.reversed()
+  Routes { edges, node_count, reset, is_active, forward, backward }
+}
+
+// The node for the moment when the routine that holds this address has returned.
+pub fn return_node(flow: Flow, at: Int) -> u32 { u32(flow.routine.size) + 1 + flow.routine[at] }
+
+// These two return positions in `edges`.
+pub fn Routes.leaving(self, node: Size) -> [u32] { @forward.out_edges(node) }
+pub fn Routes.entering(self, node: Size) -> [u32] { @backward.out_edges(node) }
+
+// Returns the fewest cycles from each node to the start of a goal, or `far` if none is ahead.
+pub fn Routes.distances(
+  self,
+  code: [Instruction],
+  is_goal: fn(Instruction) -> Bool,
+) -> List<Cycles> {
+  var best = List<Cycles>.filled(@node_count, far), queue = Nearest()
+  for at, instruction in code {
+    if is_goal(instruction) {
+      best[at] = 0
+      queue.push(at, 0)
+    }
+  }
+
+  while queue.pop() is some((node, distance)) {
+    if distance > best[node] { continue }
+    for index in @entering(node) {
+      edge = @edges[index]
+      total = later(edge.cycles, distance)
+      if total < best[edge.from] {
+        best[edge.from] = total
+        queue.push(edge.from, total)
+      }
+    }
+  }
+
+  best
+}
