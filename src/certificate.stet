@@ -1,0 +1,142 @@
+// A certificate has a fact about one unit for each address that can be reached. Checking each
+// instruction against its neighbors' facts shows that the rules hold on every path, however long
+// it is and however deep its calls go. So the code that finds the facts needn't be trusted.
+part proofs/certificate
+
+import ./instructions { Instruction, Unit }
+import ./rules { Limits, State }
+import ./timing { Cycles }
+
+// In a passive routine, the unit is `either`: whichever the caller left it.
+pub type Power = awake | asleep | either
+
+// What's known about the return from the current routine.
+pub type Exit =
+  | no_return
+  | unchanged(Cycles)  // At least this long passes first, and the unit isn't switched.
+  | settled(is_asleep: Bool, margin: Cycles)  // Every caller is ready for this state.
+
+// At least `margin` cycles pass before an awake unit is used, or before a sleep ends.
+pub data Fact { power: Power, margin: Cycles, exit: Exit }
+
+pub type Problem = used_asleep | woken_late | short_sleep | needless_switch | paths_disagree
+
+pub data Violation { at: Size, problem: Problem }
+
+// Returns the first instruction that breaks a rule, or that doesn't fit the facts.
+pub fn check(code: [Instruction], unit: Unit, limits: Limits, facts: [Fact?]) -> Violation? {
+  claim if result is none {
+    every path: [Bool] { rules.keeps_rules(code, unit, limits, path) }
+  }
+
+  if facts.size != code.size or not starts_awake(facts) {
+    return Violation { at: 0, problem: :paths_disagree }
+  }
+
+  for at in 0..code.size {
+    invariant every done in 0..at { problem_at(code, unit, limits, facts, done) is none }
+
+    if problem_at(code, unit, limits, facts, at) is some(problem) {
+      return Violation { at, problem }
+    }
+  }
+
+  prove every path: [Bool] { rules.keeps_rules(code, unit, limits, path) } by {
+    every_path_is_safe(code, unit, limits, facts, path)
+  }
+
+  none
+}
+
+fn starts_awake(facts: [Fact?]) -> Bool {
+  fact_at(facts, 0) is some(first) and first.power is :awake and first.exit is :no_return
+}
+
+fn fact_at(facts: [Fact?], at: Int) -> Fact? {
+  if 0 <= at < facts.size { facts[at] } else { none }
+}
+
+fn problem_at(
+  code: [Instruction],
+  unit: Unit,
+  limits: Limits,
+  facts: [Fact?],
+  at: Size,
+) -> Problem? {
+  require at < code.size
+
+  fact = try fact_at(facts, at)
+  instruction = code[at]
+  below = fact_at(facts, at + 1)
+  cycles: Cycles = instruction.cycles()
+  fits = match instruction {
+    :compute(operation, _, _, _) if unit.is_in(operation.units) => {
+      if fact.power is not :awake { return :used_asleep }
+      fact.margin == 0 and leads_to(fact, cycles, below)
+    }
+    :sleep(units) if unit.is_in(units) => {
+      if fact.power is not :awake { return :needless_switch }
+      next = below else return :paths_disagree
+      if next.margin <= limits.break_even { return :short_sleep }
+      next.power is :asleep and keeps_settled_exit(fact.exit, next.exit)
+    }
+    :wake(units, stall) if unit.is_in(units) => {
+      if fact.power is not :asleep { return :needless_switch }
+      next = below else return :paths_disagree
+      if next.margin + stall < limits.wake_cycles { return :woken_late }
+      fact.margin == 0 and next.power is :awake and keeps_settled_exit(fact.exit, next.exit)
+    }
+    :jump(target) => leads_to(fact, cycles, fact_at(facts, target))
+    :branch(_, _, target) =>
+      leads_to(fact, cycles, fact_at(facts, target)) and leads_to(fact, cycles, below)
+    :call(target) => call_fits(fact, cycles, fact_at(facts, target), below)
+    :ret => return_fits(fact, cycles)
+    :halt => fact.power is :awake or fact.margin == 0
+    else => leads_to(fact, cycles, below)
+  }
+
+  if fits { none } else { :paths_disagree }
+}
+
+// Whether `next` holds, in the same routine, once these cycles have passed without a switch.
+fn leads_to(fact: Fact, cycles: Int, next: Fact?) -> Bool {
+  to = next else return false
+  keeps_power(fact, cycles, to) and match (fact.exit, to.exit) {
+    (:unchanged(from_here), :unchanged(from_there)) => from_here - from_there <= cycles
+    else => keeps_settled_exit(fact.exit, to.exit)
+  }
+}
+
+// A passive routine's margin is about its halts, which don't matter to a unit that's awake.
+fn keeps_power(fact: Fact, cycles: Int, to: Fact) -> Bool {
+  if fact.power is :awake and to.power is :either { return true }
+  (to.power == fact.power or to.power is :either) and fact.margin - to.margin <= cycles
+}
+
+fn keeps_settled_exit(exit: Exit, next: Exit) -> Bool {
+  next is :no_return or (next is :settled(_, _) and next == exit)
+}
+
+fn call_fits(fact: Fact, cycles: Cycles, callee: Fact?, below: Fact?) -> Bool {
+  entry = callee else return false
+  keeps_power(fact, cycles, entry) and match entry.exit {
+    :no_return => true
+    :unchanged(inside) => leads_to(fact, cycles + inside, below)
+    :settled(is_asleep, margin) => below is some(next)
+      and next.power == power(is_asleep)
+      and margin <= next.margin
+      and keeps_settled_exit(fact.exit, next.exit)
+  }
+}
+
+fn return_fits(fact: Fact, cycles: Cycles) -> Bool {
+  match fact.exit {
+    :no_return => false
+    :unchanged(left) => left <= cycles
+    :settled(is_asleep, margin) => fact.power == power(is_asleep) and fact.margin <= cycles + margin
+  }
+}
+
+pub fn power(is_asleep: Bool) -> Power {
+  if is_asleep { :asleep } else { :awake }
+}
