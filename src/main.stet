@@ -3,6 +3,7 @@ import cli
 import io
 import system
 import ./assembly
+import ./audit
 import ./costs { Costs }
 import ./flow { Flow }
 import ./image
@@ -14,9 +15,10 @@ const default_steps: u32 = 10_000_000
 
 // Puts a processor's idle units to sleep, by adding instructions to its firmware.
 type Command =
-  | asm(source: cli.File, Writing)  // assemble text into an image
-  | list(image: cli.File, Listing)  // print an image as assembly text
-  | run(image: cli.File, Running)   // run an image, and print its output and energy
+  | asm(source: cli.File, Writing)    // assemble text into an image
+  | list(image: cli.File, Listing)    // print an image as assembly text
+  | check(image: cli.File, Checking)  // check an image's sleeps and wakes on every path
+  | run(image: cli.File, Running)     // run an image, and print its output and energy
 
 data Writing {
   out: cli.File,  // where to write the image
@@ -24,6 +26,10 @@ data Writing {
 
 data Listing {
   distances: Bool,  // show the fewest cycles to each unit's next use
+}
+
+data Checking {
+  costs: cli.File,  // the table of costs
 }
 
 data Running {
@@ -35,6 +41,7 @@ data Running {
 Command is cli.Cli
 Writing is cli.Cli { out as "-o --out" }
 Listing is cli.Cli
+Checking is cli.Cli { costs as "-c --costs" }
 Running is cli.Cli { costs as "-c --costs" }
 
 // Each case holds the message for the user.
@@ -57,6 +64,7 @@ fn perform(command: Command) fails Failure {
   match command {
     :asm(source, options) => assemble(source.path(), options.out.path())
     :list(file, options) => list(file.path(), options)
+    :check(file, options) => check(file.path(), options)
     :run(file, options) => run(file.path(), options)
   }
 }
@@ -72,6 +80,13 @@ fn list(path: Path, options: Listing) fails Failure {
   if not options.distances { return print(assembly.listing(code, at => "{at}")) }
   flow = Flow.of(code) catch e { fail refusal(path, e.text()) }
   print(report.of_distances(code, flow))
+}
+
+fn check(path: Path, options: Checking) fails Failure {
+  code = read_image(path)
+  table = read_costs(options.costs.path())
+  audit.audit(code, table) catch e { fail refusal(path, "{e}") }
+  print("On every path, each unit is ready when it's used, and each sleep is long enough.\n")
 }
 
 fn run(path: Path, options: Running) fails Failure {

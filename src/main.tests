@@ -107,3 +107,13 @@ test "list shows the distance to each unit's next use" with scenarios {
     ]
   })
 }
+
+test "check names the instruction that breaks a rule" with scenarios {
+  with_tool(() => {
+    expect run_command("check square.img -c costs").stdout.starts_with("On every path")
+    write_file("late.s", "sleep vector\ndelay 999\nwake vector\nvadd r1, r1, r1\nhalt")
+    expect run_command("asm late.s -o late.img") == CommandResult {}
+    expect run_command("check late.img -c costs")
+      == complaint(1, "late.img: at address 2, the vector unit is woken too late for its next use")
+  })
+}

@@ -1,0 +1,101 @@
+// Checks a whole image against the rules, by finding a certificate for each unit. It goes by the
+// instructions alone, and knows nothing of how they were placed.
+import parallel
+import ./certificate { Exit, Fact, Problem, Violation }
+import ./costs { Costs }
+import ./flow { BadFlow, Flow }
+import ./instructions { Instruction, Unit }
+import ./routes { Routes }
+import ./rules { Limits }
+
+pub data Breach { unit: Unit, at: Size, problem: Problem }
+
+Breach is Shown {
+  fn text(self) -> Text {
+    what = match @problem {
+      :used_asleep => "is used while it may be asleep"
+      :woken_late => "is woken too late for its next use"
+      :short_sleep => "is put to sleep for what may be no more than its break-even time"
+      :needless_switch => "is switched to a state that it may already be in"
+      :paths_disagree => "is asleep on one path and awake on another that it meets"
+    }
+
+    "at address {@at}, the {@unit.name} unit {what}"
+  }
+}
+
+pub spec fn keeps_rules(code: [Instruction], costs: Costs) -> Bool {
+  every unit: Unit {
+    every path: [Bool] { rules.keeps_rules(code, unit, limits(costs, unit), path) }
+  }
+}
+
+pub fn limits(costs: Costs, unit: Unit) -> Limits {
+  claim result.wake_cycles == costs.of(unit).wake_cycles
+  claim result.break_even == costs.break_even(unit)
+
+  Limits { wake_cycles: costs.of(unit).wake_cycles, break_even: costs.break_even(unit) }
+}
+
+pub fn audit(code: [Instruction], costs: Costs) fails BadFlow | Breach {
+  claim if succeeds { keeps_rules(code, costs) }
+
+  flow = Flow.of(code)
+  certificates = parallel.map(Unit.all, unit => find_facts(code, flow, unit))
+  for index, unit in Unit.all {
+    if certificate.check(code, unit, limits(costs, unit), certificates[index]) is some(violation) {
+      fail Breach { unit, at: violation.at, problem: violation.problem }
+    }
+  }
+}
+
+fn find_facts(code: [Instruction], flow: Flow, unit: Unit) -> List<Fact?> {
+  graph = Routes.of(code, flow, unit)
+  is_asleep = find_sleep(code, graph, unit)
+  to_use = graph.distances(code, it => it.needs(unit))
+  to_waking = graph.distances(code, it => it is :halt or (it is :wake(_, _) and it.switches(unit)))
+  List.filled_by(code.size, at => {
+    if not flow.is_reached[at] { return none }
+    if not graph.is_active[flow.routine[at]] {
+      exit: Exit = if flow.to_return[at] is some(cycles) { :unchanged(cycles) } else { :no_return }
+      return some(Fact { power: :either, margin: to_waking[at], exit })
+    }
+
+    end = routes.return_node(flow, at)
+    end_margin = if is_asleep[end] { to_waking[end] } else { to_use[end] }
+    some(Fact {
+      power: certificate.power(is_asleep[at]),
+      margin: if is_asleep[at] { to_waking[at] } else { to_use[at] },
+      exit: if flow.to_return[at] is none {
+        :no_return
+      } else {
+        :settled(is_asleep[end], end_margin)
+      },
+    })
+  })
+}
+
+// Returns whether the unit is asleep at each node, by the first path that's found to it. If another
+// path disagrees, the check will notice.
+fn find_sleep(code: [Instruction], graph: Routes, unit: Unit) -> List<Bool> {
+  var is_asleep = List.filled(graph.node_count, false)
+  var is_seen = List.filled(graph.node_count, false)
+  var pending: List<u32> = [graph.reset]
+  while pending.pop() is some(node) {
+    leaves_asleep = if code.get(node) is some(instruction) and instruction.switches(unit) {
+      instruction is :sleep(_)
+    } else {
+      is_asleep[node]
+    }
+
+    for index in graph.leaving(node) {
+      next = graph.edges[index].to
+      if is_seen[next] { continue }
+      is_seen[next] = true
+      is_asleep[next] = leaves_asleep
+      pending.push(next)
+    }
+  }
+
+  is_asleep
+}

@@ -1,0 +1,46 @@
+import ./samples { Shape, program, random_program, round_costs }
+
+// In these tests, the multiplier takes 5 cycles to wake, and breaks even at 100.
+fn verdict(source: Str) -> (Int, Problem)? {
+  code = program(
+    source
+      .replace("OFF", "sleep multiplier")
+      .replace("ON", "wake multiplier")
+      .replace("USE", "mul r1,r1,r1")
+  )
+  audit(code, round_costs()) catch Breach(breach) { return (breach.at, breach.problem) }
+  none
+}
+
+test "the wake time and the break-even time are exact" {
+  expect verdict("OFF / delay 101 / ON / delay 5 / USE / halt") is none
+  expect verdict("OFF / delay 101 / ON, 2 / delay 3 / USE / halt") is none
+  expect verdict("OFF / delay 100 / ON / delay 5 / USE / halt") == (0, :short_sleep)
+  expect verdict("OFF / delay 101 / ON / delay 4 / USE / halt") == (2, :woken_late)
+  expect verdict("OFF / delay 101 / USE / halt") == (2, :used_asleep)
+}
+
+test "one bad path is enough" {
+  expect verdict("OFF / bz r1,up / delay 500 / up: ON / halt") == (0, :short_sleep)
+  expect verdict("OFF / delay 500 / ON / bz r1,use / delay 9 / use: USE / halt") == (2, :woken_late)
+  expect verdict("top: USE / OFF / delay 500 / jump top") == (3, :paths_disagree)
+  expect verdict("OFF / delay 500 / OFF / delay 500 / halt") == (2, :needless_switch)
+}
+
+test "calls count for their shortest run, and a halt inside one ends a sleep" {
+  expect verdict("call f / OFF / call f / ON / halt / f: delay 97 / ret") is none
+  expect verdict("call f / OFF / call f / ON / halt / f: delay 96 / ret") == (1, :short_sleep)
+  expect verdict("OFF / call f / delay 500 / halt / f: bz r1,stop / ret / stop: halt")
+    == (0, :short_sleep)
+}
+
+test "a switch in a routine has to suit each of its callers" {
+  routine = "f: OFF / delay 500 / ON / ret"
+  expect verdict("call f / delay 3 / USE / call f / delay 3 / USE / halt / {routine}") is none
+  expect verdict("call f / delay 3 / USE / call f / delay 2 / USE / halt / {routine}")
+    == (9, :woken_late)
+}
+
+test "firmware that never sleeps keeps the rules" (seed: u32, shape: Shape) {
+  audit(random_program(seed, shape), round_costs())
+}
