@@ -10,6 +10,7 @@ import ./image
 import ./instructions { Instruction }
 import ./machine { Trial }
 import ./report
+import ./rewrite
 
 const default_steps: u32 = 10_000_000
 
@@ -18,6 +19,7 @@ type Command =
   | asm(source: cli.File, Writing)    // assemble text into an image
   | list(image: cli.File, Listing)    // print an image as assembly text
   | check(image: cli.File, Checking)  // check an image's sleeps and wakes on every path
+  | strip(image: cli.File, Writing)   // remove every sleep and wake
   | run(image: cli.File, Running)     // run an image, and print its output and energy
 
 data Writing {
@@ -65,6 +67,7 @@ fn perform(command: Command) fails Failure {
     :asm(source, options) => assemble(source.path(), options.out.path())
     :list(file, options) => list(file.path(), options)
     :check(file, options) => check(file.path(), options)
+    :strip(file, options) => strip(file.path(), options.out.path())
     :run(file, options) => run(file.path(), options)
   }
 }
@@ -87,6 +90,12 @@ fn check(path: Path, options: Checking) fails Failure {
   table = read_costs(options.costs.path())
   audit.audit(code, table) catch e { fail refusal(path, "{e}") }
   print("On every path, each unit is ready when it's used, and each sleep is long enough.\n")
+}
+
+fn strip(path: Path, out: Path) fails Failure {
+  code = rewrite.strip(read_image(path))
+    else fail refusal(path, "a jump leads to a sleep or a wake with no other instruction after it")
+  write_image(out, code, inputs: [path])
 }
 
 fn run(path: Path, options: Running) fails Failure {

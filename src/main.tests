@@ -117,3 +117,12 @@ test "check names the instruction that breaks a rule" with scenarios {
       == complaint(1, "late.img: at address 2, the vector unit is woken too late for its next use")
   })
 }
+
+test "strip removes the sleeps and wakes" with scenarios {
+  with_tool(() => {
+    write_file("napping.s", square.replace("delay 1000", "sleep vector\ndelay 1000\nwake vector"))
+    expect run_command("asm napping.s -o napping.img") == CommandResult {}
+    expect run_command("strip napping.img -o plain.img") == CommandResult {}
+    expect run_command("list plain.img") == run_command("list square.img")
+  })
+}

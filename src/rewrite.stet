@@ -1,0 +1,68 @@
+// Puts sleeps and wakes into an image, and takes them out again. Targets move with their code.
+import ./instructions { Address, Instruction, Unit, Units, max_instructions }
+import ./routes { Gap }
+
+pub type Action = sleep | wake(stall: u16)
+
+pub data Switch { gap: Gap, unit: Unit, action: Action }
+
+// All that happens in one gap, which takes at most two instructions however many units it covers.
+type Merged { sleeping: Units = 0, waking: Units = 0, stall: u16 = 0 }
+
+pub data TooLarge { size: Int }
+
+TooLarge is Shown {
+  fn text(self) -> Text {
+    "the new image would need {@size} instructions, and only {max_instructions} have addresses"
+  }
+}
+
+pub fn insert(code: [Instruction], switches: [Switch]) -> List<Instruction> fails TooLarge {
+  var above = List.filled(code.size, Merged {}), below = List.filled(code.size, Merged {})
+  for switch in switches {
+    match switch.gap {
+      :above_label(at) => above[at].add(switch)
+      :below_label(at) => below[at].add(switch)
+    }
+  }
+
+  var output = List<Instruction>(), labels = List<Int>()
+  for at, instruction in code {
+    above[at].write(edit output)
+    labels.push(output.size)
+    below[at].write(edit output)
+    output.push(instruction)
+  }
+
+  if output.size > max_instructions { fail TooLarge { size: output.size } }
+  output.map(instruction => instruction.retargeted(target => Address(labels[target])))
+}
+
+fn Merged.add(edit self, switch: Switch) {
+  match switch.action {
+    :sleep => @sleeping |= switch.unit.bit
+    :wake(stall) => {
+      @waking |= switch.unit.bit
+      @stall = max(@stall, stall)
+    }
+  }
+}
+
+// The sleep comes first, so that its units are off during a stall.
+fn Merged.write(self, edit output: List<Instruction>) {
+  if @sleeping != 0 { output.push(:sleep(@sleeping)) }
+  if @waking != 0 { output.push(:wake(@waking, @stall)) }
+}
+
+// Removes every sleep and wake. A target that was one moves to the next instruction that's kept,
+// and the result is none if there's no such instruction.
+pub fn strip(code: [Instruction]) -> List<Instruction>? {
+  var kept = List<Instruction>(), new_address = List<Address>()
+  for instruction in code {
+    new_address.push(Address(kept.size))
+    if not instruction.is_switch() { kept.push(instruction) }
+  }
+
+  moved = kept.map(instruction => instruction.retargeted(target => new_address[target]))
+  if moved.any(it => it.target() is some(target) and target == moved.size) { none } else { moved }
+}
