@@ -1,14 +1,11 @@
-import ./samples { Shape, program, random_program, round_costs }
+import ./samples { Shape, random_program, round_costs, shorthand }
 
 // In these tests, the multiplier takes 5 cycles to wake, and breaks even at 100.
 fn verdict(source: Str) -> (Int, Problem)? {
-  code = program(
-    source
-      .replace("OFF", "sleep multiplier")
-      .replace("ON", "wake multiplier")
-      .replace("USE", "mul r1,r1,r1")
-  )
-  audit(code, round_costs()) catch Breach(breach) { return (breach.at, breach.problem) }
+  audit(shorthand(source), round_costs()) catch Breach(breach) {
+    return (breach.at, breach.problem)
+  }
+
   none
 }
 

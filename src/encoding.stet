@@ -6,8 +6,6 @@
 //   bits 15-0   the third register, a constant or a stall
 //   bits 19-0   an address
 //   bits 23-0   a delay
-must not panic
-
 import ./instructions { Address, Delay, Instruction, Operation, Register }
 
 // The opcodes of the operations start here, in the order of their table.

@@ -4,8 +4,6 @@
 //   the number of instructions
 //   the instructions, of which the first runs at reset
 //   the CRC-32 of all that comes before it
-must not panic
-
 import crc
 import ./encoding
 import ./instructions { Instruction, max_instructions }
@@ -47,6 +45,8 @@ pub fn encode(code: [Instruction]) -> List<u8> {
 }
 
 pub fn decode(bytes: [u8]) -> List<Instruction> fails Damaged {
+  claim never panics
+
   if not bytes.starts_with(magic) { fail :not_an_image }
   count = Int(bytes.le32(magic.size) else fail :wrong_size)
   end = header_bytes + count * instruction_bytes

@@ -97,8 +97,6 @@ pub fn Instruction.retargeted(self, new_address: fn(Address) -> Address) -> Inst
 
 // Returns, for each address, whether a jump, a branch or a call leads to it.
 pub fn targets(code: [Instruction]) -> List<Bool> {
-  require code.all(it => if it.target() is some(target) { target < code.size } else { true })
-
   var is_target = List.filled(code.size, false)
   for instruction in code {
     if instruction.target() is some(target) { is_target[target] = true }

@@ -93,3 +93,9 @@ pub fn all_moves(code: [Instruction]) -> List<Move> {
 
   moves
 }
+
+// Like `program`, with OFF, ON and USE for the multiplier's instructions.
+pub fn shorthand(source: Str) -> List<Instruction> {
+  switched = source.replace("OFF", "sleep multiplier").replace("ON", "wake multiplier")
+  program(switched.replace("USE", "mul r1, r1, r1"))
+}

@@ -1,0 +1,31 @@
+// The whole pass. Placement only proposes: an image that breaks a rule is never returned.
+import parallel
+import ./audit
+import ./costs { Costs }
+import ./flow { BadFlow, Flow }
+import ./instructions { Instruction, Unit }
+import ./placement
+import ./rewrite { TooLarge }
+
+pub data AlreadyGated { at: Size }
+
+AlreadyGated is Shown {
+  fn text(self) -> Text {
+    "there's already a sleep or a wake at address {@at}, so strip it first"
+  }
+}
+
+pub fn gate(code: [Instruction], costs: Costs) -> List<Instruction>
+    fails AlreadyGated | BadFlow | TooLarge {
+  claim if succeeds { audit.keeps_rules(result, costs) }
+  claim if succeeds { rewrite.strip(result) is some(stripped) and stripped == code }
+
+  if code.find_where(it => it.is_switch()) is some(at) { fail AlreadyGated { at } }
+  flow = Flow.of(code)
+  switches = parallel.map(Unit.all, unit => placement.place(code, flow, costs, unit))
+  gated = rewrite.insert(code, switches.flat_map(of_unit => of_unit))
+
+  audit.audit(gated, costs) catch e { panic("the pass broke a rule: {e}") }
+  if rewrite.strip(gated) != code { panic("the pass changed the original instructions") }
+  gated
+}

@@ -1,0 +1,73 @@
+import ./samples { program, round_costs }
+
+// The multiplier takes 5 cycles to wake, and breaks even at 100. No other unit leaks.
+fn multiplier_only() -> Costs {
+  var table = round_costs()
+  table.core += 30
+  table.units[Int(Unit.divider)].leak = 0
+  table.units[Int(Unit.vector)].leak = 0
+  table
+}
+
+// Whether the pass puts back exactly the sleeps and wakes that this text has.
+fn is_placed(source: Str) -> Bool {
+  expected = samples.shorthand(source)
+  expect gate(rewrite.strip(expected) else panic("it strips"), multiplier_only()) == expected
+  true
+}
+
+test "a unit wakes just in time, and sleeps only for more than its break-even time" {
+  expect is_placed("USE / OFF / delay 101 / ON / delay 2 / delay 3 / USE / halt")
+  expect is_placed("USE / delay 100 / delay 2 / delay 3 / USE / halt")
+}
+
+test "a unit that's done with sleeps for good, unless a halt is near" {
+  expect is_placed("USE / OFF / top: in r1 / jump top")
+  expect is_placed("OFF / delay 101 / halt")
+  expect is_placed("delay 100 / halt")
+}
+
+test "only the long arm of a branch sleeps" {
+  expect is_placed("USE / bz r1,join / OFF / delay 500 / ON / join: delay 5 / USE / halt")
+}
+
+test "only the arm that uses the unit wakes it" {
+  expect is_placed("OFF / top: delay 500 / bz r1,top / ON / delay 5 / USE / OFF / jump top")
+}
+
+test "a wake comes before a loop that may end at any time, and not in it" {
+  expect is_placed("OFF / delay 500 / ON / top: in r1 / delay 9 / bnz r1,top / USE / halt")
+}
+
+test "a loop that uses the unit keeps it awake, and it sleeps on the way out" {
+  expect is_placed("top: USE / delay 50 / bnz r1,top / OFF / delay 500 / halt")
+}
+
+test "a passive routine is slept through by one caller, and left alone for another" {
+  expect is_placed(
+    "USE / call f / USE / OFF / call f / call f / ON / delay 5 / USE / halt"
+      + " / f: delay 60 / ret"
+  )
+}
+
+test "the caller wakes the unit for a short routine, and a long one wakes it for itself" {
+  expect is_placed(
+    "OFF / delay 500 / ON / delay 3 / call f / delay 500 / halt / f: USE / OFF / ret"
+  )
+  expect is_placed("OFF / top: call f / jump top / f: delay 500 / ON / delay 5 / USE / OFF / ret")
+}
+
+test "code that nothing reaches is left alone, and doesn't keep a unit awake" {
+  expect is_placed("OFF / top: jump top / USE / delay 500 / delay 5 / USE / jump top")
+}
+
+test "units that switch at one place share an instruction" {
+  expect gate(program("delay 900 / delay 5 / vdot r1,r1,r1 / halt"), round_costs()) == program(
+    "sleep multiplier+divider+vector / delay 900 / wake multiplier+vector / delay 5"
+      + " / vdot r1,r1,r1 / halt"
+  )
+}
+
+test "an image that already switches is refused" {
+  expect gate(program("in r1 / wake none / halt"), round_costs()) fails AlreadyGated { at: 1 }
+}

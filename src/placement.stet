@@ -1,0 +1,122 @@
+// Decides where one unit sleeps and wakes.
+//
+// Each node of the unit's routes is either awake or asleep, on all paths alike, and a switch goes
+// on each edge where that changes. So no switch ever runs for nothing, and a wake can't be left
+// inside a loop that has no sleep.
+//
+// At first, a node is awake only if a use is too near for a wake to be in time. Then, wherever a
+// sleep could end within its break-even time, the node after it stays awake too. That may bring a
+// wake nearer to some other sleep, so it goes on until every sleep is long enough.
+import graph { Components, Graph }
+import ./costs { Costs }
+import ./flow { Flow }
+import ./instructions { Instruction, Unit }
+import ./rewrite { Switch }
+import ./routes { Routes }
+import ./timing { Cycles, Nearest, later }
+
+type Planner {
+  routes: Routes,
+  ties: Components,  // groups of nodes that have no gap between them
+  is_awake: List<Bool>,
+  to_keep_awake: List<u32> = [],
+  sleeps: ShortSleeps,
+}
+
+type ShortSleeps {
+  break_even: Cycles,
+
+  // The shortest that a sleep can last from each node. It only falls as more nodes wake, and is
+  // none while it's more than the break-even time.
+  left: List<Cycles?>,
+  shortened: Nearest = Nearest(),
+}
+
+pub fn place(code: [Instruction], flow: Flow, costs: Costs, unit: Unit) -> List<Switch> {
+  // A unit that doesn't leak gains nothing, even from a sleep that never ends.
+  if costs.of(unit).leak == 0 { return [] }
+
+  var planner = Planner(Routes.of(code, flow, unit), costs.break_even(unit))
+  to_use = planner.routes.distances(code, instruction => instruction.needs(unit))
+  wake_cycles = costs.of(unit).wake_cycles
+
+  planner.to_keep_awake.push(planner.routes.reset)
+  for at, instruction in code {
+    if not flow.is_reached[at] { continue }
+    if instruction.needs(unit) { planner.to_keep_awake.push(u32(at)) }
+    if instruction is :halt { planner.sleeps.shorten(u32(at), 0) }
+  }
+
+  for edge in planner.routes.edges {
+    if to_use[edge.to] < wake_cycles { planner.to_keep_awake.push(edge.from) }
+  }
+
+  planner.settle()
+  planner.routes.edges.filter_map(edge => {
+    :gap(gap) = edge.link else return none
+    match (planner.is_awake[edge.from], planner.is_awake[edge.to]) {
+      (true, false) => Switch { gap, unit, action: :sleep }
+      (false, true) => Switch { gap, unit, action: :wake(0) }
+      else => none
+    }
+  })
+}
+
+fn Planner.new(take routes: Routes, break_even: Cycles) -> Planner {
+  ties = Graph
+    .filled_by(routes.node_count, (edit tied, node) => {
+      for index in routes.leaving(node) {
+        if routes.edges[index].link is :tied { tied.add(routes.edges[index].to) }
+      }
+    })
+    .connected_components()
+  is_awake = List.filled(routes.node_count, false)
+  sleeps = ShortSleeps { break_even, left: List<Cycles?>.filled(routes.node_count, none) }
+  Planner { routes, ties, is_awake, sleeps }
+}
+
+// Waking comes first, so that the search doesn't spread distances that are about to fall again.
+fn Planner.settle(edit self) {
+  loop {
+    while @to_keep_awake.pop() is some(node) { @keep_awake(node) }
+    (node, left) = @sleeps.shortened.pop() else return
+    if not @is_awake[node] and @sleeps.left[node] == left { @spread_back(u32(node), left) }
+  }
+}
+
+// Keeps a node awake, along with all that are tied to it.
+fn Planner.keep_awake(edit self, node: u32) {
+  if @is_awake[node] { return }
+  group = @ties.members(@ties.labels[node])
+  for member in group { @is_awake[member] = true }
+  for member in group {
+    for index in @routes.entering(member) {
+      edge = @routes.edges[index]
+      if not @is_awake[edge.from] { @sleeps.shorten(edge.from, edge.cycles) }
+    }
+
+    for index in @routes.leaving(member) {
+      edge = @routes.edges[index]
+      if edge.link is :gap(_) and @sleeps.left[edge.to] is not none { @to_keep_awake.push(edge.to) }
+    }
+  }
+}
+
+// A sleep at this node could end too soon. So one can't start here, and those before it are
+// shorter.
+fn Planner.spread_back(edit self, node: u32, left: Cycles) {
+  for index in @routes.entering(node) {
+    edge = @routes.edges[index]
+    if not @is_awake[edge.from] {
+      @sleeps.shorten(edge.from, later(edge.cycles, left))
+    } else if edge.link is :gap(_) {
+      @to_keep_awake.push(node)
+    }
+  }
+}
+
+fn ShortSleeps.shorten(edit self, node: u32, left: Cycles) {
+  if left > @break_even or (@left[node] is some(known) and known <= left) { return }
+  @left[node] = left
+  @shortened.push(node, left)
+}
