@@ -1,4 +1,6 @@
-import ./samples { program, round_costs }
+import ./machine { Run, Trial }
+import ./models
+import ./samples { Shape, program, random_costs, random_program, round_costs }
 
 // The multiplier takes 5 cycles to wake, and breaks even at 100. No other unit leaks.
 fn multiplier_only() -> Costs {
@@ -70,4 +72,50 @@ test "units that switch at one place share an instruction" {
 
 test "an image that already switches is refused" {
   expect gate(program("in r1 / wake none / halt"), round_costs()) fails AlreadyGated { at: 1 }
+}
+
+fn try_out(code: [Instruction], table: Costs, seed: u64) -> (Run, List<u32>) {
+  var outputs = List<u32>()
+  run = machine.run(code, table, Trial { steps: 2000, seed }, value => outputs.push(value))
+  (run, outputs)
+}
+
+// Returns how many instructions the pass added.
+fn expect_no_harm(code: [Instruction], table: Costs) -> Int {
+  gated = gate(code, table)
+  for unit in Unit.all { expect models.keeps_rules(gated, table, unit) }
+  for seed in 0..4 {
+    (before, old_outputs) = try_out(code, table, u64(seed))
+    (after, new_outputs) = try_out(gated, table, u64(seed))
+    expect new_outputs == old_outputs and after.ending == before.ending
+    expect after.cycles == before.cycles + after.switches + after.stall_cycles
+    if after.ending is :halted { expect after.energy(table) <= before.energy(table) }
+  }
+
+  gated.size - code.size
+}
+
+test "random firmware keeps the rules and its output, and never takes more energy" {
+  set_time_limit(120s)
+  var changed = 0
+  for seed in 0..200 {
+    for shape in Shape.all {
+      if expect_no_harm(random_program(u32(seed), shape), random_costs(u32(seed))) > 0 {
+        changed += 1
+      }
+    }
+  }
+
+  // A pass that did nothing would keep every rule.
+  expect changed > 300
+}
+
+test "any table of costs does no harm" (seed: u32, shape: Shape, table: Costs) {
+  _ = expect_no_harm(random_program(seed, shape), table)
+}
+
+test "any image is either refused for its flow, or gated" (drawn: List<Instruction>, seed: u32) {
+  kept = drawn.filter(it => not it.is_switch()) + [:halt]
+  code = kept.map(it => it.retargeted(target => u32(Int(target) % kept.size)))
+  _ = gate(code, random_costs(seed)) catch BadFlow(_) { return }
 }

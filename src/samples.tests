@@ -99,3 +99,16 @@ pub fn shorthand(source: Str) -> List<Instruction> {
   switched = source.replace("OFF", "sleep multiplier").replace("ON", "wake multiplier")
   program(switched.replace("USE", "mul r1, r1, r1"))
 }
+
+// Returns costs on the scale of a random program's delays, including some that are zero.
+pub fn random_costs(seed: u32) -> Costs {
+  var rng = random.stream(seed, 1), table = round_costs()
+  table.core = u32(rng.below(100))
+  for edit unit in table.units {
+    unit.leak = u32(rng.below(20))
+    unit.wake_cycles = u16(rng.below(30))
+    unit.wake_energy = u32(rng.below(1000))
+  }
+
+  table
+}
