@@ -40,14 +40,13 @@ pub data Run {
 }
 
 pub fn Run.energy(self, costs: Costs) -> i128 {
-  var total = i128(@cycles) * costs.full_cycle()
-  for unit in Unit.all {
-    sleeps = @sleeps[Int(unit)]
-    total += i128(sleeps.count) * costs.of(unit).wake_energy
-    total -= i128(sleeps.cycles) * costs.of(unit).leak
-  }
+  i128(@cycles) * costs.full_cycle() - Unit.all.sum(unit => @saved_by(unit, costs))
+}
 
-  total
+// The leakage that a unit's sleeps avoided, less the energy of switching it.
+pub fn Run.saved_by(self, unit: Unit, costs: Costs) -> i128 {
+  sleeps = @sleeps[Int(unit)]
+  i128(sleeps.cycles) * costs.of(unit).leak - i128(sleeps.count) * costs.of(unit).wake_energy
 }
 
 type Power = asleep(since: Int) | awake(ready_at: Int)

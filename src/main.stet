@@ -6,6 +6,7 @@ import ./assembly
 import ./audit
 import ./costs { Costs }
 import ./flow { Flow }
+import ./gating
 import ./image
 import ./instructions { Instruction }
 import ./machine { Trial }
@@ -16,11 +17,19 @@ const default_steps: u32 = 10_000_000
 
 // Puts a processor's idle units to sleep, by adding instructions to its firmware.
 type Command =
+  | gate(image: cli.File, Gating)     // insert sleeps and wakes, and estimate the saving
   | asm(source: cli.File, Writing)    // assemble text into an image
   | list(image: cli.File, Listing)    // print an image as assembly text
   | check(image: cli.File, Checking)  // check an image's sleeps and wakes on every path
   | strip(image: cli.File, Writing)   // remove every sleep and wake
   | run(image: cli.File, Running)     // run an image, and print its output and energy
+
+data Gating {
+  costs: cli.File,             // the table of costs
+  out: cli.File,               // where to write the new image
+  steps: u32 = default_steps,  // estimate from a run of at most N instructions
+  seed: u64 = 1,               // choose the sensor's readings for that run
+}
 
 data Writing {
   out: cli.File,  // where to write the image
@@ -41,6 +50,7 @@ data Running {
 }
 
 Command is cli.Cli
+Gating is cli.Cli { costs as "-c --costs", out as "-o --out" }
 Writing is cli.Cli { out as "-o --out" }
 Listing is cli.Cli
 Checking is cli.Cli { costs as "-c --costs" }
@@ -64,12 +74,25 @@ fn main() -> u8 {
 
 fn perform(command: Command) fails Failure {
   match command {
+    :gate(file, options) => gate(file.path(), options)
     :asm(source, options) => assemble(source.path(), options.out.path())
     :list(file, options) => list(file.path(), options)
     :check(file, options) => check(file.path(), options)
     :strip(file, options) => strip(file.path(), options.out.path())
     :run(file, options) => run(file.path(), options)
   }
+}
+
+fn gate(path: Path, options: Gating) fails Failure {
+  code = read_image(path)
+  table = read_costs(options.costs.path())
+  gated = gating.gate(code, table) catch e { fail refusal(path, "{e}") }
+  write_image(options.out.path(), gated, inputs: [path, options.costs.path()])
+
+  trial = Trial { steps: options.steps, seed: options.seed }
+  before = machine.run(code, table, trial, _ => {})
+  after = machine.run(gated, table, trial, _ => {})
+  print(report.of_growth(code, gated) + report.of_saving(before, after, table))
 }
 
 fn assemble(source: Path, out: Path) fails Failure {

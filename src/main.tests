@@ -126,3 +126,51 @@ test "strip removes the sleeps and wakes" with scenarios {
     expect run_command("list plain.img") == run_command("list square.img")
   })
 }
+
+// The divider and the vector unit sleep from the end of the first of 1,013 cycles. The multiplier
+// sleeps for the 1,000 of the long delay. A full cycle costs 100 fJ.
+test "gate writes the new image, and reports a saving that was worked out by hand" with scenarios {
+  with_tool(() => {
+    write_file("slow.s", "mul r1, r1, r1\ndelay 1000\ndelay 5\nmul r1, r1, r1\nhalt")
+    expect run_command("asm slow.s -o slow.img") == CommandResult {}
+    expect run_command("gate slow.img -c costs -o new.img").stdout == """
+      Added 2 sleeps and 1 wake: 12 bytes, or 60.00% more code.
+      In a trial run, the firmware halted after 5 instructions.
+
+      unit          break-even  sleeps  asleep     saved
+      multiplier    100 cycles       1  98.72%   9.20 pJ
+      divider       200 cycles       1  99.90%   8.32 pJ
+      vector         50 cycles       1  99.90%  19.44 pJ
+      checksum           never       0   0.00%      0 fJ
+      added cycles                               -300 fJ
+
+      Time:    3 cycles more (0.30%), with 0 stalled
+      Energy:  101.00 pJ before and 64.34 pJ after, which saves 36.66 pJ (36.30%)
+
+      """
+    expect run_command("check new.img -c costs").exit_code == 0
+    expect run_command("gate new.img -c costs -o again.img")
+      == complaint(1, "new.img: there's already a sleep or a wake at address 0, so strip it first")
+  })
+}
+
+test "gate refuses firmware that can lose its way, and won't replace the table" with scenarios {
+  with_tool(() => {
+    write_file("open.s", "in r1")
+    expect run_command("asm open.s -o open.img") == CommandResult {}
+    expect run_command("gate open.img -c costs -o new.img")
+      == complaint(1, "open.img: a path runs past the last instruction")
+    expect read_file("new.img") is none
+    expect run_command("gate square.img -c costs -o costs").exit_code == 3
+    expect read_file("costs") == round_table
+  })
+}
+
+test "a trial of no steps, or with nothing to save, still gives a report" with scenarios {
+  with_tool(() => {
+    write_file("free", "core 0\nmultiplier 0 0 0\ndivider 0 0 0\nvector 0 0 0\nchecksum 0 0 0")
+    for options in ["-c free", "-c costs --steps 0"] {
+      expect run_command("gate square.img {options} -o new.img").stdout.ends_with("0 fJ (0.00%)\n")
+    }
+  })
+}
