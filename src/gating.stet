@@ -15,14 +15,14 @@ AlreadyGated is Shown {
   }
 }
 
-pub fn gate(code: [Instruction], costs: Costs) -> List<Instruction>
+pub fn gate(code: [Instruction], costs: Costs, max_stall: u16) -> List<Instruction>
     fails AlreadyGated | BadFlow | TooLarge {
   claim if succeeds { audit.keeps_rules(result, costs) }
   claim if succeeds { rewrite.strip(result) is some(stripped) and stripped == code }
 
   if code.find_where(it => it.is_switch()) is some(at) { fail AlreadyGated { at } }
   flow = Flow.of(code)
-  switches = parallel.map(Unit.all, unit => placement.place(code, flow, costs, unit))
+  switches = parallel.map(Unit.all, unit => placement.place(code, flow, costs, unit, max_stall))
   gated = rewrite.insert(code, switches.flat_map(of_unit => of_unit))
 
   audit.audit(gated, costs) catch e { panic("the pass broke a rule: {e}") }

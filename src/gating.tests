@@ -12,15 +12,29 @@ fn multiplier_only() -> Costs {
 }
 
 // Whether the pass puts back exactly the sleeps and wakes that this text has.
-fn is_placed(source: Str) -> Bool {
+fn is_placed(source: Str, max_stall: u16 = 65535) -> Bool {
   expected = samples.shorthand(source)
-  expect gate(rewrite.strip(expected) else panic("it strips"), multiplier_only()) == expected
+  expect gate(rewrite.strip(expected) else panic("it strips"), multiplier_only(), max_stall)
+    == expected
   true
 }
 
 test "a unit wakes just in time, and sleeps only for more than its break-even time" {
   expect is_placed("USE / OFF / delay 101 / ON / delay 2 / delay 3 / USE / halt")
   expect is_placed("USE / delay 100 / delay 2 / delay 3 / USE / halt")
+}
+
+// Each cycle of a stall takes ten cycles of sleep to pay for.
+test "a unit sleeps through a long delay and then stalls, if the sleep pays for that too" {
+  expect is_placed("USE / OFF / delay 151 / ON, 5 / USE / halt")
+  expect is_placed("USE / delay 150 / USE / halt")
+  expect is_placed("USE / OFF / call f / ON, 2 / delay 3 / USE / halt / f: delay 500 / ret")
+}
+
+test "a unit wakes early where that's cheaper than a stall, or the stall isn't allowed" {
+  expect is_placed("OFF / delay 500 / ON / delay 50 / USE / halt")
+  expect is_placed("OFF / delay 500 / delay 51 / ON, 5 / USE / halt", max_stall: 5)
+  expect is_placed("OFF / delay 500 / ON / delay 51 / USE / halt", max_stall: 4)
 }
 
 test "a unit that's done with sleeps for good, unless a halt is near" {
@@ -64,14 +78,14 @@ test "code that nothing reaches is left alone, and doesn't keep a unit awake" {
 }
 
 test "units that switch at one place share an instruction" {
-  expect gate(program("delay 900 / delay 5 / vdot r1,r1,r1 / halt"), round_costs()) == program(
+  expect gate(program("delay 900 / delay 5 / vdot r1,r1,r1 / halt"), round_costs(), 0) == program(
     "sleep multiplier+divider+vector / delay 900 / wake multiplier+vector / delay 5"
       + " / vdot r1,r1,r1 / halt"
   )
 }
 
 test "an image that already switches is refused" {
-  expect gate(program("in r1 / wake none / halt"), round_costs()) fails AlreadyGated { at: 1 }
+  expect gate(program("in r1 / wake none / halt"), round_costs(), 0) fails AlreadyGated { at: 1 }
 }
 
 fn try_out(code: [Instruction], table: Costs, seed: u64) -> (Run, List<u32>) {
@@ -81,8 +95,9 @@ fn try_out(code: [Instruction], table: Costs, seed: u64) -> (Run, List<u32>) {
 }
 
 // Returns how many instructions the pass added.
-fn expect_no_harm(code: [Instruction], table: Costs) -> Int {
-  gated = gate(code, table)
+fn expect_no_harm(code: [Instruction], table: Costs, max_stall: u16) -> Int {
+  gated = gate(code, table, max_stall)
+  expect not gated.any(it => it is :wake(_, stall) and stall > max_stall)
   for unit in Unit.all { expect models.keeps_rules(gated, table, unit) }
   for seed in 0..4 {
     (before, old_outputs) = try_out(code, table, u64(seed))
@@ -100,7 +115,7 @@ test "random firmware keeps the rules and its output, and never takes more energ
   var changed = 0
   for seed in 0..200 {
     for shape in Shape.all {
-      if expect_no_harm(random_program(u32(seed), shape), random_costs(u32(seed))) > 0 {
+      if expect_no_harm(random_program(u32(seed), shape), random_costs(u32(seed)), 65535) > 0 {
         changed += 1
       }
     }
@@ -110,12 +125,12 @@ test "random firmware keeps the rules and its output, and never takes more energ
   expect changed > 300
 }
 
-test "any table of costs does no harm" (seed: u32, shape: Shape, table: Costs) {
-  _ = expect_no_harm(random_program(seed, shape), table)
+test "any table of costs does no harm" (seed: u32, shape: Shape, table: Costs, max_stall: u16) {
+  _ = expect_no_harm(random_program(seed, shape), table, max_stall)
 }
 
 test "any image is either refused for its flow, or gated" (drawn: List<Instruction>, seed: u32) {
   kept = drawn.filter(it => not it.is_switch()) + [:halt]
   code = kept.map(it => it.retargeted(target => u32(Int(target) % kept.size)))
-  _ = gate(code, random_costs(seed)) catch BadFlow(_) { return }
+  _ = gate(code, random_costs(seed), 65535) catch BadFlow(_) { return }
 }

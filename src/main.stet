@@ -27,6 +27,7 @@ type Command =
 data Gating {
   costs: cli.File,             // the table of costs
   out: cli.File,               // where to write the new image
+  max_stall: u16 = 65535,      // never stall for more than N cycles at a wake
   steps: u32 = default_steps,  // estimate from a run of at most N instructions
   seed: u64 = 1,               // choose the sensor's readings for that run
 }
@@ -86,7 +87,7 @@ fn perform(command: Command) fails Failure {
 fn gate(path: Path, options: Gating) fails Failure {
   code = read_image(path)
   table = read_costs(options.costs.path())
-  gated = gating.gate(code, table) catch e { fail refusal(path, "{e}") }
+  gated = gating.gate(code, table, options.max_stall) catch e { fail refusal(path, "{e}") }
   write_image(options.out.path(), gated, inputs: [path, options.costs.path()])
 
   trial = Trial { steps: options.steps, seed: options.seed }

@@ -174,3 +174,11 @@ test "a trial of no steps, or with nothing to save, still gives a report" with s
     }
   })
 }
+
+test "--max-stall 0 leaves no stalls" with scenarios {
+  with_tool(() => {
+    expect run_command("gate square.img -c costs -o new.img").stdout.contains("with 5 stalled")
+    expect run_command("gate square.img -c costs -o new.img --max-stall 0").stdout
+      .contains("with 0 stalled")
+  })
+}

@@ -7,21 +7,28 @@
 // At first, a node is awake only if a use is too near for a wake to be in time. Then, wherever a
 // sleep could end within its break-even time, the node after it stays awake too. That may bring a
 // wake nearer to some other sleep, so it goes on until every sleep is long enough.
+//
+// A wake can't go in the middle of a long delay or a passive call. If a use comes right after one,
+// the unit may sleep through it and then stall, where that costs less than staying awake.
 import graph { Components, Graph }
 import ./costs { Costs }
 import ./flow { Flow }
 import ./instructions { Instruction, Unit }
-import ./rewrite { Switch }
-import ./routes { Routes }
+import ./rewrite { Action, Switch }
+import ./routes { Edge, Routes }
 import ./timing { Cycles, Nearest, later }
 
 type Planner {
   routes: Routes,
-  ties: Components,  // groups of nodes that have no gap between them
+  ties: Components,     // groups of nodes that have no gap between them
+  stalls: List<Stall>,  // for a wake on each edge
   is_awake: List<Bool>,
   to_keep_awake: List<u32> = [],
   sleeps: ShortSleeps,
 }
+
+// `price` is the cycles of sleep that it takes to pay for the stall.
+data Stall { cycles: u16 = 0, price: Cycles = 0 }
 
 type ShortSleeps {
   break_even: Cycles,
@@ -32,14 +39,17 @@ type ShortSleeps {
   shortened: Nearest = Nearest(),
 }
 
-pub fn place(code: [Instruction], flow: Flow, costs: Costs, unit: Unit) -> List<Switch> {
+pub fn place(
+  code: [Instruction],
+  flow: Flow,
+  costs: Costs,
+  unit: Unit,
+  max_stall: u16,
+) -> List<Switch> {
   // A unit that doesn't leak gains nothing, even from a sleep that never ends.
   if costs.of(unit).leak == 0 { return [] }
 
   var planner = Planner(Routes.of(code, flow, unit), costs.break_even(unit))
-  to_use = planner.routes.distances(code, instruction => instruction.needs(unit))
-  wake_cycles = costs.of(unit).wake_cycles
-
   planner.to_keep_awake.push(planner.routes.reset)
   for at, instruction in code {
     if not flow.is_reached[at] { continue }
@@ -47,19 +57,25 @@ pub fn place(code: [Instruction], flow: Flow, costs: Costs, unit: Unit) -> List<
     if instruction is :halt { planner.sleeps.shorten(u32(at), 0) }
   }
 
-  for edge in planner.routes.edges {
-    if to_use[edge.to] < wake_cycles { planner.to_keep_awake.push(edge.from) }
+  to_use = planner.routes.distances(code, instruction => instruction.needs(unit))
+  for index, edge in planner.routes.edges {
+    late_by = costs.of(unit).wake_cycles - to_use[edge.to]
+    if late_by <= 0 { continue }
+    if late_by <= max_stall and worthwhile_stall(edge, u16(late_by), costs, unit) is some(stall) {
+      planner.stalls[index] = stall
+    } else {
+      planner.to_keep_awake.push(edge.from)
+    }
   }
 
   planner.settle()
-  planner.routes.edges.filter_map(edge => {
-    :gap(gap) = edge.link else return none
-    match (planner.is_awake[edge.from], planner.is_awake[edge.to]) {
-      (true, false) => Switch { gap, unit, action: :sleep }
-      (false, true) => Switch { gap, unit, action: :wake(0) }
-      else => none
-    }
-  })
+  planner.switches(unit)
+}
+
+// A stall at the end of an edge is worthwhile if sleeping along the edge more than pays for it.
+fn worthwhile_stall(edge: Edge, cycles: u16, costs: Costs, unit: Unit) -> Stall? {
+  price = (cycles * costs.full_cycle()).ceil_div(costs.of(unit).leak)
+  if edge.link is :gap(_) and edge.cycles > price { Stall { cycles, price } } else { none }
 }
 
 fn Planner.new(take routes: Routes, break_even: Cycles) -> Planner {
@@ -72,7 +88,8 @@ fn Planner.new(take routes: Routes, break_even: Cycles) -> Planner {
     .connected_components()
   is_awake = List.filled(routes.node_count, false)
   sleeps = ShortSleeps { break_even, left: List<Cycles?>.filled(routes.node_count, none) }
-  Planner { routes, ties, is_awake, sleeps }
+  stalls = List.filled(routes.edges.size, Stall {})
+  Planner { routes, ties, stalls, is_awake, sleeps }
 }
 
 // Waking comes first, so that the search doesn't spread distances that are about to fall again.
@@ -92,7 +109,9 @@ fn Planner.keep_awake(edit self, node: u32) {
   for member in group {
     for index in @routes.entering(member) {
       edge = @routes.edges[index]
-      if not @is_awake[edge.from] { @sleeps.shorten(edge.from, edge.cycles) }
+      if not @is_awake[edge.from] {
+        @sleeps.shorten(edge.from, edge.cycles - @stalls[index].price)
+      }
     }
 
     for index in @routes.leaving(member) {
@@ -119,4 +138,16 @@ fn ShortSleeps.shorten(edit self, node: u32, left: Cycles) {
   if left > @break_even or (@left[node] is some(known) and known <= left) { return }
   @left[node] = left
   @shortened.push(node, left)
+}
+
+fn Planner.switches(self, unit: Unit) -> List<Switch> {
+  var switches = List<Switch>()
+  for index, edge in @routes.edges {
+    :gap(gap) = edge.link else continue
+    if @is_awake[edge.from] == @is_awake[edge.to] { continue }
+    action: Action = if @is_awake[edge.to] { :wake(@stalls[index].cycles) } else { :sleep }
+    switches.push(Switch { gap, unit, action })
+  }
+
+  switches
 }
