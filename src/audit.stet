@@ -1,7 +1,7 @@
 // Checks a whole image against the rules, by finding a certificate for each unit. It goes by the
 // instructions alone, and knows nothing of how they were placed.
 import parallel
-import ./certificate { Exit, Fact, Problem, Violation }
+import ./certificate { Exit, Fact, Power, Problem, Violation }
 import ./costs { Costs }
 import ./flow { BadFlow, Flow }
 import ./instructions { Instruction, Unit }
@@ -16,7 +16,7 @@ Breach is Shown {
       :used_asleep => "is used while it may be asleep"
       :woken_late => "is woken too late for its next use"
       :short_sleep => "is put to sleep for what may be no more than its break-even time"
-      :needless_switch => "is switched to a state that it may already be in"
+      :needless_wake => "is woken while it may be awake already"
       :paths_disagree => "is asleep on one path and awake on another that it meets"
     }
 
@@ -56,22 +56,17 @@ fn find_facts(code: [Instruction], flow: Flow, unit: Unit) -> List<Fact?> {
   to_waking = graph.distances(code, it => it is :halt or (it is :wake(_, _) and it.switches(unit)))
   List.filled_by(code.size, at => {
     if not flow.is_reached[at] { return none }
-    if not graph.is_active[flow.routine[at]] {
-      exit: Exit = if flow.to_return[at] is some(cycles) { :unchanged(cycles) } else { :no_return }
-      return some(Fact { power: :either, margin: to_waking[at], exit })
+    is_active = graph.is_active[flow.routine[at]]
+    is_either = not is_active or (code[at] is :sleep(_) and code[at].switches(unit))
+    power: Power = if is_either { :either } else { certificate.power(is_asleep[at]) }
+    end = routes.return_node(flow, at)
+    exit: Exit = match flow.to_return[at] {
+      none => :no_return
+      some(cycles) if not is_active => :unchanged(cycles)
+      some(_) => :settled(is_asleep[end], if is_asleep[end] { to_waking[end] } else { to_use[end] })
     }
 
-    end = routes.return_node(flow, at)
-    end_margin = if is_asleep[end] { to_waking[end] } else { to_use[end] }
-    some(Fact {
-      power: certificate.power(is_asleep[at]),
-      margin: if is_asleep[at] { to_waking[at] } else { to_use[at] },
-      exit: if flow.to_return[at] is none {
-        :no_return
-      } else {
-        :settled(is_asleep[end], end_margin)
-      },
-    })
+    some(Fact { power, margin: if power is :awake { to_use[at] } else { to_waking[at] }, exit })
   })
 }
 

@@ -21,7 +21,13 @@ test "one bad path is enough" {
   expect verdict("OFF / bz r1,up / delay 500 / up: ON / halt") == (0, :short_sleep)
   expect verdict("OFF / delay 500 / ON / bz r1,use / delay 9 / use: USE / halt") == (2, :woken_late)
   expect verdict("top: USE / OFF / delay 500 / jump top") == (3, :paths_disagree)
-  expect verdict("OFF / delay 500 / OFF / delay 500 / halt") == (2, :needless_switch)
+  expect verdict("OFF / delay 500 / ON / ON / halt") == (3, :needless_wake)
+}
+
+test "paths that disagree may meet at a sleep, which has to be long enough by itself" {
+  expect verdict("bz r1,join / OFF / delay 500 / join: OFF / delay 101 / halt") is none
+  expect verdict("OFF / OFF / delay 101 / ON / OFF / delay 101 / halt") is none
+  expect verdict("OFF / delay 500 / OFF / delay 100 / halt") == (2, :short_sleep)
 }
 
 test "calls count for their shortest run, and a halt inside one ends a sleep" {

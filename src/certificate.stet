@@ -7,7 +7,7 @@ import ./instructions { Instruction, Unit }
 import ./rules { Limits, State }
 import ./timing { Cycles }
 
-// In a passive routine, the unit is `either`: whichever the caller left it.
+// The unit is `either` where that makes no difference: in a passive routine, or at its own sleep.
 pub type Power = awake | asleep | either
 
 // What's known about the return from the current routine.
@@ -19,7 +19,7 @@ pub type Exit =
 // At least `margin` cycles pass before an awake unit is used, or before a sleep ends.
 pub data Fact { power: Power, margin: Cycles, exit: Exit }
 
-pub type Problem = used_asleep | woken_late | short_sleep | needless_switch | paths_disagree
+pub type Problem = used_asleep | woken_late | short_sleep | needless_wake | paths_disagree
 
 pub data Violation { at: Size, problem: Problem }
 
@@ -49,7 +49,7 @@ pub fn check(code: [Instruction], unit: Unit, limits: Limits, facts: [Fact?]) ->
 }
 
 fn starts_awake(facts: [Fact?]) -> Bool {
-  fact_at(facts, 0) is some(first) and first.power is :awake and first.exit is :no_return
+  fact_at(facts, 0) is some(first) and first.power is not :asleep and first.exit is :no_return
 }
 
 fn fact_at(facts: [Fact?], at: Int) -> Fact? {
@@ -75,16 +75,15 @@ fn problem_at(
       fact.margin == 0 and leads_to(fact, cycles, below)
     }
     :sleep(units) if unit.is_in(units) => {
-      if fact.power is not :awake { return :needless_switch }
       next = below else return :paths_disagree
       if next.margin <= limits.break_even { return :short_sleep }
-      next.power is :asleep and keeps_settled_exit(fact.exit, next.exit)
+      next.power is not :awake and keeps_settled_exit(fact.exit, next.exit)
     }
     :wake(units, stall) if unit.is_in(units) => {
-      if fact.power is not :asleep { return :needless_switch }
+      if fact.power is not :asleep { return :needless_wake }
       next = below else return :paths_disagree
-      if next.margin + stall < limits.wake_cycles { return :woken_late }
-      fact.margin == 0 and next.power is :awake and keeps_settled_exit(fact.exit, next.exit)
+      if next.power is :awake and next.margin + stall < limits.wake_cycles { return :woken_late }
+      fact.margin == 0 and next.power is not :asleep and keeps_settled_exit(fact.exit, next.exit)
     }
     :jump(target) => leads_to(fact, cycles, fact_at(facts, target))
     :branch(_, _, target) =>
@@ -101,16 +100,16 @@ fn problem_at(
 // Whether `next` holds, in the same routine, once these cycles have passed without a switch.
 fn leads_to(fact: Fact, cycles: Int, next: Fact?) -> Bool {
   to = next else return false
-  keeps_power(fact, cycles, to) and match (fact.exit, to.exit) {
+  keeps_power(fact.power, fact.margin, cycles, to) and match (fact.exit, to.exit) {
     (:unchanged(from_here), :unchanged(from_there)) => from_here - from_there <= cycles
     else => keeps_settled_exit(fact.exit, to.exit)
   }
 }
 
-// A passive routine's margin is about its halts, which don't matter to a unit that's awake.
-fn keeps_power(fact: Fact, cycles: Int, to: Fact) -> Bool {
-  if fact.power is :awake and to.power is :either { return true }
-  (to.power == fact.power or to.power is :either) and fact.margin - to.margin <= cycles
+// The margin of an `either` is to the end of a sleep, so it doesn't matter to a unit that's awake.
+fn keeps_power(from: Power, margin: Cycles, cycles: Int, to: Fact) -> Bool {
+  if from is :awake and to.power is :either { return true }
+  (to.power == from or to.power is :either) and margin - to.margin <= cycles
 }
 
 fn keeps_settled_exit(exit: Exit, next: Exit) -> Bool {
@@ -119,12 +118,11 @@ fn keeps_settled_exit(exit: Exit, next: Exit) -> Bool {
 
 fn call_fits(fact: Fact, cycles: Cycles, callee: Fact?, below: Fact?) -> Bool {
   entry = callee else return false
-  keeps_power(fact, cycles, entry) and match entry.exit {
+  keeps_power(fact.power, fact.margin, cycles, entry) and match entry.exit {
     :no_return => true
     :unchanged(inside) => leads_to(fact, cycles + inside, below)
     :settled(is_asleep, margin) => below is some(next)
-      and next.power == power(is_asleep)
-      and margin <= next.margin
+      and keeps_power(power(is_asleep), margin, 0, next)
       and keeps_settled_exit(fact.exit, next.exit)
   }
 }

@@ -51,6 +51,10 @@ test "only the arm that uses the unit wakes it" {
   expect is_placed("OFF / top: delay 500 / bz r1,top / ON / delay 5 / USE / OFF / jump top")
 }
 
+test "a unit isn't woken just to meet a path that's about to sleep" {
+  expect is_placed("bz r1,rest / USE / OFF / delay 500 / rest: OFF / delay 500 / halt")
+}
+
 test "a wake comes before a loop that may end at any time, and not in it" {
   expect is_placed("OFF / delay 500 / ON / top: in r1 / delay 9 / bnz r1,top / USE / halt")
 }

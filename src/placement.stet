@@ -1,8 +1,8 @@
 // Decides where one unit sleeps and wakes.
 //
 // Each node of the unit's routes is either awake or asleep, on all paths alike, and a switch goes
-// on each edge where that changes. So no switch ever runs for nothing, and a wake can't be left
-// inside a loop that has no sleep.
+// on each edge where that changes. So no wake ever runs for nothing, and one can't be left inside a
+// loop that has no sleep.
 //
 // At first, a node is awake only if a use is too near for a wake to be in time. Then, wherever a
 // sleep could end within its break-even time, the node after it stays awake too. That may bring a
@@ -15,7 +15,7 @@ import ./costs { Costs }
 import ./flow { Flow }
 import ./instructions { Instruction, Unit }
 import ./rewrite { Action, Switch }
-import ./routes { Edge, Routes }
+import ./routes { Edge, Gap, Routes }
 import ./timing { Cycles, Nearest, later }
 
 type Planner {
@@ -145,9 +145,14 @@ fn Planner.switches(self, unit: Unit) -> List<Switch> {
   for index, edge in @routes.edges {
     :gap(gap) = edge.link else continue
     if @is_awake[edge.from] == @is_awake[edge.to] { continue }
+    if @is_awake[edge.to] and @sleeps_at_once(gap) { continue }
     action: Action = if @is_awake[edge.to] { :wake(@stalls[index].cycles) } else { :sleep }
     switches.push(Switch { gap, unit, action })
   }
 
   switches
 }
+
+// Whether the gap is above a label that has a sleep right below it. The jumps that arrive there
+// awake need that sleep, but code that arrives asleep can pass through it without waking first.
+fn Planner.sleeps_at_once(self, gap: Gap) -> Bool { gap is :above_label(at) and not @is_awake[at] }

@@ -5,7 +5,7 @@ import ./timing { Cycles }
 
 pub data Limits { wake_cycles: u16, break_even: Cycles }
 
-// The processor as one unit sees it. `since` counts the cycles since the unit was last switched.
+// The processor as one unit sees it. `since` counts the cycles since its last sleep or wake.
 pub spec data State { at: Int, stack: List<Int>, is_asleep: Bool, since: Int }
 
 // A path has one item for each instruction that has run, which says whether a branch is taken.
@@ -20,7 +20,6 @@ pub spec fn is_allowed(code: [Instruction], unit: Unit, limits: Limits, state: S
   has_paid_off = state.since > limits.break_even
   match code[state.at] {
     :compute(operation, _, _, _) if unit.is_in(operation.units) => is_ready
-    :sleep(units) if unit.is_in(units) => not state.is_asleep
     :wake(units, _) if unit.is_in(units) => state.is_asleep and has_paid_off
     :halt => not state.is_asleep or has_paid_off
     :ret => state.stack.size > 0
