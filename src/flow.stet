@@ -30,6 +30,7 @@ pub fn Flow.of(code: [Instruction]) -> Flow fails BadFlow {
   to_return = cycles_to_return(code)
   if to_return[0] is not none { fail :returns_without_a_call }
 
+  // allow(slow-guard): the loop is over the one start.
   is_reached = successors(code, at => continues(code[at], to_return)).reached([0])
   last = code.size - 1
   if is_reached[last] and continues(code[last], to_return) { fail :runs_past_the_end }

@@ -1,9 +1,23 @@
 #!/bin/sh
-# Runs the built program, $PROGRAM, in an empty folder.
+# Takes the example through each command of the built program, $PROGRAM, in an empty folder.
 set -e
+examples=$(dirname "$0")/../examples
+costs=$examples/costs.txt
 
-printf 'top: in r1\nbz r1, top\nhalt\n' > spin.s
-"$PROGRAM" asm spin.s -o spin.img
-"$PROGRAM" list spin.img > listed.s
+"$PROGRAM" asm "$examples/watch.s" -o watch.img
+"$PROGRAM" gate watch.img -c "$costs" -o gated.img > report
+grep -F 'Added 7 sleeps and 4 wakes' report
+grep -E 'which saves .* \(25\.[0-9]+%\)' report
+"$PROGRAM" check gated.img -c "$costs"
+
+"$PROGRAM" strip gated.img -o stripped.img
+cmp watch.img stripped.img
+
+"$PROGRAM" run watch.img -c "$costs" --steps 100000 > before
+"$PROGRAM" run gated.img -c "$costs" --steps 100000 > after
+test -s before
+cmp before after
+
+"$PROGRAM" list gated.img > listed.s
 "$PROGRAM" asm listed.s -o listed.img
-cmp spin.img listed.img
+cmp gated.img listed.img
