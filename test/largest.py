@@ -1,0 +1,98 @@
+#!/usr/bin/env python3
+# Runs the built program, $PROGRAM, on images that nearly fill the address space.
+import os
+import random
+import subprocess
+import time
+from pathlib import Path
+
+ADDRESSES = 1 << 20
+USES = ["mul", "div", "vadd", "vdot", "crc"]
+
+
+def doze(*arguments, exit_code=0):
+    done = subprocess.run([os.environ["PROGRAM"], *arguments], capture_output=True, text=True)
+    assert done.returncode == exit_code, (arguments, done.returncode, done.stderr)
+    return done.stdout + done.stderr
+
+
+def routines():
+    """Thousands of routines with branches, loops and calls, of which some use a unit."""
+    rng = random.Random(1)
+    count, size = 10_000, 94
+    lines = ["top:"] + [f"call f{n}_0" for n in range(count)] + ["jump top"]
+    for n in range(count):
+        use = rng.choice(USES + ["add"] * 5)
+        for at in range(size):
+            kind = rng.randrange(100)
+            if kind < 3:
+                line = f"{use} r2, r2, r3"
+            elif kind < 6:
+                line = f"delay {rng.randrange(1, 500)}"
+            elif kind < 14:
+                line = f"bnz r0, f{n}_{min(size, max(0, at + rng.randrange(-8, 12)))}"
+            elif kind < 16 and n < count * 0.9:
+                line = f"call f{rng.randrange(int(count * 0.9), count)}_0"
+            else:
+                line = "addi r3, r3, 1"
+            lines.append(f"f{n}_{at}: {line}")
+        lines.append(f"f{n}_{size}: ret")
+    return lines
+
+
+def deep_calls():
+    """Calls nested 300,000 deep, with a use at the bottom."""
+    lines = ["call f0", "halt"]
+    for n in range(300_000):
+        lines += [f"f{n}: call f{n + 1}", "delay 3", "ret"]
+    return lines + ["f300000: vdot r1, r1, r1", "ret"]
+
+
+def tangle():
+    """One routine whose branches lead anywhere."""
+    rng = random.Random(2)
+    size = 900_000
+    lines = []
+    for at in range(size):
+        kind = rng.randrange(10_000)
+        if kind < 5:
+            line = f"{USES[kind]} r1, r1, r1"
+        elif kind < 2000:
+            line = f"bz r1, a{rng.randrange(size)}"
+        else:
+            line = f"delay {rng.randrange(1, 200)}"
+        lines.append(f"a{at}: {line}")
+    return lines + ["halt"]
+
+
+def assemble(lines):
+    Path("in.s").write_text("\n".join(lines))
+    doze("asm", "in.s", "-o", "in.img")
+
+
+def write_costs(name, wake_energy):
+    rows = [f"{unit} 2000 12 {wake_energy}" for unit in ["multiplier", "divider", "vector", "checksum"]]
+    Path(name).write_text("\n".join(["core 30000"] + rows))
+
+
+write_costs("cheap", 100_000)
+write_costs("dear", 100_000_000)
+for make in [routines, deep_calls, tangle]:
+    assemble(make())
+    for costs in ["cheap", "dear"]:
+        start = time.monotonic()
+        report = doze("gate", "in.img", "-c", costs, "-o", "out.img")
+        print(f"{make.__name__}, {costs}: {time.monotonic() - start:.1f} s. {report.splitlines()[0]}")
+        assert costs == "dear" or not report.startswith("Added 0 sleeps")
+        doze("check", "out.img", "-c", costs)
+        doze("strip", "out.img", "-o", "stripped.img")
+        assert Path("stripped.img").read_bytes() == Path("in.img").read_bytes()
+
+# A full image can be read, but has no room for a sleep. One more instruction can't be assembled.
+full = ["addi r1, r1, 1"] * (ADDRESSES - 1) + ["halt"]
+assemble(full)
+assert doze("list", "in.img", "--distances").count("\n") == ADDRESSES
+assert "would need 1048577" in doze("gate", "in.img", "-c", "cheap", "-o", "no.img", exit_code=1)
+assert not Path("no.img").exists()
+Path("in.s").write_text("\n".join(full + ["halt"]))
+assert "more instructions than addresses" in doze("asm", "in.s", "-o", "no.img", exit_code=1)
