@@ -34,8 +34,6 @@ pub fn check(code: [Instruction], unit: Unit, limits: Limits, facts: [Fact?]) ->
   }
 
   for at in 0..code.size {
-    invariant every done in 0..at { problem_at(code, unit, limits, facts, done) is none }
-
     if problem_at(code, unit, limits, facts, at) is some(problem) {
       return Violation { at, problem }
     }

@@ -115,22 +115,9 @@ proof fn a_call_keeps_the_facts(
     state.since + cycles,
   )
 
-  prove ([state.at + 1] + state.stack)[1..] == state.stack
-
   if facts[target] is some(entry) {
     if entry.exit is :unchanged(inside) {
       an_edge_keeps_the_facts(facts, limits, state, cycles + inside, state.at + 1)
-    }
-
-    if entry.exit is :settled(ends_asleep, margin) {
-      prove holds(
-        facts,
-        limits,
-        state.at + 1,
-        state.stack,
-        ends_asleep,
-        due(limits, ends_asleep) - margin,
-      )
     }
   }
 }
