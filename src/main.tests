@@ -108,6 +108,118 @@ test "list shows the distance to each unit's next use" with scenarios {
   })
 }
 
+// Assembles text whose lines are joined by " / " into a.img, and lists that with its distances.
+fn listed_distances(source: Str) -> Text {
+  write_file("a.s", source.replace(" / ", "\n"))
+  expect run_command("asm a.s -o a.img") == CommandResult {}
+  listed = run_command("list a.img --distances")
+  expect listed.exit_code == 0
+  listed.stdout
+}
+
+test "list shows a distance inside a routine that never uses the unit" with scenarios {
+  with_tool(() => {
+    expect listed_distances("call wait / mul r1, r1, r1 / halt / wait: delay 10 / ret") == """
+        call L3                      ; 0  multiplier 14
+        mul r1, r1, r1               ; 1  multiplier 0
+        halt                         ; 2
+      L3:
+        delay 10                     ; 3  multiplier 12
+        ret                          ; 4  multiplier 2
+
+      """
+  })
+}
+
+test "list follows the returns of nested and recursive calls" with scenarios {
+  with_tool(() => {
+    source = "call outer / delay 7 / crc r1, r1, r1 / halt"
+      + " / outer: call inner / bz r1, stop / ret / stop: halt"
+      + " / inner: in r1 / bz r1, done / call inner / delay 30 / done: ret"
+    expect listed_distances(source) == """
+        call L4                      ; 0  checksum 20
+        delay 7                      ; 1  checksum 7
+        crc r1, r1, r1               ; 2  checksum 0
+        halt                         ; 3
+      L4:
+        call L8                      ; 4  checksum 18
+        bz r1, L7                    ; 5  checksum 11
+        ret                          ; 6  checksum 9
+      L7:
+        halt                         ; 7
+      L8:
+        in r1                        ; 8  checksum 16
+        bz r1, L12                   ; 9  checksum 15
+        call L8                      ; 10  checksum 50
+        delay 30                     ; 11  checksum 43
+      L12:
+        ret                          ; 12  checksum 13
+
+      """
+  })
+}
+
+test "list goes by each unit's nearest caller, while gate suits each caller" with scenarios {
+  with_tool(() => {
+    source = "call wait / delay 20 / div r1, r1, r1 / call wait / delay 6 / mul r1, r1, r1"
+      + " / halt / wait: delay 400 / ret"
+    expect listed_distances(source) == """
+        call L7                      ; 0  multiplier 846  divider 424
+        delay 20                     ; 1  multiplier 442  divider 20
+        div r1, r1, r1               ; 2  multiplier 422  divider 0
+        call L7                      ; 3  multiplier 410
+        delay 6                      ; 4  multiplier 6
+        mul r1, r1, r1               ; 5  multiplier 0
+        halt                         ; 6
+      L7:
+        delay 400                    ; 7  multiplier 408  divider 422
+        ret                          ; 8  multiplier 8  divider 22
+
+      """
+
+    table = """
+      core 30000
+      multiplier 2500 6 90000
+      divider 1800 10 120000
+      vector 6000 16 600000
+      checksum 900 4 40000
+      """
+    write_file("costs.txt", table)
+    expect run_command("gate a.img -c costs.txt -o g.img").stdout == """
+      Added 2 sleeps and 2 wakes: 16 bytes, or 44.44% more code.
+      In a trial run, the firmware halted after 11 instructions.
+
+      unit          break-even  sleeps  asleep       saved
+      multiplier     68 cycles       1  98.71%     2.02 nJ
+      divider       112 cycles       2  95.90%     1.23 nJ
+      vector        113 cycles       1  99.88%     4.51 nJ
+      checksum      136 cycles       1  99.88%   726.80 pJ
+      added cycles                              -164.80 pJ
+
+      Time:    4 cycles more (0.47%), with 0 stalled
+      Energy:  34.98 nJ before and 26.66 nJ after, which saves 8.32 nJ (23.79%)
+
+      """
+    expect run_command("list g.img").stdout == """
+        sleep multiplier+divider+vector+checksum ; 0
+        call L11                     ; 1
+        wake divider                 ; 2
+        delay 20                     ; 3
+        div r1, r1, r1               ; 4
+        sleep divider                ; 5
+        call L11                     ; 6
+        wake multiplier              ; 7
+        delay 6                      ; 8
+        mul r1, r1, r1               ; 9
+        halt                         ; 10
+      L11:
+        delay 400                    ; 11
+        ret                          ; 12
+
+      """
+  })
+}
+
 test "check names the instruction that breaks a rule" with scenarios {
   with_tool(() => {
     expect run_command("check square.img -c costs").stdout.starts_with("On every path")

@@ -21,3 +21,8 @@ cmp before after
 "$PROGRAM" list gated.img > listed.s
 "$PROGRAM" asm listed.s -o listed.img
 cmp gated.img listed.img
+
+# The watch never halts, so each of its 49 instructions has a use of every unit ahead.
+"$PROGRAM" list watch.img --distances > distances
+grep -E '; 16  multiplier 6  divider 20  vector 6  checksum 943$' distances
+test "$(grep -c 'multiplier .* divider .* vector .* checksum ' distances)" = 49
