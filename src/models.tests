@@ -1,7 +1,8 @@
-// Slow and plain versions of the rules, for the tests of the whole pass.
+// Slow and plain versions of the rules, for the tests of several modules.
 import ./costs { Costs }
 import ./instructions { Instruction, Unit }
 import ./samples
+import ./timing { far }
 
 // Searches forward from every sleep and wake, along every path with up to four calls open.
 pub fn keeps_rules(code: [Instruction], costs: Costs, unit: Unit) -> Bool {
@@ -33,4 +34,26 @@ pub fn keeps_rules(code: [Instruction], costs: Costs, unit: Unit) -> Bool {
   }
 
   true
+}
+
+// Follows every path with a real stack, and returns the shortest distance from each address.
+pub fn slow_distances(code: [Instruction], unit: Unit) -> Map<Int, Int> {
+  moves = samples.all_moves(code)
+  var best = List.filled(moves.size, far), is_changed = true
+  while is_changed {
+    is_changed = false
+    for i, move in reverse moves {
+      instruction = code[move.at]
+      nearest = move.next.map(next => best[next] + instruction.cycles()).min() else far
+      distance = if instruction.needs(unit) { 0 } else { nearest }
+      if distance < best[i] { (best[i], is_changed) = (distance, true) }
+    }
+  }
+
+  var shortest = Map<Int, Int>()
+  for i, move in moves {
+    shortest[move.at] = min(best[i], shortest.get(move.at) else far)
+  }
+
+  shortest
 }

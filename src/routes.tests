@@ -1,3 +1,4 @@
+import ./models
 import ./samples { Shape, program, random_program }
 
 fn to_next_use(code: [Instruction], unit: Unit) -> List<Cycles> {
@@ -24,28 +25,6 @@ test "in an active routine, the caller that needs the unit soonest counts" {
   expect to_multiply(source) == [2, 92, 2, 9, 0, far, 0, 11]
 }
 
-// Follows every path with a real stack, and returns the shortest distance from each address.
-fn slow_distances(code: [Instruction], unit: Unit) -> Map<Int, Int> {
-  moves = samples.all_moves(code)
-  var best = List.filled(moves.size, far), is_changed = true
-  while is_changed {
-    is_changed = false
-    for i, move in reverse moves {
-      instruction = code[move.at]
-      nearest = move.next.map(next => best[next] + instruction.cycles()).min() else far
-      distance = if instruction.needs(unit) { 0 } else { nearest }
-      if distance < best[i] { (best[i], is_changed) = (distance, true) }
-    }
-  }
-
-  var shortest = Map<Int, Int>()
-  for i, move in moves {
-    shortest[move.at] = min(best[i], shortest.get(move.at) else far)
-  }
-
-  shortest
-}
-
 test "no path is shorter than its distance, and one is as short if nothing active is shared" (
   seed: u32,
   shape: Shape,
@@ -55,7 +34,7 @@ test "no path is shorter than its distance, and one is as short if nothing activ
   flow = Flow.of(code)
   is_active = flow.active_routines(code, unit)
   found = to_next_use(code, unit)
-  for at, distance in slow_distances(code, unit) {
+  for at, distance in models.slow_distances(code, unit) {
     if not is_active[flow.routine[at]] { continue }
     expect if shape is :tame { found[at] == distance } else { found[at] <= distance }
   }

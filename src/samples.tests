@@ -62,6 +62,29 @@ pub fn random_program(seed: u32, shape: Shape) -> List<Instruction> {
   program(lines.join(" / "))
 }
 
+// Returns a few calls and uses, above code that has no routines to speak of: a call or a jump may
+// lead anywhere in it. So it has dead code, endless loops and calls that never return.
+pub fn tangled_program(seed: u32) -> List<Instruction> {
+  var rng = random.new(seed), lines = List<Text>()
+  size = 3 + rng.below(8)
+  for _ in 0..6 { lines.push(pick(edit rng, ["call at_{rng.below(size)}", "USE"])) }
+  lines.push("halt")
+  for position in 0..size {
+    label = "at_{rng.below(size)}"
+    line = match rng.below(10) {
+      0..=2 => "ret"
+      3..=4 => "bz r1, {label}"
+      5..=6 => "call {label}"
+      7 => "delay {1 + rng.below(50)}"
+      else => pick(edit rng, ["jump {label}", "halt", "USE", "OFF"])
+    }
+
+    lines.push("at_{position}: {line}")
+  }
+
+  shorthand(lines.join(" / ") + " / ret")
+}
+
 fn pick(edit rng: random.Rng, choices: [Text]) -> Text { choices[rng.below(choices.size)] }
 
 // An address with one particular stack, and the positions of the moves that can follow it.

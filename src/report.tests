@@ -1,0 +1,75 @@
+import ./models
+import ./samples { Shape, random_program, tangled_program }
+
+// Reads back from the listing the distance that each instruction's line gives for the unit.
+fn listed(code: [Instruction], unit: Unit) -> List<Int?> {
+  listing = of_distances(code, Flow.of(code))
+  listing.lines().filter(line => line.has(';')).map(line => number_after(line, unit.name))
+}
+
+fn number_after(line: Str, word: Str) -> Int? {
+  words = line.words().list()
+  position = try words.find(word)
+  words[position + 1].to_int()
+}
+
+fn expect_no_use_hidden(code: [Instruction], unit: Unit) {
+  shown = listed(code, unit)
+  for at, shortest in models.slow_distances(code, unit) {
+    if shortest < far { expect shown[at] is some(distance) and distance <= shortest }
+  }
+}
+
+test "each line shows every unit with a use ahead, and no path to it is shorter" (
+  seed: u32,
+  shape: Shape,
+  unit: Unit,
+) {
+  expect_no_use_hidden(random_program(seed, shape), unit)
+  expect_no_use_hidden(tangled_program(seed), :multiplier)
+}
+
+test "each line is exact if nothing active is shared" (seed: u32, unit: Unit) {
+  code = random_program(seed, :tame)
+  shown = listed(code, unit)
+  for at, shortest in models.slow_distances(code, unit) {
+    expect shown[at] == if shortest < far { some(shortest) } else { none }
+  }
+}
+
+test "a passive routine shows its run and its nearest caller's, but only with a use ahead" {
+  var with_use = 0, without_use = 0
+  for seed in 0..1000 {
+    code = tangled_program(u32(seed))
+    flow = Flow.of(code)
+    is_active = flow.active_routines(code, :multiplier)
+    shown = listed(code, :multiplier)
+
+    // The search can only rule out a use if it followed every call.
+    is_cut_short = samples.all_moves(code).any(it => code[it.at] is :call(_) and it.next.is_empty())
+    for at, shortest in models.slow_distances(code, :multiplier) {
+      if is_active[flow.routine[at]] { continue }
+      if shortest < far {
+        run = flow.to_return[at] else panic("the use is after a return")
+        expect shown[at] == run + least_after_calls(code, flow, shown, flow.routine[at])
+        with_use += 1
+      } else if not is_cut_short {
+        expect shown[at] is none
+        without_use += 1
+      }
+    }
+  }
+
+  expect with_use > 500 and without_use > 500
+}
+
+fn least_after_calls(code: [Instruction], flow: Flow, shown: [Int?], routine: u32) -> Int {
+  var least = far
+  for at, instruction in code {
+    :call(target) = instruction else continue
+    if not flow.is_reached[at] or flow.routine[target] != routine { continue }
+    if flow.continues(instruction) and shown[at + 1] is some(after) { least = min(least, after) }
+  }
+
+  least
+}
