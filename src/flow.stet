@@ -66,6 +66,34 @@ pub fn Flow.active_routines(self, code: [Instruction], unit: Unit) -> List<Bool>
   @calls.ancestors(touches)
 }
 
+pub data Call { target: Int, returns_to: Int }
+
+// The calls that a path from reset can make and then return from.
+pub fn Flow.returning_calls(self, code: [Instruction]) -> List<Call> {
+  var calls = List<Call>()
+  for at, instruction in code {
+    if @is_reached[at] and instruction is :call(target) and @continues(instruction) {
+      calls.push(Call { target, returns_to: at + 1 })
+    }
+  }
+
+  calls
+}
+
+// Returns, for each address, whether a path from reset passes it and goes on to use the unit. This
+// is exact, even where routines are shared or jump into each other.
+pub fn Flow.has_use_ahead(self, code: [Instruction], unit: Unit) -> List<Bool> {
+  onward = successors(code, at => @continues(code[at]))
+  before_return = onward.ancestors(code.map(it => it.needs(unit)))
+
+  // A use after a call is ahead of all that's on a way through that call, at any depth.
+  entries = @returning_calls(code).filter(it => before_return[it.returns_to]).map(it => it.target)
+
+  // allow(slow-guard): the loop is over the entries, once for each search.
+  after_return = onward.reached_along(entries, (_, to) => @to_return[to] is not none)
+  List.filled_by(code.size, at => @is_reached[at] and (before_return[at] or after_return[at]))
+}
+
 // Whether the instruction below this one can be the next of its routine to run.
 pub fn Flow.continues(self, instruction: Instruction) -> Bool { continues(instruction, @to_return) }
 

@@ -6,13 +6,12 @@ import ./flow { Flow }
 import ./image
 import ./instructions { Instruction, Unit }
 import ./machine { Run }
-import ./routes { Routes }
+import ./next_use
 import ./timing { far }
 
 // A listing that gives the distance to each unit's next use, wherever there's one ahead.
 pub fn of_distances(code: [Instruction], flow: Flow) -> Text {
-  distances =
-    Unit.all.map(unit => Routes.of(code, flow, unit).distances(code, it => it.needs(unit)))
+  distances = Unit.all.map(unit => next_use.distances(code, flow, unit))
   assembly.listing(code, at => {
     var comment = "{at}"
     for unit in Unit.all {

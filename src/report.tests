@@ -4,11 +4,12 @@ import ./samples { Shape, random_program, tangled_program }
 // Reads back from the listing the distance that each instruction's line gives for the unit.
 fn listed(code: [Instruction], unit: Unit) -> List<Int?> {
   listing = of_distances(code, Flow.of(code))
-  listing.lines().filter(line => line.has(';')).map(line => number_after(line, unit.name))
+  comments = listing.lines().filter_map(line => line.cut(';').1)
+  comments.map(comment => number_after(comment, unit.name))
 }
 
-fn number_after(line: Str, word: Str) -> Int? {
-  words = line.words().list()
+fn number_after(comment: Str, word: Str) -> Int? {
+  words = comment.words().list()
   position = try words.find(word)
   words[position + 1].to_int()
 }
@@ -72,4 +73,25 @@ fn least_after_calls(code: [Instruction], flow: Flow, shown: [Int?], routine: u3
   }
 
   least
+}
+
+fn to_multiply(source: Str) -> List<Int?> { listed(samples.shorthand(source), :multiplier) }
+
+test "a call that nothing reaches doesn't count, and dead code shows only its own uses" {
+  expect to_multiply("call f / delay 9 / USE / halt / call f / USE / halt / f: ret")
+    == [13, 9, 0, none, none, 0, none, 11]
+}
+
+test "a unit is left out where every path halts or loops forever" {
+  expect to_multiply("call f / USE / halt / f: bz r1,end / ret / end: call g / jump end / g: ret")
+    == [6, 0, none, 4, 2, none, none, none]
+
+  // f and g count as one routine, but only f's caller has a use ahead.
+  expect to_multiply("call f / USE / call g / halt / g: in r1 / f: ret")
+    == [4, 0, none, none, none, 2]
+}
+
+test "a call that never returns doesn't count, even with a use below it" {
+  expect to_multiply("call f / delay 9 / USE / call stop / USE / f: bz r1,stop / ret / stop: halt")
+    == [15, 9, 0, none, 0, 13, 11, none]
 }

@@ -85,7 +85,8 @@ pub fn return_node(flow: Flow, at: Int) -> u32 { u32(flow.routine.size) + 1 + fl
 pub fn Routes.leaving(self, node: Size) -> [u32] { @forward.out_edges(node) }
 pub fn Routes.entering(self, node: Size) -> [u32] { @backward.out_edges(node) }
 
-// Returns the fewest cycles from each node to the start of a goal, or `far` if none is ahead.
+// Returns the fewest cycles from each node to the start of a goal, or `far` if none is ahead. From
+// inside a passive routine, it only looks as far as that routine's return.
 pub fn Routes.distances(
   self,
   code: [Instruction],

@@ -67,7 +67,10 @@ pub fn random_program(seed: u32, shape: Shape) -> List<Instruction> {
 pub fn tangled_program(seed: u32) -> List<Instruction> {
   var rng = random.new(seed), lines = List<Text>()
   size = 3 + rng.below(8)
-  for _ in 0..6 { lines.push(pick(edit rng, ["call at_{rng.below(size)}", "USE"])) }
+  for _ in 0..6 {
+    lines.push(pick(edit rng, ["call at_{rng.below(size)}", "USE"]))
+  }
+
   lines.push("halt")
   for position in 0..size {
     label = "at_{rng.below(size)}"

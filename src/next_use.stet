@@ -1,0 +1,57 @@
+// The distance from every instruction to a unit's next use, for the listing.
+//
+// A unit's routes end at the returns of a passive routine, since the pass leaves such a routine to
+// its callers. This carries the distances on from the callers into those routines.
+import ./flow { Call, Flow }
+import ./instructions { Instruction, Unit }
+import ./routes { Routes }
+import ./timing { Cycles, Nearest, far, later }
+
+// Returns the fewest cycles from each address to the start of a use, or `far` if none is ahead.
+pub fn distances(code: [Instruction], flow: Flow, unit: Unit) -> List<Cycles> {
+  graph = Routes.of(code, flow, unit)
+  along_routes = graph.distances(code, it => it.needs(unit))
+  after_return = after_passive_returns(code, flow, graph.is_active, along_routes)
+  has_use_ahead = flow.has_use_ahead(code, unit)
+  List.filled_by(code.size, at => {
+    routine = flow.routine[at]
+    if has_use_ahead[at] and not graph.is_active[routine] and flow.to_return[at] is some(run) {
+      later(run, after_return[routine])
+    } else {
+      along_routes[at]
+    }
+  })
+}
+
+// Returns, for each passive routine, the least distance just after any call of it. The search goes
+// from callers to the routines that they call, nearest first, so recursion is no trouble.
+fn after_passive_returns(
+  code: [Instruction],
+  flow: Flow,
+  is_active: [Bool],
+  along_routes: [Cycles],
+) -> List<Cycles> {
+  var best = List<Cycles>.filled(flow.routine_count(), far), queue = Nearest()
+  var nested_calls = Map<Int, List<Call>>()  // by the passive routine that makes them
+  for call in flow.returning_calls(code) {
+    (caller, callee) = (flow.routine[call.returns_to], flow.routine[call.target])
+    if is_active[callee] { continue }
+    if is_active[caller] {
+      queue.push(callee, along_routes[call.returns_to])
+    } else {
+      nested_calls.get_or_insert(caller, []).push(call)
+    }
+  }
+
+  while queue.pop() is some((routine, distance)) {
+    if distance >= best[routine] { continue }
+    best[routine] = distance
+    calls = nested_calls.get(routine) else continue
+    for call in calls {
+      rest = flow.to_return[call.returns_to] else continue
+      queue.push(flow.routine[call.target], later(rest, distance))
+    }
+  }
+
+  best
+}
