@@ -95,3 +95,18 @@ test "a call that never returns doesn't count, even with a use below it" {
   expect to_multiply("call f / delay 9 / USE / call stop / USE / f: bz r1,stop / ret / stop: halt")
     == [15, 9, 0, none, 0, 13, 11, none]
 }
+
+// A routine named slow0, which takes about 2^(depth + 3) cycles.
+fn slow_routine(depth: Int) -> Text {
+  var source = ""
+  for level in 0..depth {
+    source += "slow{level}: call slow{level + 1} / call slow{level + 1} / ret / "
+  }
+
+  source + "slow{depth}: ret"
+}
+
+test "a use that's too far ahead to count is still listed" {
+  expect to_multiply("call f / call slow0 / USE / halt / f: ret / " + slow_routine(70))[..6]
+    == [far, far, 0, none, far, far]
+}
