@@ -110,3 +110,26 @@ test "a use that's too far ahead to count is still listed" {
   expect to_multiply("call f / call slow0 / USE / halt / f: ret / " + slow_routine(70))[..6]
     == [far, far, 0, none, far, far]
 }
+
+// Around these depths, a few calls of the slow routine add up to more than can be counted.
+type Depth = Int where 50 <= it <= 60
+
+test "however slow the code is, a unit is listed exactly where it has a use ahead" (
+  seed: u32,
+  unit: Unit,
+  depth: Depth,
+) {
+  // Each instruction gets a call of the slow routine above it.
+  code = random_program(seed, :tame)
+  start = u32(2 * code.size)
+  var slowed = List<Instruction>()
+  for instruction in code {
+    slowed.extend([:call(start), instruction.retargeted(target => 2 * target)])
+  }
+
+  routine = samples.program(slow_routine(depth)).map(it => it.retargeted(target => start + target))
+  shown = listed(slowed + routine, unit)
+  for at, shortest in models.slow_distances(code, unit) {
+    expect (shown[2 * at] is not none) == (shortest < far)
+  }
+}
