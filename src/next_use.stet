@@ -7,19 +7,18 @@ import ./instructions { Instruction, Unit }
 import ./routes { Routes }
 import ./timing { Cycles, Nearest, far, later }
 
-// Returns the fewest cycles from each address to the start of a use, or `far` if none is ahead.
-pub fn distances(code: [Instruction], flow: Flow, unit: Unit) -> List<Cycles> {
+// Returns the fewest cycles from each address to the start of a use, or none if no use is ahead.
+pub fn distances(code: [Instruction], flow: Flow, unit: Unit) -> List<Cycles?> {
   graph = Routes.of(code, flow, unit)
   along_routes = graph.distances(code, it => it.needs(unit))
   after_return = after_passive_returns(code, flow, graph.is_active, along_routes)
   has_use_ahead = flow.has_use_ahead(code, unit)
   List.filled_by(code.size, at => {
-    routine = flow.routine[at]
-    if has_use_ahead[at] and not graph.is_active[routine] and flow.to_return[at] is some(run) {
-      later(run, after_return[routine])
-    } else {
-      along_routes[at]
-    }
+    if along_routes[at] < far { return some(along_routes[at]) }
+    if not has_use_ahead[at] { return none }
+    if graph.is_active[flow.routine[at]] { return some(far) }
+    run = flow.to_return[at] else panic("a passive routine has to return before a use")
+    some(later(run, after_return[flow.routine[at]]))
   })
 }
 

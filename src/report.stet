@@ -15,8 +15,7 @@ pub fn of_distances(code: [Instruction], flow: Flow) -> Text {
   assembly.listing(code, at => {
     var comment = "{at}"
     for unit in Unit.all {
-      distance = distances[Int(unit)][at]
-      if distance < far { comment.add("  {unit.name} {distance}") }
+      if distances[Int(unit)][at] is some(distance) { comment.add("  {unit.name} {distance}") }
     }
 
     comment
