@@ -88,6 +88,16 @@ for make in [routines, deep_calls, tangle]:
         doze("strip", "out.img", "-o", "stripped.img")
         assert Path("stripped.img").read_bytes() == Path("in.img").read_bytes()
 
+# The listing carries a distance down through nested routines that never use the unit.
+depth = 349_000
+nested = ["call f0", "mul r1, r1, r1", "halt"]
+for n in range(depth):
+    nested += [f"f{n}: call f{n + 1}", "delay 3", "ret"]
+assemble(nested + [f"f{depth}: ret"])
+listing = doze("list", "in.img", "--distances")
+assert listing.count("multiplier") == listing.count(";") - 1  # all but the halt
+assert listing.endswith(f"multiplier {2 + 5 * depth}\n")
+
 # A full image can be read, but has no room for a sleep. One more instruction can't be assembled.
 full = ["addi r1, r1, 1"] * (ADDRESSES - 1) + ["halt"]
 assemble(full)
