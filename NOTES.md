@@ -1,9 +1,7 @@
 # Notes
 
 ## Open questions about the spec
-- The spec gives no processor, image format or table format, so all three are invented here. The processor has no interrupts and no indirect jumps, and its units keep no data. Real firmware with any of those would need more from the pass.
-- Does the table give the break-even time? Here it's worked out from the costs, and it includes the energy of the two inserted instructions.
-- Does a `halt` end an idle stretch? Here it does, so nothing is put to sleep just before one.
+None.
 
 ## Rules that must always hold
 1. No instruction uses a unit that is asleep or still waking, on any path.
@@ -12,15 +10,23 @@
 4. The new firmware computes what the old one did.
 5. A run that reaches `halt` never takes more energy than it did before.
 6. A damaged image or table is refused, and a command that fails leaves no half-written image.
+7. `list --distances` leaves a unit off a reachable instruction's line only if no path from there uses it.
+8. No listed distance is longer than a real path to that unit's next use.
 
 ## Other rules
+- The processor, the image format and the table format are the invented ones in PROCESSOR.md. The processor has no interrupts and no indirect jumps, and its units keep no data.
+- The break-even time is worked out from the table's costs, and includes the energy of the two inserted instructions.
+- A `halt` ends an idle stretch, so nothing is put to sleep just before one.
 - Any branch is taken to go either way, so a loop counts for its shortest pass. A unit stays awake in a loop that could leave for a use at any time.
-- A routine that never uses a unit, even through its calls, counts for its shortest run, and returns only to its caller. One that does use it has to suit all its callers, so a distance through it is to whichever caller needs the unit soonest. That may be shorter than any real path, and is never longer.
+- A routine that never uses or switches a unit, even through its calls, counts for its shortest run, and returns only to its caller. One that does has to suit all its callers, so a distance through it is to whichever caller needs the unit soonest. That may be shorter than any real path, and is never longer.
 - Routines that jump into each other count as one.
+- Inside a routine that never uses a unit, the listed distance is the shortest run through its return, plus the least distance just after any call of it. Each unit has its own nearest caller. A call that nothing reaches, or that never returns, doesn't count.
+- A unit isn't listed where every path halts or loops forever without a use. But a routine that uses or switches it, or the one that starts at reset, may show a shared routine's lower bound there.
+- A distance of more than 2^60 cycles is listed as 2^60, which is 1152921504606846976.
 - No jumps are added. So all the jumps to one label have a unit in the same state, and so do all the calls of a routine that uses it.
 - A wake stalls only right after an instruction or a call that's long enough for the sleep through it to pay for the stall. A shared wake stalls for the longest that any of its units needs.
 - A unit whose leak is 0 is never put to sleep.
-- Code that nothing reaches is kept, with nothing inserted.
+- Code that nothing reaches is kept, with nothing inserted. Its lines list only the units that they use themselves, at 0.
 - `gate` refuses an image that already has a sleep or a wake, or whose result wouldn't fit the address space.
 - `gate`, `check` and `list --distances` refuse an image in which a path runs past the last instruction or returns without a call.
 - `check` is stricter than the processor. It refuses a wake of a unit that may be awake, and paths that meet with a unit in different states, unless they meet at its sleep or in a routine that leaves it alone.

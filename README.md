@@ -44,14 +44,15 @@ The exit code is 1 if an input is refused, 2 for a wrong command line or a file 
 **Only tested**
 - That the placement passes those checks, and that it's good. It's tested on cases worked by hand, on random firmware against a plain search of the paths, and on images that fill the address space.
 - That the new firmware gives the same output, and that a run that halts never takes more energy than before, stalls included.
-- The distances, stripping, the simulator and its estimate, the assembler, and reading and writing whole images and tables.
+- That `list --distances` shows every unit with a use ahead of a reachable instruction, and that no path to that use is shorter than it says. It's tested on cases worked by hand, and on random firmware against a plain search of the paths.
+- Stripping, the simulator and its estimate, the assembler, and reading and writing whole images and tables.
 
 ## The code
 
 | In src/ | |
 |-|-|
 | instructions, encoding, image, assembly, costs | the processor and its files |
-| flow, routes, timing | routines, and distances along every path |
+| flow, routes, next_use, timing | routines, and distances along every path |
 | placement, rewrite, gating | the pass |
 | rules, certificate, audit | the rules, their proved check, and the search for what it needs |
 | machine, report, main | the simulator and the commands |
