@@ -1,4 +1,5 @@
 // The processor's instructions: what each one needs, and how long it takes.
+import ./datasheet
 
 // An address has 20 bits, and counts instructions.
 pub const max_instructions = 1 << 20
@@ -19,6 +20,10 @@ pub table Unit | bit: u8 {
 pub type Units = u8 where it < 16
 
 pub fn Unit.is_in(self, units: Units) -> Bool { units & @bit != 0 }
+
+pub proof fn each_unit_has_its_own_bit(unit: Unit, other: Unit) {
+  claim unit.is_in(other.bit) == (unit == other)
+}
 
 // The operations that compute a register from two others.
 pub table Operation | mnemonic: Str | cycles: u8 | units: Units {
@@ -59,6 +64,8 @@ pub type Instruction =
 
 // An instruction takes the same time whatever its data, and whether or not it branches.
 pub fn Instruction.cycles(self) -> u32 {
+  claim result == datasheet.cycles(self)
+
   match self {
     :compute(operation, _, _, _) => operation.cycles
     :add_constant(_, _, _) | :input(_) | :output(_) | :halt | :sleep(_) => 1
@@ -69,6 +76,8 @@ pub fn Instruction.cycles(self) -> u32 {
 }
 
 pub fn Instruction.needs(self, unit: Unit) -> Bool {
+  claim result == datasheet.needs(self, unit)
+
   self is :compute(operation, _, _, _) and unit.is_in(operation.units)
 }
 

@@ -1,5 +1,6 @@
 // What it means for an image to treat a unit well. None of this runs: it's what is proved of the
 // images that certificate.stet accepts.
+import ./datasheet
 import ./instructions { Instruction, Unit }
 import ./timing { Cycles }
 
@@ -18,8 +19,8 @@ pub spec fn is_allowed(code: [Instruction], unit: Unit, limits: Limits, state: S
   if not 0 <= state.at < code.size { return false }
   is_ready = not state.is_asleep and state.since >= limits.wake_cycles
   has_paid_off = state.since > limits.break_even
+  if datasheet.needs(code[state.at], unit) { return is_ready }
   match code[state.at] {
-    :compute(operation, _, _, _) if unit.is_in(operation.units) => is_ready
     :wake(units, _) if unit.is_in(units) => state.is_asleep and has_paid_off
     :halt => not state.is_asleep or has_paid_off
     :ret => state.stack.size > 0
@@ -38,7 +39,7 @@ pub spec fn state_after(code: [Instruction], unit: Unit, limits: Limits, path: [
 
 pub spec fn step(code: [Instruction], unit: Unit, state: State, is_taken: Bool) -> State {
   if not 0 <= state.at < code.size { return state }
-  next = State { ..state, at: state.at + 1, since: state.since + code[state.at].cycles() }
+  next = State { ..state, at: state.at + 1, since: state.since + datasheet.cycles(code[state.at]) }
   match code[state.at] {
     :sleep(units) if unit.is_in(units) => State { ..next, is_asleep: true, since: 0 }
     :wake(units, stall) if unit.is_in(units) => State { ..next, is_asleep: false, since: stall }

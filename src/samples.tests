@@ -22,6 +22,17 @@ pub fn program(source: Str) -> List<Instruction> {
   assembly.assemble(source.replace(" / ", "\n")) catch e { panic("{e}") }
 }
 
+// Every kind of instruction, in the order of PROCESSOR.md's table.
+pub fn one_of_each() -> List<Instruction> {
+  operations = "add sub and or xor shl shr less mul div rem vadd vdot crc"
+  program(
+    operations.words().map(mnemonic => "{mnemonic} r1,r2,r3").join(" / ")
+      + " / at: addi r1,r2,3 / load r1,r2,3 / store r1,r2,3 / in r1 / out r1 / delay 77"
+      + " / jump at / bz r1,at / bnz r1,at / call at / ret / halt"
+      + " / sleep divider / wake checksum, 9"
+  )
+}
+
 // In a tame program, only the first two routines use units, and the second has one caller. A wild
 // one also has shared routines, recursion and jumps from one routine into another.
 pub type Shape = tame | wild
