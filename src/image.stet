@@ -34,18 +34,43 @@ Damaged is Shown {
   }
 }
 
+// The format, as PROCESSOR.md gives it.
+pub spec fn is_image_of(bytes: [u8], code: [Instruction]) -> Bool {
+  end = 8 + 4 * code.size
+  bytes.size == end + 4
+    and bytes[..4] == "DOZE"
+    and bytes.load_le32(4) == code.size
+    and bytes.load_le32(end) == crc.crc32_of(0, bytes[..end])
+    and every at in 0..code.size { bytes.load_le32(8 + 4 * at) == encoding.encode(code[at]) }
+}
+
 pub fn encode(code: [Instruction]) -> List<u8> {
   require code.size <= max_instructions
+  claim is_image_of(result, code)
 
   var bytes = copy magic.bytes
   bytes.put_le32(u32(code.size))
-  for instruction in code { bytes.put_le32(encoding.encode(instruction)) }
+  for done, instruction in code {
+    invariant bytes.size == 8 + 4 * done
+      and bytes[..4] == "DOZE"
+      and bytes.load_le32(4) == code.size
+    invariant every at in 0..done { bytes.load_le32(8 + 4 * at) == encoding.encode(code[at]) }
+
+    bytes.put_le32(encoding.encode(instruction))
+  }
+
   bytes.put_le32(crc.crc32(0, bytes))
   bytes
 }
 
 pub fn decode(bytes: [u8]) -> List<Instruction> fails Damaged {
   claim never panics
+  claim if succeeds { is_image_of(bytes, result) and instructions.is_whole(result) }
+  claim every written: List<Instruction> {
+    if is_image_of(bytes, written) and instructions.is_whole(written) {
+      succeeds and result == written
+    }
+  }
 
   if not bytes.starts_with(magic) { fail :not_an_image }
   count = Int(bytes.le32(magic.size) else fail :wrong_size)
@@ -56,10 +81,25 @@ pub fn decode(bytes: [u8]) -> List<Instruction> fails Damaged {
   var code = List<Instruction>()
   for at in 0..count {
     word = bytes.load_le32(header_bytes + at * instruction_bytes)
+    prove every written: Instruction {
+      if encoding.encode(written) == word { encoding.decode(word) == written }
+    } by {
+      encoding.decoding_undoes_encoding(written)
+    }
+
     instruction = encoding.decode(word) else fail :bad_instruction(at)
+    prove every written: List<Instruction> {
+      if is_image_of(bytes, written) { written.size == count and written[at] == instruction }
+    }
+
     if instruction.target() is some(target) and target >= count { fail :bad_target(at) }
     code.push(instruction)
   }
 
   code
+}
+
+pub proof fn an_image_reads_back(code: [Instruction]) {
+  require instructions.is_whole(code)
+  claim decode(encode(code)) == code
 }

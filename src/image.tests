@@ -3,11 +3,19 @@ const sample: List<Instruction> = [:compute(:multiply, 1, 2, 3), :branch(:zero, 
 test "the format, worked by hand" {
   expect encode([:halt])[..12] == concat(["DOZE", [1, 0, 0, 0], [0, 0, 0, 1]])
   expect encode([:halt]).size == 16
+  expect encode([:halt]).le32(12) == 0x8c9e_c708  // as zlib gives it
 }
 
-test "an image reads back" (instructions: List<Instruction>) {
-  code = sample + instructions.filter(instruction => instruction.target() is none)
+test "an image reads back" (drawn: List<Instruction>) {
+  size = u32(sample.size + drawn.size)
+  code = sample + drawn.map(it => it.retargeted(target => target % size))
   expect decode(encode(code)) == code
+}
+
+test "each kind of target may be the last address, and no later one" {
+  leading: Instruction = each(:jump(1), :branch(:zero, 2, 1), :branch(:nonzero, 2, 1), :call(1))
+  expect decode(encode([leading, :halt])) == [leading, :halt]
+  expect decode(encode([leading])) fails :bad_target(0)
 }
 
 test "any flipped bit is noticed" {

@@ -104,6 +104,13 @@ pub fn Instruction.retargeted(self, new_address: fn(Address) -> Address) -> Inst
   }
 }
 
+// Whether the code fits the address space, and each of its targets is one of its addresses.
+pub spec fn is_whole(code: [Instruction]) -> Bool {
+  code.size <= max_instructions and every instruction in code {
+    if instruction is :jump(to) | :branch(_, _, to) | :call(to) { to < code.size }
+  }
+}
+
 // Returns, for each address, whether a jump, a branch or a call leads to it.
 pub fn targets(code: [Instruction]) -> List<Bool> {
   var is_target = List.filled(code.size, false)
