@@ -4,6 +4,7 @@ import ./audit
 import ./costs { Costs }
 import ./flow { BadFlow, Flow }
 import ./instructions { Instruction, Unit }
+import ./padding
 import ./placement
 import ./rewrite { TooLarge }
 
@@ -18,6 +19,7 @@ AlreadyGated is Shown {
 pub fn gate(code: [Instruction], costs: Costs, max_stall: u16) -> List<Instruction>
     fails AlreadyGated | BadFlow | TooLarge {
   claim if succeeds { audit.keeps_rules(result, costs) }
+  claim if succeeds { padding.pads(result, code) and instructions.is_whole(result) }
   claim if succeeds { rewrite.strip(result) is some(stripped) and stripped == code }
 
   if code.find_where(it => it.is_switch()) is some(at) { fail AlreadyGated { at } }

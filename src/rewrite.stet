@@ -1,5 +1,8 @@
 // Puts sleeps and wakes into an image, and takes them out again. Targets move with their code.
+part proofs/rewrite
+
 import ./instructions { Address, Instruction, Unit, Units, max_instructions }
+import ./padding { is_added, old_address, pads }
 import ./routes { Gap }
 
 pub type Action = sleep | wake(stall: u16)
@@ -18,6 +21,10 @@ TooLarge is Shown {
 }
 
 pub fn insert(code: [Instruction], switches: [Switch]) -> List<Instruction> fails TooLarge {
+  claim if succeeds and not code.any(it => is_added(it)) {
+    pads(result, code) and instructions.is_whole(result)
+  }
+
   var above = List.filled(code.size, Merged {}), below = List.filled(code.size, Merged {})
   for switch in switches {
     match switch.gap {
@@ -28,14 +35,23 @@ pub fn insert(code: [Instruction], switches: [Switch]) -> List<Instruction> fail
 
   var output = List<Instruction>(), labels = List<Int>()
   for at, instruction in code {
+    invariant labels.size == at
+    invariant if not code.any(it => is_added(it)) { is_laid_out(output, labels, code) }
+
+    spec before = output
     above[at].write(edit output)
     labels.push(output.size)
     below[at].write(edit output)
     output.push(instruction)
+    prove if not code.any(it => is_added(it)) { is_laid_out(output, labels, code) } by {
+      one_more_is_laid_out(before, output, labels[..at], labels[at], code)
+    }
   }
 
   if output.size > max_instructions { fail TooLarge { size: output.size } }
-  output.map(instruction => instruction.retargeted(target => Address(labels[target])))
+  moved = output.map(instruction => instruction.retargeted(target => Address(labels[target])))
+  proof padding.addresses_depend_on_what_is_above(output, moved, output.size)
+  moved
 }
 
 fn Merged.add(edit self, switch: Switch) {
@@ -50,6 +66,8 @@ fn Merged.add(edit self, switch: Switch) {
 
 // The sleep comes first, so that its units are off during a stall.
 fn Merged.write(self, edit output: List<Instruction>) {
+  claim gains_only_switches(old output, output)
+
   if @sleeping != 0 { output.push(:sleep(@sleeping)) }
   if @waking != 0 { output.push(:wake(@waking, @stall)) }
 }
@@ -57,8 +75,21 @@ fn Merged.write(self, edit output: List<Instruction>) {
 // Removes every sleep and wake. A target that was one moves to the next instruction that's kept,
 // and the result is none if there's no such instruction.
 pub fn strip(code: [Instruction]) -> List<Instruction>? {
+  claim if result is some(stripped) { pads(code, stripped) and instructions.is_whole(stripped) }
+  claim if result is none {
+    any at in 0..code.size {
+      code[at] is :jump(to) | :branch(_, _, to) | :call(to)
+        and old_address(code, to) == old_address(code, code.size)
+    }
+  }
+
   var kept = List<Instruction>(), new_address = List<Address>()
-  for instruction in code {
+  for done, instruction in code {
+    invariant kept.size == old_address(code, done) <= max_instructions and new_address.size == done
+    invariant every at in 0..done { new_address[at] == old_address(code, at) <= kept.size }
+    invariant every at in 0..done { is_added(code[at]) or kept.get(new_address[at]) == code[at] }
+    invariant every each in kept { code.has(each) }
+
     new_address.push(Address(kept.size))
     if not instruction.is_switch() { kept.push(instruction) }
   }

@@ -34,6 +34,19 @@ test "stripping undoes any insertion" (
   expect strip(insert(code, switches)) == code
 }
 
+test "each kind of target moves both ways, and keeps its condition and register" {
+  plain = program("top: bz r1,end / bnz r2,top / call end / jump top / end: halt")
+  padded = program(
+    "sleep vector / top: bz r1,end / bnz r2,top / call end / jump top / end: wake vector / halt"
+  )
+  switches = [
+    Switch { gap: :above_label(0), unit: :vector, action: :sleep },
+    Switch { gap: :below_label(4), unit: :vector, action: :wake(0) },
+  ]
+  expect insert(plain, switches) == padded
+  expect strip(padded) == plain
+}
+
 test "a jump to a last sleep can't be stripped" {
   expect strip(program("jump end / end: sleep vector")) is none
   expect strip(program("halt / sleep vector")) == program("halt")
