@@ -16,10 +16,14 @@ AlreadyGated is Shown {
   }
 }
 
+// All that the pass promises of its result.
+pub spec fn is_gated(gated: [Instruction], code: [Instruction], costs: Costs) -> Bool {
+  audit.keeps_rules(gated, costs) and padding.pads(gated, code) and instructions.is_whole(gated)
+}
+
 pub fn gate(code: [Instruction], costs: Costs, max_stall: u16) -> List<Instruction>
     fails AlreadyGated | BadFlow | TooLarge {
-  claim if succeeds { audit.keeps_rules(result, costs) }
-  claim if succeeds { padding.pads(result, code) and instructions.is_whole(result) }
+  claim if succeeds { is_gated(result, code, costs) }
   claim if succeeds { rewrite.strip(result) is some(stripped) and stripped == code }
 
   if code.find_where(it => it.is_switch()) is some(at) { fail AlreadyGated { at } }

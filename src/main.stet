@@ -60,6 +60,10 @@ Running is cli.Cli { costs as "-c --costs" }
 // Each case holds the message for the user.
 type Failure = refused(Text) | unreadable(Text) | unwritable(Text)
 
+// The only way to change a file is to replace it whole, with an image.
+claim never uses files except [files.read, io.save]
+claim before io.save(_, bytes, _) { last image.encode returned encoded and bytes == encoded }
+
 fn main() -> u8 {
   command = cli.read<Command>("doze") catch e { return cli.report(e) }
   perform(command) catch failure {
@@ -85,6 +89,19 @@ fn perform(command: Command) fails Failure {
 }
 
 fn gate(path: Path, options: Gating) fails Failure {
+  // The rules hold of the bytes that are saved, for the image and the table that were read.
+  claim before io.save(out, bytes, _) {
+    out == options.out.path()
+      and (last read_image(from) returned original
+        and from == path
+        and (last read_costs(named) returned given
+          and named == options.costs.path()
+          and image.decode(bytes) returns saved
+          and gating.is_gated(saved, original, given)))
+  }
+
+  claim if succeeds { io.save returned _ }
+
   code = read_image(path)
   table = read_costs(options.costs.path())
   gated = gating.gate(code, table, options.max_stall) catch e { fail refusal(path, "{e}") }

@@ -71,6 +71,43 @@ test "whatever fails, an image is the old one or the new one" with scenarios {
   })
 }
 
+test "whatever fails, gate and strip leave the old image or the new one" with scenarios {
+  set_time_limit(120s)
+  command = each("gate square.img -c costs -o new.img", "strip square.img -o new.img")
+  with_tool(() => {
+    write_file("other.s", "halt")
+    expect run_command("asm other.s -o new.img") == CommandResult {}
+    check_all_or_nothing(command, reads: ["list new.img"])
+  })
+}
+
+test "each command refuses a damaged image or table, and leaves its output alone" with scenarios {
+  with_tool(() => {
+    var bytes = scenarios.read_file_bytes("square.img") else panic("it was assembled")
+    bytes[10] ^= 0x20  // This makes `in r1` another valid instruction.
+    write_file("bad.img", bytes)
+    write_file("short", round_table.lines()[..4].join("\n"))
+    write_file("out", "as it was")
+    for command in [
+      "gate -c costs -o out",
+      "strip -o out",
+      "list",
+      "check -c costs",
+      "run -c costs",
+    ] {
+      expect run_command("{command} bad.img")
+        == complaint(1, "bad.img: the image's checksum is wrong")
+    }
+
+    for command in ["gate -o out", "check", "run"] {
+      expect run_command("{command} square.img -c short")
+        == complaint(1, "short: there's no row for checksum")
+    }
+
+    expect read_file("out") == "as it was"
+  })
+}
+
 test "run prints the output, and then the time and energy" with scenarios {
   with_tool(() => {
     write_file("nine.s", "addi r1, r0, 3\nmul r1, r1, r1\nout r1\nhalt")
