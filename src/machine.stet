@@ -1,8 +1,12 @@
 // Runs firmware cycle by cycle, and keeps count of each unit's time asleep.
+part proofs/machine
+
 import crc
 import random
 import ./costs { Costs }
+import ./execution { Core, Status, Values }
 import ./instructions { Instruction, Operation, Register, Unit, Units }
+import ./padding
 
 const memory_words = 1 << 16
 const max_call_depth = 1 << 16
@@ -49,6 +53,20 @@ pub fn Run.saved_by(self, unit: Unit, costs: Costs) -> i128 {
   i128(sleeps.cycles) * costs.of(unit).leak - i128(sleeps.count) * costs.of(unit).wake_energy
 }
 
+// The cycles of all but the sleeps and wakes.
+pub spec fn working_cycles(run: Run) -> Int { run.cycles - run.switches - run.stall_cycles }
+
+pub spec fn status_of(ending: Ending) -> Status? {
+  match ending {
+    :halted => :halted
+    :out_of_steps => :running
+    :fault(_, :not_ready(_)) => none
+    :fault(_, :stack_full) => :stack_full
+    :fault(_, :stack_empty) => :stack_empty
+    :fault(_, :past_the_end) => :past_the_end
+  }
+}
+
 type Power = asleep(since: Int) | awake(ready_at: Int)
 
 type Machine {
@@ -64,9 +82,19 @@ type Machine {
 
 // Passes each value that the firmware outputs to `output`.
 pub fn run<E>(code: [Instruction], costs: Costs, trial: Trial, output: fn(u32) fails E) -> Run {
+  // Unless a unit isn't ready, the run is the one that execution.stet describes.
+  claim if succeeds and status_of(result.ending) is some(status) {
+    core = execution.after(code, trial.seed, trial.steps)
+    status == core.status and result.steps == core.steps and working_cycles(result) == core.cycles
+  }
+
   memory = List.filled(memory_words, u32(0))
   var machine = Machine { costs, sensor: random.new(trial.seed), memory }
   while machine.run.steps < trial.steps {
+    invariant machine.run.ending is :out_of_steps and 0 <= machine.run.steps <= trial.steps
+    invariant has_reached(code, machine, execution.after(code, trial.seed, machine.run.steps))
+
+    proof execution.an_ending_is_final(code, trial.seed, machine.run.steps + 1, trial.steps)
     if machine.step(code, output) is some(ending) {
       machine.run.ending = ending
       break
@@ -80,6 +108,10 @@ pub fn run<E>(code: [Instruction], costs: Costs, trial: Trial, output: fn(u32) f
 
 // Carries out one instruction, and returns an Ending if that was the last.
 inline fn Machine.step<E>(edit self, code: [Instruction], output: fn(u32) fails E) -> Ending? {
+  claim if succeeds {
+    is_step(code, old self, self, result) and @run.ending == old @run.ending
+  }
+
   at = @at
   instruction = code.get(at) else return :fault(at, :past_the_end)
   @at += 1
@@ -157,7 +189,9 @@ fn Machine.wake(edit self, units: Units) {
 }
 
 // Numbers are unsigned, and wrap. The vector operations work on four lanes of one byte each.
-fn compute(operation: Operation, left: u32, right: u32) -> u32 {
+pub fn compute(operation: Operation, left: u32, right: u32) -> u32 {
+  claim never panics
+
   match operation {
     :add => left +% right
     :subtract => left -% right
