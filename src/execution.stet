@@ -34,6 +34,13 @@ pub spec fn step(code: [Instruction], core: Core) -> Core {
   execute(instruction, Core { ..core, at })
 }
 
+// The value that the next step sends, if it sends one.
+pub spec fn next_output(code: [Instruction], core: Core) -> u32? {
+  if core.status is not :running { return none }
+  some(:output(from)) = code.get(past_switches(code, core.at)) else return none
+  value_of(core.values, from)
+}
+
 pub spec fn past_switches(code: [Instruction], at: Int) -> Int {
   decreases max(code.size - at, 0)
 
