@@ -6,7 +6,7 @@ import ./costs { Costs }
 import ./flow { BadFlow, Flow }
 import ./instructions { Instruction, Unit }
 import ./routes { Routes }
-import ./rules { Limits }
+import ./rules { AnyPath, Limits }
 
 pub data Breach { unit: Unit, at: Size, problem: Problem }
 
@@ -26,7 +26,9 @@ Breach is Shown {
 
 pub spec fn keeps_rules(code: [Instruction], costs: Costs) -> Bool {
   every unit: Unit {
-    every path: [Bool] { rules.keeps_rules(code, unit, limits(costs, unit), path) }
+    every path: AnyPath {
+      rules.keeps_rules(code, unit, limits(costs, unit), path.choices)
+    }
   }
 }
 

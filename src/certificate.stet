@@ -4,7 +4,7 @@
 part proofs/certificate
 
 import ./instructions { Instruction, Unit }
-import ./rules { Limits, State }
+import ./rules { AnyPath, Limits, State }
 import ./timing { Cycles }
 
 // The unit is `either` where that makes no difference: in a passive routine, or at its own sleep.
@@ -26,7 +26,7 @@ pub data Violation { at: Size, problem: Problem }
 // Returns the first instruction that breaks a rule, or that doesn't fit the facts.
 pub fn check(code: [Instruction], unit: Unit, limits: Limits, facts: [Fact?]) -> Violation? {
   claim if result is none {
-    every path: [Bool] { rules.keeps_rules(code, unit, limits, path) }
+    every path: AnyPath { rules.keeps_rules(code, unit, limits, path.choices) }
   }
 
   if facts.size != code.size or not starts_awake(facts) {
@@ -39,8 +39,8 @@ pub fn check(code: [Instruction], unit: Unit, limits: Limits, facts: [Fact?]) ->
     }
   }
 
-  prove every path: [Bool] { rules.keeps_rules(code, unit, limits, path) } by {
-    every_path_is_safe(code, unit, limits, facts, path)
+  prove every path: AnyPath { rules.keeps_rules(code, unit, limits, path.choices) } by {
+    every_path_is_safe(code, unit, limits, facts, path.choices)
   }
 
   none

@@ -3,10 +3,12 @@ part proofs/machine
 
 import crc
 import random
+import ./audit
 import ./costs { Costs }
 import ./execution { Core, Status, Values }
 import ./instructions { Instruction, Operation, Register, Unit, Units }
 import ./padding
+import ./rules { State }
 
 const memory_words = 1 << 16
 const max_call_depth = 1 << 16
@@ -88,14 +90,31 @@ pub fn run<E>(code: [Instruction], costs: Costs, trial: Trial, output: fn(u32) f
     status == core.status and result.steps == core.steps and working_cycles(result) == core.cycles
   }
 
+  // Firmware that keeps the rules never finds a unit unready, and never loses its way.
+  claim if succeeds and audit.keeps_rules(code, costs) and result.ending is :fault(_, fault) {
+    fault is :stack_full
+  }
+
+  spec var path: List<Bool> = []
   memory = List.filled(memory_words, u32(0))
   var machine = Machine { costs, sensor: random.new(trial.seed), memory }
   while machine.run.steps < trial.steps {
     invariant machine.run.ending is :out_of_steps and 0 <= machine.run.steps <= trial.steps
     invariant has_reached(code, machine, execution.after(code, trial.seed, machine.run.steps))
+    invariant machine.costs == costs
+    invariant if audit.keeps_rules(code, costs) { is_on_path(code, machine, path) }
 
     proof execution.an_ending_is_final(code, trial.seed, machine.run.steps + 1, trial.steps)
-    if machine.step(code, output) is some(ending) {
+    spec before = machine
+    outcome = machine.step(code, output)
+    proof {
+      if audit.keeps_rules(code, costs) {
+        a_step_stays_on_a_path(code, before, machine, outcome, path)
+      }
+    }
+
+    spec path = path + [takes_branch(code, before)]
+    if outcome is some(ending) {
       machine.run.ending = ending
       break
     }
@@ -110,6 +129,13 @@ pub fn run<E>(code: [Instruction], costs: Costs, trial: Trial, output: fn(u32) f
 inline fn Machine.step<E>(edit self, code: [Instruction], output: fn(u32) fails E) -> Ending? {
   claim if succeeds {
     is_step(code, old self, self, result) and @run.ending == old @run.ending
+  }
+
+  claim @costs == old @costs
+  claim if succeeds {
+    every unit: Unit {
+      every state: State { follows_rules(code, old self, self, result, unit, state) }
+    }
   }
 
   at = @at
@@ -159,6 +185,14 @@ fn Machine.address(self, base: Register, offset: i16) -> u16 {
 }
 
 fn Machine.unready(self, units: Units) -> Unit? {
+  claim if result is some(unit) {
+    unit.is_in(units) and not can_use(self, unit)
+  } else {
+    every unit: Unit {
+      if unit.is_in(units) { can_use(self, unit) }
+    }
+  }
+
   if units == 0 { return none }
   for unit in Unit.all {
     is_ready = @power[Int(unit)] is :awake(ready_at) and ready_at <= @run.cycles
@@ -170,6 +204,8 @@ fn Machine.unready(self, units: Units) -> Unit? {
 
 // A unit still leaks during the cycle of the sleep instruction.
 fn Machine.sleep(edit self, units: Units) {
+  claim every unit: Unit { follows_sleep(old self, self, unit, units) }
+
   for unit in Unit.all {
     if unit.is_in(units) and @power[Int(unit)] is :awake(_) {
       @power[Int(unit)] = :asleep(@run.cycles + 1)
@@ -180,6 +216,8 @@ fn Machine.sleep(edit self, units: Units) {
 
 // A unit leaks during the first cycle of the wake instruction, and starts to wake after it.
 fn Machine.wake(edit self, units: Units) {
+  claim every unit: Unit { follows_wake(old self, self, unit, units) }
+
   for unit in Unit.all {
     if unit.is_in(units) and @power[Int(unit)] is :asleep(since) {
       @run.sleeps[Int(unit)].cycles += @run.cycles - since

@@ -9,6 +9,9 @@ pub data Limits { wake_cycles: u16, break_even: Cycles }
 // The processor as one unit sees it. `since` counts the cycles since its last sleep or wake.
 pub spec data State { at: Int, stack: List<Int>, is_asleep: Bool, since: Int }
 
+// A claim about every list only covers those that fit in memory, and this has no such limit.
+pub spec data AnyPath { choices: List<Bool> }
+
 // A path has one item for each instruction that has run, which says whether a branch is taken.
 pub spec fn keeps_rules(code: [Instruction], unit: Unit, limits: Limits, path: [Bool]) -> Bool {
   is_allowed(code, unit, limits, state_after(code, unit, limits, path))

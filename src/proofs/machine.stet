@@ -30,3 +30,110 @@ spec fn has_reached(code: [Instruction], machine: Machine, core: Core) -> Bool {
   core_of(machine, :running) == Core { ..core, at: machine.at }
     and execution.past_switches(code, machine.at) == execution.past_switches(code, core.at)
 }
+
+spec fn takes_branch(code: [Instruction], machine: Machine) -> Bool {
+  code.get(machine.at) is some(next) and execution.is_taken(next, core_of(machine, :running).values)
+}
+
+// The machine is where the rules say, and the unit is ready no later than they say.
+spec fn agrees(machine: Machine, unit: Unit, state: State) -> Bool {
+  depth = machine.stack.size
+  state.at == machine.at
+    and state.stack.size == depth
+    and (every level in 0..depth { state.stack[level] == machine.stack[depth - 1 - level] })
+    and match machine.power[Int(unit)] {
+      :asleep(_) => state.is_asleep
+      :awake(ready_at) => not state.is_asleep
+        and ready_at - machine.run.cycles <= machine.costs.of(unit).wake_cycles - state.since
+    }
+}
+
+// An instruction that the rules allow has no fault, and leads where they say.
+spec fn follows_rules(
+  code: [Instruction],
+  before: Machine,
+  after: Machine,
+  ending: Ending?,
+  unit: Unit,
+  state: State,
+) -> Bool {
+  limits = audit.limits(before.costs, unit)
+  if not agrees(before, unit, state) or not rules.is_allowed(code, unit, limits, state) {
+    return true
+  }
+
+  match ending {
+    none => agrees(after, unit, rules.step(code, unit, state, takes_branch(code, before)))
+    some(:fault(_, :not_ready(late))) => late != unit
+    some(:fault(_, fault)) => fault is :stack_full
+    some(_) => true
+  }
+}
+
+spec fn is_on_path(code: [Instruction], machine: Machine, path: [Bool]) -> Bool {
+  every unit: Unit {
+    agrees(machine, unit, rules.state_after(code, unit, audit.limits(machine.costs, unit), path))
+  }
+}
+
+proof fn a_step_stays_on_a_path(
+  code: [Instruction],
+  before: Machine,
+  after: Machine,
+  ending: Ending?,
+  path: [Bool],
+) {
+  require audit.keeps_rules(code, before.costs),
+    is_on_path(code, before, path),
+    after.costs == before.costs
+  require every unit: Unit {
+    every state: State { follows_rules(code, before, after, ending, unit, state) }
+  }
+
+  claim if ending is none { is_on_path(code, after, path + [takes_branch(code, before)]) }
+  claim if ending is some(:fault(_, fault)) { fault is :stack_full }
+
+  prove every unit: Unit {
+    limits = audit.limits(before.costs, unit)
+    rules.keeps_rules(code, unit, limits, rules.AnyPath { choices: path }.choices)
+      and follows_rules(
+        code,
+        before,
+        after,
+        ending,
+        unit,
+        rules.state_after(code, unit, limits, path),
+      )
+  }
+}
+
+spec fn can_use(machine: Machine, unit: Unit) -> Bool {
+  machine.power[Int(unit)] is :awake(ready_at) and ready_at <= machine.run.cycles
+}
+
+spec fn is_left_alone(before: Machine, after: Machine, unit: Unit) -> Bool {
+  after.power[Int(unit)] == before.power[Int(unit)]
+    and after.run.sleeps[Int(unit)] == before.run.sleeps[Int(unit)]
+}
+
+spec fn follows_sleep(before: Machine, after: Machine, unit: Unit, units: Units) -> Bool {
+  if not unit.is_in(units) or before.power[Int(unit)] is :asleep(_) {
+    return is_left_alone(before, after, unit)
+  }
+
+  (was, now) = (before.run.sleeps[Int(unit)], after.run.sleeps[Int(unit)])
+  after.power[Int(unit)] is :asleep(since)
+    and since == before.run.cycles + 1
+    and now.count == was.count + 1
+    and now.cycles == was.cycles
+}
+
+spec fn follows_wake(before: Machine, after: Machine, unit: Unit, units: Units) -> Bool {
+  if not unit.is_in(units) { return is_left_alone(before, after, unit) }
+  :asleep(since) = before.power[Int(unit)] else return is_left_alone(before, after, unit)
+  (was, now) = (before.run.sleeps[Int(unit)], after.run.sleeps[Int(unit)])
+  after.power[Int(unit)] is :awake(ready_at)
+    and ready_at == before.run.cycles + 1 + before.costs.of(unit).wake_cycles
+    and now.count == was.count
+    and now.cycles == was.cycles + before.run.cycles - since
+}
