@@ -30,6 +30,14 @@ pub fn Costs.break_even(self, unit: Unit) -> Cycles {
   if own.leak == 0 { far } else { (own.wake_energy + 2 * @full_cycle()) / own.leak }
 }
 
+// The fewest cycles of the unit's sleep that pay for a stall.
+pub fn Costs.stall_price(self, unit: Unit, stall: u16) -> Cycles {
+  require @of(unit).leak > 0
+  claim result * @of(unit).leak >= stall * @full_cycle()
+
+  (stall * @full_cycle()).ceil_div(@of(unit).leak)
+}
+
 pub type BadTable = bad_row(line: Int, expected: Text) | repeated(line: Int, Text) | missing(Text)
 
 BadTable is Shown {

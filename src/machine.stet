@@ -1,17 +1,19 @@
 // Runs firmware cycle by cycle, and keeps count of each unit's time asleep.
-part proofs/machine
+part proofs/machine, proofs/machine_energy
 
 import crc
 import random
 import ./audit
 import ./costs { Costs }
+import ./energy { Tally }
 import ./execution { Core, Status, Values }
 import ./instructions { Instruction, Operation, Register, Unit, Units }
 import ./padding
-import ./rules { State }
+import ./rules { AnyPath, State }
 
 const memory_words = 1 << 16
 const max_call_depth = 1 << 16
+const all_units: Units = 0b1111
 
 pub data Trial {
   steps: u32,  // Sleeps and wakes aren't counted, so both images stop at one place.
@@ -95,6 +97,19 @@ pub fn run<E>(code: [Instruction], costs: Costs, trial: Trial, output: fn(u32) f
     fault is :stack_full
   }
 
+  // If it also never wastes energy, it takes no more than it would have with every unit awake.
+  claim if succeeds and audit.keeps_rules(code, costs) and energy.never_wastes(code, costs) {
+    if result.ending is :halted {
+      result.energy(costs) <= working_cycles(result) * costs.full_cycle()
+    }
+  }
+
+  // Without a sleep or a wake, each unit is always ready, and always leaks.
+  claim if succeeds and not code.any(it => padding.is_added(it)) {
+    result.ending is not :fault(_, :not_ready(_))
+      and result.energy(costs) == working_cycles(result) * costs.full_cycle()
+  }
+
   spec var path: List<Bool> = []
   memory = List.filled(memory_words, u32(0))
   var machine = Machine { costs, sensor: random.new(trial.seed), memory }
@@ -102,7 +117,11 @@ pub fn run<E>(code: [Instruction], costs: Costs, trial: Trial, output: fn(u32) f
     invariant machine.run.ending is :out_of_steps and 0 <= machine.run.steps <= trial.steps
     invariant has_reached(code, machine, execution.after(code, trial.seed, machine.run.steps))
     invariant machine.costs == costs
-    invariant if audit.keeps_rules(code, costs) { is_on_path(code, machine, path) }
+    invariant if audit.keeps_rules(code, costs) {
+      is_on_path(code, machine, path) and has_counted(code, machine, path)
+    }
+
+    invariant if not code.any(it => padding.is_added(it)) { has_never_switched(machine) }
 
     proof execution.an_ending_is_final(code, trial.seed, machine.run.steps + 1, trial.steps)
     spec before = machine
@@ -110,6 +129,9 @@ pub fn run<E>(code: [Instruction], costs: Costs, trial: Trial, output: fn(u32) f
     proof {
       if audit.keeps_rules(code, costs) {
         a_step_stays_on_a_path(code, before, machine, outcome, path)
+        if outcome is none | some(:halted) {
+          a_step_is_counted(code, before, machine, path, takes_branch(code, before))
+        }
       }
     }
 
@@ -121,7 +143,15 @@ pub fn run<E>(code: [Instruction], costs: Costs, trial: Trial, output: fn(u32) f
   }
 
   // Waking everything counts the sleeps that are still going on.
-  for unit in Unit.all { machine.wake(unit.bit) }
+  machine.wake(all_units)
+  proof {
+    if audit.keeps_rules(code, costs)
+        and energy.never_wastes(code, costs)
+        and machine.run.ending is :halted {
+      a_halted_run_is_repaid(code, machine, path)
+    }
+  }
+
   machine.run
 }
 
@@ -136,6 +166,17 @@ inline fn Machine.step<E>(edit self, code: [Instruction], output: fn(u32) fails 
     every unit: Unit {
       every state: State { follows_rules(code, old self, self, result, unit, state) }
     }
+  }
+
+  claim if succeeds and result is none | some(:halted) {
+    every unit: Unit {
+      every state: State { is_counted(code, old self, self, unit, state) }
+    }
+  }
+
+  claim if succeeds and result is some(:halted) { code.get(old @at) is some(:halt) }
+  claim if has_never_switched(old self) and energy.added_by(code.get(old @at)) == 0 {
+    has_never_switched(self) and (fails or result is not some(:fault(_, :not_ready(_))))
   }
 
   at = @at

@@ -74,7 +74,7 @@ pub fn place(
 
 // A stall at the end of an edge is worthwhile if sleeping along the edge more than pays for it.
 fn worthwhile_stall(edge: Edge, cycles: u16, costs: Costs, unit: Unit) -> Stall? {
-  price = (cycles * costs.full_cycle()).ceil_div(costs.of(unit).leak)
+  price = costs.stall_price(unit, cycles)
   if edge.link is :gap(_) and edge.cycles > price { Stall { cycles, price } } else { none }
 }
 

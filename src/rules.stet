@@ -17,6 +17,22 @@ pub spec fn keeps_rules(code: [Instruction], unit: Unit, limits: Limits, path: [
   is_allowed(code, unit, limits, state_after(code, unit, limits, path))
 }
 
+// A unit that's asleep at this address has to be this many cycles past its break-even time.
+pub data Toll { at: Size, cycles: Cycles }
+
+pub spec fn pays_tolls(
+  code: [Instruction],
+  unit: Unit,
+  limits: Limits,
+  tolls: [Toll],
+  path: [Bool],
+) -> Bool {
+  state = state_after(code, unit, limits, path)
+  every toll in tolls {
+    if toll.at == state.at and state.is_asleep { state.since > limits.break_even + toll.cycles }
+  }
+}
+
 // Whether the next instruction may run.
 pub spec fn is_allowed(code: [Instruction], unit: Unit, limits: Limits, state: State) -> Bool {
   if not 0 <= state.at < code.size { return false }

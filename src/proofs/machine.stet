@@ -95,7 +95,7 @@ proof fn a_step_stays_on_a_path(
 
   prove every unit: Unit {
     limits = audit.limits(before.costs, unit)
-    rules.keeps_rules(code, unit, limits, rules.AnyPath { choices: path }.choices)
+    rules.keeps_rules(code, unit, limits, AnyPath { choices: path }.choices)
       and follows_rules(
         code,
         before,
