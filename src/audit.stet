@@ -1,12 +1,13 @@
 // Checks a whole image against the rules, by finding a certificate for each unit. It goes by the
-// instructions alone, and knows nothing of how they were placed.
+// instructions, and takes nothing on trust from the code that placed them.
 import parallel
-import ./certificate { Exit, Fact, Power, Problem, Violation }
+import ./certificate { Exit, Fact, Margin, Power, Problem, Violation }
 import ./costs { Costs }
 import ./flow { BadFlow, Flow }
 import ./instructions { Instruction, Unit }
+import ./payment
 import ./routes { Routes }
-import ./rules { AnyPath, Limits }
+import ./rules { AnyPath, Limits, Toll }
 
 pub data Breach { unit: Unit, at: Size, problem: Problem }
 
@@ -39,23 +40,31 @@ pub fn limits(costs: Costs, unit: Unit) -> Limits {
   Limits { wake_cycles: costs.of(unit).wake_cycles, break_even: costs.break_even(unit) }
 }
 
-pub fn audit(code: [Instruction], costs: Costs) fails BadFlow | Breach {
+// If it's given the payer of each switch, this checks their tolls too.
+pub fn audit(code: [Instruction], costs: Costs, payers: [Unit?] = []) fails BadFlow | Breach {
   claim if succeeds { keeps_rules(code, costs) }
+  claim if succeeds {
+    every unit: Unit { payment.always_pays(code, costs, payers, unit) }
+  }
 
   flow = Flow.of(code)
-  certificates = parallel.map(Unit.all, unit => find_facts(code, flow, unit))
+  tolls = Unit.all.map(unit => payment.tolls(code, costs, payers, unit))
+  certificates = parallel.map(Unit.all, unit => find_facts(code, flow, unit, tolls[Int(unit)]))
   for index, unit in Unit.all {
-    if certificate.check(code, unit, limits(costs, unit), certificates[index]) is some(violation) {
+    verdict = certificate.check(code, unit, limits(costs, unit), certificates[index], tolls[index])
+    if verdict is some(violation) {
       fail Breach { unit, at: violation.at, problem: violation.problem }
     }
+
+    proof payment.tolls_are_enough(code, costs, payers, unit, tolls[index])
   }
 }
 
-fn find_facts(code: [Instruction], flow: Flow, unit: Unit) -> List<Fact?> {
+fn find_facts(code: [Instruction], flow: Flow, unit: Unit, tolls: [Toll]) -> List<Fact?> {
   graph = Routes.of(code, flow, unit)
   is_asleep = find_sleep(code, graph, unit)
   to_use = graph.distances(code, it => it.needs(unit))
-  to_waking = graph.distances(code, it => it is :halt or (it is :wake(_, _) and it.switches(unit)))
+  to_waking = sleep_margins(code, graph, unit, tolls)
   List.filled_by(code.size, at => {
     if not flow.is_reached[at] { return none }
     is_active = graph.is_active[flow.routine[at]]
@@ -70,6 +79,16 @@ fn find_facts(code: [Instruction], flow: Flow, unit: Unit) -> List<Fact?> {
 
     some(Fact { power, margin: if power is :awake { to_use[at] } else { to_waking[at] }, exit })
   })
+}
+
+// Returns the fewest cycles from each node to the end of a sleep, less any toll that's due there.
+fn sleep_margins(code: [Instruction], graph: Routes, unit: Unit, tolls: [Toll]) -> List<Margin> {
+  // Distances can't be negative, so the search adds the highest toll to all of them.
+  offset = tolls.map(toll => toll.cycles).max() else 0
+  var ends =
+    graph.goals(code, it => it is :halt or (it is :wake(_, _) and it.switches(unit)), offset)
+  for toll in tolls { ends[toll.at] = offset - toll.cycles }
+  graph.spread_back(ends).map(distance => Margin(distance - offset))
 }
 
 // Returns whether the unit is asleep at each node, by the first path that's found to it. If another

@@ -47,3 +47,23 @@ test "a switch in a routine has to suit each of its callers" {
 test "firmware that never sleeps keeps the rules" (seed: u32, shape: Shape) {
   audit(random_program(seed, shape), round_costs())
 }
+
+fn is_paid_for(source: Str) -> Bool {
+  code = shorthand(source)
+  audit(code, round_costs())  // Each of these keeps the rules, and only a toll is in question.
+  payers = code.map(it => if it.is_switch() { some(Unit.multiplier) } else { none })
+  audit(code, round_costs(), payers) catch Breach(_) { return false }
+  true
+}
+
+// Each cycle of a stall takes ten cycles of sleep to pay for.
+test "a payer's sleep has to cover its stall, on every path" {
+  expect is_paid_for("OFF / delay 151 / ON, 5 / USE / OFF / delay 101 / ON / halt")
+  expect not is_paid_for("OFF / delay 150 / ON, 5 / USE / halt")
+  expect not is_paid_for("OFF / delay 148 / bz r1,up / delay 500 / up: ON, 5 / USE / halt")
+}
+
+test "a sleep that finds its payer asleep has to be paid for too" {
+  expect is_paid_for("OFF / delay 101 / OFF / delay 101 / halt")
+  expect not is_paid_for("OFF / OFF / OFF / delay 101 / halt")
+}

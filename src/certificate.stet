@@ -4,29 +4,43 @@
 part proofs/certificate
 
 import ./instructions { Instruction, Unit }
-import ./rules { AnyPath, Limits, State }
-import ./timing { Cycles }
+import ./rules { AnyPath, Limits, State, Toll }
+import ./timing { Cycles, far }
 
 // The unit is `either` where that makes no difference: in a passive routine, or at its own sleep.
 pub type Power = awake | asleep | either
+
+// A margin is negative where a toll is more than the time that's left before it's due.
+pub type Margin = Int where -far <= it <= far
 
 // What's known about the return from the current routine.
 pub type Exit =
   | no_return
   | unchanged(Cycles)  // At least this long passes first, and the unit isn't switched.
-  | settled(is_asleep: Bool, margin: Cycles)  // Every caller is ready for this state.
+  | settled(is_asleep: Bool, margin: Margin)  // Every caller is ready for this state.
 
-// At least `margin` cycles pass before an awake unit is used, or before a sleep ends.
-pub data Fact { power: Power, margin: Cycles, exit: Exit }
+// At least `margin` cycles pass before an awake unit is used, or before a sleep ends. Any toll
+// on the way is taken off.
+pub data Fact { power: Power, margin: Margin, exit: Exit }
 
 pub type Problem = used_asleep | woken_late | short_sleep | needless_wake | paths_disagree
 
 pub data Violation { at: Size, problem: Problem }
 
 // Returns the first instruction that breaks a rule, or that doesn't fit the facts.
-pub fn check(code: [Instruction], unit: Unit, limits: Limits, facts: [Fact?]) -> Violation? {
+pub fn check(
+  code: [Instruction],
+  unit: Unit,
+  limits: Limits,
+  facts: [Fact?],
+  tolls: [Toll] = [],
+) -> Violation? {
   claim if result is none {
     every path: AnyPath { rules.keeps_rules(code, unit, limits, path.choices) }
+  }
+
+  claim if result is none {
+    every path: AnyPath { rules.pays_tolls(code, unit, limits, tolls, path.choices) }
   }
 
   if facts.size != code.size or not starts_awake(facts) {
@@ -39,15 +53,27 @@ pub fn check(code: [Instruction], unit: Unit, limits: Limits, facts: [Fact?]) ->
     }
   }
 
-  prove every path: AnyPath { rules.keeps_rules(code, unit, limits, path.choices) } by {
+  if tolls.first_where(toll => not allows_for(facts, toll)) is some(unpaid) {
+    return Violation { at: unpaid.at, problem: :short_sleep }
+  }
+
+  prove every path: AnyPath {
+    rules.keeps_rules(code, unit, limits, path.choices)
+      and rules.pays_tolls(code, unit, limits, tolls, path.choices)
+  } by {
     every_path_is_safe(code, unit, limits, facts, path.choices)
   }
 
   none
 }
 
+fn allows_for(facts: [Fact?], toll: Toll) -> Bool {
+  fact = fact_at(facts, toll.at) else return true
+  fact.margin <= -toll.cycles
+}
+
 fn starts_awake(facts: [Fact?]) -> Bool {
-  fact_at(facts, 0) is some(first) and first.power is not :asleep and first.exit is :no_return
+  fact_at(facts, 0) is some(first) and keeps_power(:awake, 0, 0, first) and first.exit is :no_return
 }
 
 fn fact_at(facts: [Fact?], at: Int) -> Fact? {
@@ -81,7 +107,7 @@ fn problem_at(
       if fact.power is not :asleep { return :needless_wake }
       next = below else return :paths_disagree
       if next.power is :awake and next.margin + stall < limits.wake_cycles { return :woken_late }
-      fact.margin == 0 and next.power is not :asleep and keeps_settled_exit(fact.exit, next.exit)
+      fact.margin <= 0 and next.power is not :asleep and keeps_settled_exit(fact.exit, next.exit)
     }
     :jump(target) => leads_to(fact, cycles, fact_at(facts, target))
     :branch(_, _, target) =>
@@ -105,7 +131,7 @@ fn leads_to(fact: Fact, cycles: Int, next: Fact?) -> Bool {
 }
 
 // The margin of an `either` is to the end of a sleep, so it doesn't matter to a unit that's awake.
-fn keeps_power(from: Power, margin: Cycles, cycles: Int, to: Fact) -> Bool {
+fn keeps_power(from: Power, margin: Margin, cycles: Int, to: Fact) -> Bool {
   if from is :awake and to.power is :either { return true }
   (to.power == from or to.power is :either) and margin - to.margin <= cycles
 }

@@ -2,11 +2,13 @@
 import parallel
 import ./audit
 import ./costs { Costs }
+import ./energy
 import ./flow { BadFlow, Flow }
 import ./instructions { Instruction, Unit }
 import ./padding
+import ./payment
 import ./placement
-import ./rewrite { TooLarge }
+import ./rewrite { Padded, TooLarge }
 
 pub data AlreadyGated { at: Size }
 
@@ -18,7 +20,11 @@ AlreadyGated is Shown {
 
 // All that the pass promises of its result.
 pub spec fn is_gated(gated: [Instruction], code: [Instruction], costs: Costs) -> Bool {
-  audit.keeps_rules(gated, costs) and padding.pads(gated, code) and instructions.is_whole(gated)
+  audit.keeps_rules(gated, costs)
+    and energy.never_wastes(gated, costs)
+    and padding.pads(gated, code)
+    and not code.any(it => padding.is_added(it))
+    and instructions.is_whole(gated)
 }
 
 pub fn gate(code: [Instruction], costs: Costs, max_stall: u16) -> List<Instruction>
@@ -29,9 +35,11 @@ pub fn gate(code: [Instruction], costs: Costs, max_stall: u16) -> List<Instructi
   if code.find_where(it => it.is_switch()) is some(at) { fail AlreadyGated { at } }
   flow = Flow.of(code)
   switches = parallel.map(Unit.all, unit => placement.place(code, flow, costs, unit, max_stall))
-  gated = rewrite.insert(code, switches.flat_map(of_unit => of_unit))
+  Padded { code: gated, payers } = rewrite.insert(code, switches.flat_map(of_unit => of_unit))
 
-  audit.audit(gated, costs) catch e { panic("the pass broke a rule: {e}") }
+  if not payment.is_assigned(gated, costs, payers) { panic("a switch has no unit to pay for it") }
+  audit.audit(gated, costs, payers) catch e { panic("the pass broke a rule: {e}") }
   if rewrite.strip(gated) != code { panic("the pass changed the original instructions") }
+  proof payment.payers_prevent_waste(gated, costs, payers)
   gated
 }

@@ -138,3 +138,14 @@ test "any image is either refused for its flow, or gated" (drawn: List<Instructi
   code = kept.map(it => it.retargeted(target => u32(Int(target) % kept.size)))
   _ = gate(code, random_costs(seed), 65535) catch BadFlow(_) { return }
 }
+
+test "the placement passes its checks on tangled code with many stalls" {
+  set_time_limit(120s)
+  var stalling = 0
+  for seed in 0..2000 {
+    gated = gate(samples.busy_program(u32(seed)), random_costs(u32(seed)), 65535)
+    if gated.any(it => it is :wake(_, stall) and stall > 0) { stalling += 1 }
+  }
+
+  expect stalling > 100
+}

@@ -4,6 +4,7 @@ import io
 import system
 import ./assembly
 import ./audit
+import ./comparison { Comparison }
 import ./costs { Costs }
 import ./flow { Flow }
 import ./gating
@@ -108,8 +109,7 @@ fn gate(path: Path, options: Gating) fails Failure {
   write_image(options.out.path(), gated, inputs: [path, options.costs.path()])
 
   trial = Trial { steps: options.steps, seed: options.seed }
-  before = machine.run(code, table, trial, _ => {})
-  after = machine.run(gated, table, trial, _ => {})
+  Comparison { before, after } = Comparison.of(code, gated, table, trial)
   print(report.of_growth(code, gated) + report.of_saving(before, after, table))
 }
 

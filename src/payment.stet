@@ -58,8 +58,9 @@ spec fn stall_at(code: [Instruction], at: Int) -> Int {
 }
 
 // Wherever the unit is the payer, its sleep so far covers itself, two instructions and the stall.
+// A unit that doesn't leak is left to `is_assigned`.
 pub spec fn always_pays(code: [Instruction], costs: Costs, payers: [Unit?], unit: Unit) -> Bool {
-  every path: AnyPath {
+  costs.of(unit).leak == 0 or every path: AnyPath {
     pays(code, costs, payers, unit, energy.state_after(code, costs, unit, path.choices))
   }
 }
@@ -86,7 +87,7 @@ pub proof fn tolls_are_enough(
     rules.pays_tolls(code, unit, audit.limits(costs, unit), due, path.choices)
   }
 
-  claim costs.of(unit).leak == 0 or always_pays(code, costs, payers, unit)
+  claim always_pays(code, costs, payers, unit)
 
   if costs.of(unit).leak > 0 {
     prove every path: AnyPath {
@@ -99,9 +100,7 @@ pub proof fn tolls_are_enough(
 
 pub proof fn payers_prevent_waste(code: [Instruction], costs: Costs, payers: [Unit?]) {
   require audit.keeps_rules(code, costs), is_assigned(code, costs, payers)
-  require every unit: Unit {
-    costs.of(unit).leak == 0 or always_pays(code, costs, payers, unit)
-  }
+  require every unit: Unit { always_pays(code, costs, payers, unit) }
 
   claim energy.never_wastes(code, costs)
 

@@ -10,7 +10,16 @@ pub type Action = sleep | wake(stall: u16)
 pub data Switch { gap: Gap, unit: Unit, action: Action }
 
 // All that happens in one gap, which takes at most two instructions however many units it covers.
-type Merged { sleeping: Units = 0, waking: Units = 0, stall: u16 = 0 }
+type Merged {
+  sleeping: Units = 0,
+  waking: Units = 0,
+  stall: u16 = 0,
+  sleep_payer: Unit? = none,
+  wake_payer: Unit? = none,  // This is the unit with the longest stall.
+}
+
+// For each sleep and wake, `payers` has the unit whose sleep should pay for it.
+pub data Padded { code: List<Instruction>, payers: List<Unit?> }
 
 pub data TooLarge { size: Int }
 
@@ -20,9 +29,9 @@ TooLarge is Shown {
   }
 }
 
-pub fn insert(code: [Instruction], switches: [Switch]) -> List<Instruction> fails TooLarge {
+pub fn insert(code: [Instruction], switches: [Switch]) -> Padded fails TooLarge {
   claim if succeeds and not code.any(it => is_added(it)) {
-    pads(result, code) and instructions.is_whole(result)
+    pads(result.code, code) and instructions.is_whole(result.code)
   }
 
   var above = List.filled(code.size, Merged {}), below = List.filled(code.size, Merged {})
@@ -33,16 +42,17 @@ pub fn insert(code: [Instruction], switches: [Switch]) -> List<Instruction> fail
     }
   }
 
-  var output = List<Instruction>(), labels = List<Int>()
+  var output = List<Instruction>(), payers = List<Unit?>(), labels = List<Int>()
   for at, instruction in code {
     invariant labels.size == at
     invariant if not code.any(it => is_added(it)) { is_laid_out(output, labels, code) }
 
     spec before = output
-    above[at].write(edit output)
+    above[at].write(edit output, edit payers)
     labels.push(output.size)
-    below[at].write(edit output)
+    below[at].write(edit output, edit payers)
     output.push(instruction)
+    payers.push(none)
     prove if not code.any(it => is_added(it)) { is_laid_out(output, labels, code) } by {
       one_more_is_laid_out(before, output, labels[..at], labels[at], code)
     }
@@ -51,25 +61,35 @@ pub fn insert(code: [Instruction], switches: [Switch]) -> List<Instruction> fail
   if output.size > max_instructions { fail TooLarge { size: output.size } }
   moved = output.map(instruction => instruction.retargeted(target => Address(labels[target])))
   proof padding.addresses_depend_on_what_is_above(output, moved, output.size)
-  moved
+  Padded { code: moved, payers }
 }
 
 fn Merged.add(edit self, switch: Switch) {
   match switch.action {
-    :sleep => @sleeping |= switch.unit.bit
+    :sleep => {
+      @sleeping |= switch.unit.bit
+      @sleep_payer = switch.unit
+    }
     :wake(stall) => {
       @waking |= switch.unit.bit
-      @stall = max(@stall, stall)
+      if stall >= @stall { (@stall, @wake_payer) = (stall, switch.unit) }
     }
   }
 }
 
 // The sleep comes first, so that its units are off during a stall.
-fn Merged.write(self, edit output: List<Instruction>) {
+fn Merged.write(self, edit output: List<Instruction>, edit payers: List<Unit?>) {
   claim gains_only_switches(old output, output)
 
-  if @sleeping != 0 { output.push(:sleep(@sleeping)) }
-  if @waking != 0 { output.push(:wake(@waking, @stall)) }
+  if @sleeping != 0 {
+    output.push(:sleep(@sleeping))
+    payers.push(@sleep_payer)
+  }
+
+  if @waking != 0 {
+    output.push(:wake(@waking, @stall))
+    payers.push(@wake_payer)
+  }
 }
 
 // Removes every sleep and wake. A target that was one moves to the next instruction that's kept,

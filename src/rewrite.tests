@@ -5,7 +5,7 @@ test "a jump passes the gap below its label, and skips the one above" {
     Switch { gap: :above_label(1), unit: :vector, action: :wake(0) },
     Switch { gap: :below_label(1), unit: :divider, action: :sleep },
   ]
-  expect insert(program("in r1 / top: out r1 / jump top"), switches)
+  expect insert(program("in r1 / top: out r1 / jump top"), switches).code
     == program("in r1 / wake vector / top: sleep divider / out r1 / jump top")
 }
 
@@ -16,8 +16,9 @@ test "units share a gap's instructions, and the longest stall" {
     Switch { gap: :above_label(0), unit: :vector, action: :wake(2) },
     Switch { gap: :above_label(0), unit: :checksum, action: :sleep },
   ]
-  expect insert([:halt], switches)
+  expect insert([:halt], switches).code
     == program("sleep divider+checksum / wake multiplier+vector, 4 / halt")
+  expect insert([:halt], switches).payers == [:checksum, :multiplier, none]
 }
 
 test "stripping undoes any insertion" (
@@ -31,7 +32,7 @@ test "stripping undoes any insertion" (
     Switch { gap: if is_above { :above_label(at) } else { :below_label(at) }, unit, action }
   })
 
-  expect strip(insert(code, switches)) == code
+  expect strip(insert(code, switches).code) == code
 }
 
 test "each kind of target moves both ways, and keeps its condition and register" {
@@ -43,7 +44,7 @@ test "each kind of target moves both ways, and keeps its condition and register"
     Switch { gap: :above_label(0), unit: :vector, action: :sleep },
     Switch { gap: :below_label(4), unit: :vector, action: :wake(0) },
   ]
-  expect insert(plain, switches) == padded
+  expect insert(plain, switches).code == padded
   expect strip(padded) == plain
 }
 
@@ -55,6 +56,6 @@ test "a jump to a last sleep can't be stripped" {
 test "the last address can be filled, but not passed" {
   switch = Switch { gap: :above_label(0), unit: :vector, action: :sleep }
   code = List.filled(max_instructions, Instruction.halt)
-  expect insert(code[1..], [switch]).size == max_instructions
+  expect insert(code[1..], [switch]).code.size == max_instructions
   expect insert(code, [switch]) fails TooLarge { size: 1_048_577 }
 }

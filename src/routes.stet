@@ -92,12 +92,29 @@ pub fn Routes.distances(
   code: [Instruction],
   is_goal: fn(Instruction) -> Bool,
 ) -> List<Cycles> {
-  var best = List<Cycles>.filled(@node_count, far), queue = Nearest()
+  @spread_back(@goals(code, is_goal, 0))
+}
+
+// Gives each goal this distance, and every other node `far`.
+pub fn Routes.goals(
+  self,
+  code: [Instruction],
+  is_goal: fn(Instruction) -> Bool,
+  distance: Cycles,
+) -> List<Cycles> {
+  var starts = List<Cycles>.filled(@node_count, far)
   for at, instruction in code {
-    if is_goal(instruction) {
-      best[at] = 0
-      queue.push(at, 0)
-    }
+    if is_goal(instruction) { starts[at] = distance }
+  }
+
+  starts
+}
+
+// Lowers each node's distance to the least that it can have by way of another node.
+pub fn Routes.spread_back(self, take starts: List<Cycles>) -> List<Cycles> {
+  var best = starts, queue = Nearest()
+  for node, distance in best {
+    if distance < far { queue.push(node, distance) }
   }
 
   while queue.pop() is some((node, distance)) {

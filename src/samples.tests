@@ -2,7 +2,7 @@
 import random
 import ./assembly
 import ./costs { Costs }
-import ./instructions { Instruction }
+import ./instructions { Instruction, Operation }
 
 // A full cycle costs 100, so the multiplier breaks even at (800 + 2 * 100) / 10 = 100 cycles.
 pub const round_table = """
@@ -97,6 +97,28 @@ pub fn tangled_program(seed: u32) -> List<Instruction> {
   }
 
   shorthand(lines.join(" / ") + " / ret")
+}
+
+// Returns tangled code that's dense in delays and uses, so that many units stall or meet at a
+// label.
+pub fn busy_program(seed: u32) -> List<Instruction> {
+  var rng = random.new(seed)
+  size = 4 + rng.below(20)
+  var code: List<Instruction> = [:call(3), :call(u32(3 + rng.below(size))), :halt]
+  for _ in 0..size {
+    target = u32(3 + rng.below(size))
+    code.push(match rng.below(16) {
+      0..=4 => :delay(u32(1 + rng.below(1 << rng.below(12))))
+      5..=8 => :compute(Operation.all[8 + rng.below(6)], 2, 1, 2)
+      9..=10 => :branch(:zero, u8(rng.below(2)), target)
+      11..=12 => :call(target)
+      13 => :ret
+      14 => :input(1)
+      else => if rng.chance(0.5) { :jump(target) } else { :halt }
+    })
+  }
+
+  code + [:ret]
 }
 
 fn pick(edit rng: random.Rng, choices: [Text]) -> Text { choices[rng.below(choices.size)] }

@@ -94,7 +94,7 @@ proof fn a_unit_stays_solvent(
   path: [Bool],
 ) {
   require audit.keeps_rules(code, costs), is_assigned(code, costs, payers)
-  require costs.of(unit).leak == 0 or always_pays(code, costs, payers, unit)
+  require always_pays(code, costs, payers, unit)
   claim is_solvent(
     costs,
     unit,
@@ -160,9 +160,7 @@ proof fn each_cycle_is_charged_once(
 
 proof fn a_path_is_repaid(code: [Instruction], costs: Costs, payers: [Unit?], path: [Bool]) {
   require audit.keeps_rules(code, costs), is_assigned(code, costs, payers)
-  require every unit: Unit {
-    costs.of(unit).leak == 0 or always_pays(code, costs, payers, unit)
-  }
+  require every unit: Unit { always_pays(code, costs, payers, unit) }
 
   require energy.next_after(code, costs, path) is some(:halt)
   claim energy.is_repaid(code, costs, path)
