@@ -35,9 +35,9 @@ spec fn state_after(code: [Instruction], unit: Unit, path: [Bool]) -> State {
 // For each address, these have a lower bound on some cycles, or none if that time never comes.
 pub data Bounds {
   is_reached: [Bool],
-  to_use: [Cycles?],        // until a use, before this routine returns
-  to_return: [Cycles?],     // until it has returned
-  after_return: [Cycles?],  // from then until a use
+  to_use: List<Cycles?>,        // until a use, before this routine returns
+  to_return: [Cycles?],         // until it has returned
+  after_return: List<Cycles?>,  // from then until a use
 }
 
 pub fn accepts(code: [Instruction], unit: Unit, listed: [Cycles?], bounds: Bounds) -> Bool {

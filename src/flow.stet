@@ -80,9 +80,12 @@ pub fn Flow.returning_calls(self, code: [Instruction]) -> List<Call> {
   calls
 }
 
-// Returns, for each address, whether a path from reset passes it and goes on to use the unit. This
-// is exact, even where routines are shared or jump into each other.
-pub fn Flow.has_use_ahead(self, code: [Instruction], unit: Unit) -> List<Bool> {
+// For each address that's reached, these say whether a path from reset passes it and goes on to use
+// a unit, either before its routine returns or after.
+pub data UsesAhead { before_return: List<Bool>, after_return: List<Bool> }
+
+// This is exact, even where routines are shared or jump into each other.
+pub fn Flow.uses_ahead(self, code: [Instruction], unit: Unit) -> UsesAhead {
   onward = successors(code, at => @continues(code[at]))
   before_return = onward.ancestors(code.map(it => it.needs(unit)))
 
@@ -91,7 +94,7 @@ pub fn Flow.has_use_ahead(self, code: [Instruction], unit: Unit) -> List<Bool> {
 
   // allow(slow-guard): the loop is over the entries, once for each search.
   after_return = onward.reached_along(entries, (_, to) => @to_return[to] is not none)
-  List.filled_by(code.size, at => @is_reached[at] and (before_return[at] or after_return[at]))
+  UsesAhead { before_return, after_return }
 }
 
 // Whether the instruction below this one can be the next of its routine to run.

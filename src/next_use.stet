@@ -2,24 +2,62 @@
 //
 // A unit's routes end at the returns of a passive routine, since the pass leaves such a routine to
 // its callers. This carries the distances on from the callers into those routines.
+import ./distance_check { Bounds }
 import ./flow { Call, Flow }
 import ./instructions { Instruction, Unit }
 import ./routes { Routes }
+import ./rules { AnyPath }
 import ./timing { Cycles, Nearest, far, later }
 
 // Returns the fewest cycles from each address to the start of a use, or none if no use is ahead.
 pub fn distances(code: [Instruction], flow: Flow, unit: Unit) -> List<Cycles?> {
+  claim every path: AnyPath {
+    distance_check.hides_no_use(code, unit, result, path.choices)
+  }
+
+  (listed, bounds) = search(code, flow, unit)
+  if not distance_check.accepts(code, unit, listed, bounds) {
+    panic("a distance is missing or too long")
+  }
+
+  listed
+}
+
+// Returns the distances, and the bounds that show that none is missing or too long.
+fn search(code: [Instruction], flow: Flow, unit: Unit) -> (List<Cycles?>, Bounds) {
   graph = Routes.of(code, flow, unit)
   along_routes = graph.distances(code, it => it.needs(unit))
   after_return = after_passive_returns(code, flow, graph.is_active, along_routes)
-  has_use_ahead = flow.has_use_ahead(code, unit)
-  List.filled_by(code.size, at => {
+  ahead = flow.uses_ahead(code, unit)
+  listed = List<Cycles?>.filled_by(code.size, at => {
     if along_routes[at] < far { return some(along_routes[at]) }
-    if not has_use_ahead[at] { return none }
+    has_use_ahead = flow.is_reached[at] and (ahead.before_return[at] or ahead.after_return[at])
+    if not has_use_ahead { return none }
     if graph.is_active[flow.routine[at]] { return some(far) }
     run = flow.to_return[at] else panic("a passive routine has to return before a use")
     some(later(run, after_return[flow.routine[at]]))
   })
+
+  to_use = List<Cycles?>.filled_by(code.size, at => if ahead.before_return[at] {
+    along_routes[at]
+  } else {
+    none
+  })
+
+  beyond = List<Cycles?>.filled_by(code.size, at => {
+    if not ahead.after_return[at] { return none }
+    routine = flow.routine[at]
+    if graph.is_active[routine] {
+      along_routes[routes.return_node(flow, at)]
+    } else {
+      after_return[routine]
+    }
+  })
+
+  (
+    listed,
+    Bounds { is_reached: flow.is_reached, to_use, to_return: flow.to_return, after_return: beyond },
+  )
 }
 
 // Returns, for each passive routine, the least distance just after any call of it. The search goes

@@ -28,6 +28,7 @@ test "each line shows every unit with a use ahead, and no path to it is shorter"
 ) {
   expect_no_use_hidden(random_program(seed, shape), unit)
   expect_no_use_hidden(tangled_program(seed), :multiplier)
+  expect_no_use_hidden(samples.busy_program(seed), unit)
 }
 
 test "each line is exact if nothing active is shared" (seed: u32, unit: Unit) {
