@@ -24,6 +24,24 @@ test "operations, worked by hand" {
   expect compute(:crc, 0, 0) == 0x2144_df1c
 }
 
+// The claims share `compute` with the simulator, so only tests can catch a slip in it.
+test "operations agree with exact arithmetic" (left: u32, right: u32) {
+  (a, b) = (i128(left), i128(right))
+  expect compute(:add, left, right) == u32.wrap(a + b)
+  expect compute(:subtract, left, right) == u32.wrap(a - b)
+  expect compute(:multiply, left, right) == u32.wrap(a * b)
+  expect compute(:less, left, right) == if a < b { 1 } else { 0 }
+
+  scale = 2.pow(Int(right) % 32)
+  expect compute(:shift_left, left, right) == u32.wrap(a * scale)
+  expect compute(:shift_right, left, right) == u32(a / scale)
+
+  (xs, ys) = (left.le_bytes(), right.le_bytes())
+  sums = compute(:vector_add, left, right).le_bytes()
+  for lane in 0..4 { expect sums[lane] == xs[lane] +% ys[lane] }
+  expect compute(:vector_dot, left, right) == [0, 1, 2, 3].sum(lane => u32(xs[lane]) * ys[lane])
+}
+
 test "loops, calls, memory and r0" {
   expect outputs("addi r1,r0,3 / top: call f / addi r1,r1,-1 / bnz r1,top / halt / f: out r1 / ret")
     == [3, 2, 1]
