@@ -32,18 +32,6 @@ spec fn are_in_step(padded: [Instruction], new: Core, was: Core) -> Bool {
     }
 }
 
-proof fn switches_keep_the_address(padded: [Instruction], from: Int) {
-  require 0 <= from <= padded.size
-
-  spec at = past_switches(padded, from)
-  claim from <= at <= padded.size and old_address(padded, at) == old_address(padded, from)
-  claim at == padded.size or not is_added(padded[at])
-
-  decreases padded.size - from
-
-  if from < padded.size and is_added(padded[from]) { switches_keep_the_address(padded, from + 1) }
-}
-
 proof fn they_fetch_alike(padded: [Instruction], original: [Instruction], from: Int) {
   require pads(padded, original), 0 <= from <= padded.size
 
@@ -57,8 +45,6 @@ proof fn they_fetch_alike(padded: [Instruction], original: [Instruction], from: 
   }
 
   claim past_switches(original, was_at) == was_at
-
-  switches_keep_the_address(padded, from)
 }
 
 proof fn a_step_keeps_them_in_step(

@@ -39,11 +39,6 @@ pub spec fn leads_to(padded: [Instruction], at: Int, target: Int) -> Bool {
   at < padded.size and old_address(padded, at) == target
 }
 
-pub proof fn addresses_keep_their_order(padded: [Instruction], at: Int, later: Int) {
-  require at <= later
-  claim old_address(padded, at) <= old_address(padded, later)
-}
-
 pub proof fn addresses_depend_on_what_is_above(one: [Instruction], other: [Instruction], end: Int) {
   require 0 <= end <= min(one.size, other.size)
   require every at in 0..end { is_added(one[at]) == is_added(other[at]) }

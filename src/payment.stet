@@ -26,8 +26,6 @@ pub fn tolls(code: [Instruction], costs: Costs, payers: [Unit?], unit: Unit) -> 
 
   var due = List<Toll>()
   for at, payer in payers {
-    invariant covers_stalls(code, costs, payers[..at], unit, due)
-
     if payer != unit { continue }
     stall: u16 = if code[at] is :wake(_, cycles) { cycles } else { 0 }
     due.push(Toll { at, cycles: costs.stall_price(unit, stall) })
@@ -92,8 +90,6 @@ pub proof fn tolls_are_enough(
   if costs.of(unit).leak > 0 {
     prove every path: AnyPath {
       pays(code, costs, payers, unit, energy.state_after(code, costs, unit, path.choices))
-    } by {
-      a_toll_is_enough(code, costs, payers, unit, due, path.choices)
     }
   }
 }

@@ -44,12 +44,6 @@ spec fn suits_callers(bounds: Bounds, after_return: Cycles?, stack: [Int]) -> Bo
         and suits_callers(bounds, beyond, stack[1..])))
 }
 
-proof fn a_lower_bound_suits_too(bounds: Bounds, lower: Cycles?, higher: Cycles?, stack: [Int]) {
-  claim if is_at_most(lower, 0, higher) and suits_callers(bounds, higher, stack) {
-    suits_callers(bounds, lower, stack)
-  }
-}
-
 proof fn callers_are_allowed_for(bounds: Bounds, after_return: Cycles?, stack: [Int], cycles: Int) {
   require suits_callers(bounds, after_return, stack), stack.size > 0
   require expects_use(bounds, stack[0], stack[1..], cycles)
@@ -72,15 +66,6 @@ proof fn a_step_still_suits(
 
   spec next = rules.step(code, unit, state, is_taken)
   claim suits(bounds, next.at, next.stack)
-
-  prove fits(code, unit, listed, bounds, state.at)
-  from = if code[state.at] is :ret and state.stack.size > 0 { next.at - 1 } else { state.at }
-  a_lower_bound_suits_too(
-    bounds,
-    bounds.after_return[next.at],
-    bounds.after_return[from],
-    next.stack,
-  )
 }
 
 proof fn every_path_suits(
@@ -126,7 +111,6 @@ proof fn a_use_is_expected_a_step_sooner(
 
   claim expects_use(bounds, state.at, state.stack, cycles + cycles_at(code, state.at))
 
-  prove fits(code, unit, listed, bounds, state.at)
   if state.stack.size > 0 and bounds.to_return[state.at] is some(run) {
     // This is the time that the step's bounds leave for after this routine's return.
     left = match code[state.at] {
@@ -186,7 +170,6 @@ proof fn a_use_is_expected_all_along(
   every_path_suits(code, unit, listed, bounds, path[..done])
   if done < path.size {
     a_use_is_expected_all_along(code, unit, listed, bounds, path, done + 1)
-    prove path[..done + 1][..done] == path[..done]
     a_use_is_expected_a_step_sooner(
       code,
       unit,
@@ -212,8 +195,6 @@ proof fn an_expected_use_is_listed(
   require is_checked(code, unit, listed, bounds), suits(bounds, state.at, state.stack)
   require expects_use(bounds, state.at, state.stack, cycles)
   claim is_within(listed, state.at, cycles)
-
-  prove fits(code, unit, listed, bounds, state.at)
 
   if not is_within(bounds.to_use, state.at, cycles) and bounds.to_return[state.at] is some(run) {
     callers_are_allowed_for(bounds, bounds.after_return[state.at], state.stack, cycles - run)

@@ -92,19 +92,6 @@ proof fn a_step_stays_on_a_path(
 
   claim if ending is none { is_on_path(code, after, path + [takes_branch(code, before)]) }
   claim if ending is some(:fault(_, fault)) { fault is :stack_full }
-
-  prove every unit: Unit {
-    limits = audit.limits(before.costs, unit)
-    rules.keeps_rules(code, unit, limits, AnyPath { choices: path }.choices)
-      and follows_rules(
-        code,
-        before,
-        after,
-        ending,
-        unit,
-        rules.state_after(code, unit, limits, path),
-      )
-  }
 }
 
 spec fn can_use(machine: Machine, unit: Unit) -> Bool {

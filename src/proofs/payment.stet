@@ -32,33 +32,6 @@ spec fn is_solvent(costs: Costs, unit: Unit, state: State, funds: Int) -> Bool {
     and funds >= state.since * own.leak - own.wake_energy - costs.full_cycle()
 }
 
-proof fn a_long_sleep_pays_off(costs: Costs, unit: Unit, cycles: Int) {
-  require costs.of(unit).leak > 0, cycles > costs.break_even(unit)
-  claim cycles * costs.of(unit).leak > costs.of(unit).wake_energy + 2 * costs.full_cycle()
-}
-
-proof fn a_toll_is_enough(
-  code: [Instruction],
-  costs: Costs,
-  payers: [Unit?],
-  unit: Unit,
-  due: [Toll],
-  path: [Bool],
-) {
-  require covers_stalls(code, costs, payers, unit, due), costs.of(unit).leak > 0
-  require rules.pays_tolls(code, unit, audit.limits(costs, unit), due, path)
-
-  spec state = energy.state_after(code, costs, unit, path)
-  claim pays(code, costs, payers, unit, state)
-
-  owed = stall_at(code, state.at) * costs.full_cycle()
-  if state.is_asleep
-      and due.first_where(it => it.at == state.at and it.cycles * costs.of(unit).leak >= owed)
-        is some(toll) {
-    a_long_sleep_pays_off(costs, unit, state.since - toll.cycles)
-  }
-}
-
 proof fn a_step_stays_solvent(
   code: [Instruction],
   costs: Costs,
@@ -105,7 +78,6 @@ proof fn a_unit_stays_solvent(
   if path.size > 0 {
     earlier = AnyPath { choices: path[..path.size - 1] }.choices
     a_unit_stays_solvent(code, costs, payers, unit, earlier)
-    prove rules.keeps_rules(code, unit, audit.limits(costs, unit), earlier)
     state = energy.state_after(code, costs, unit, earlier)
     counted = energy.tally(code, costs, unit, earlier)
     charge = charged(code, costs, payers, unit, earlier)
@@ -169,13 +141,5 @@ proof fn a_path_is_repaid(code: [Instruction], costs: Costs, payers: [Unit?], pa
   prove every unit: Unit { balance_after(code, costs, payers, unit, path) >= 0 } by {
     a_unit_stays_solvent(code, costs, payers, unit, path)
     units_share_a_place(code, costs, unit, path)
-    prove rules.keeps_rules(
-      code,
-      unit,
-      audit.limits(costs, unit),
-      AnyPath { choices: path }.choices,
-    )
-    state = energy.state_after(code, costs, unit, path)
-    if state.is_asleep { a_long_sleep_pays_off(costs, unit, state.since) }
   }
 }

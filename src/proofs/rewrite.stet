@@ -38,6 +38,5 @@ proof fn one_more_is_laid_out(
   require not is_added(code[labels.size]), gains_only_switches(before, after[..after.size - 1])
   claim is_laid_out(after, labels + [label], code)
 
-  padding.addresses_depend_on_what_is_above(before, after, before.size)
   switches_share_an_address(after, before.size, after.size - 1)
 }
