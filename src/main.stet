@@ -158,6 +158,10 @@ fn read_costs(path: Path) -> Costs fails Failure {
 }
 
 fn read_image(path: Path) -> List<Instruction> fails Failure {
+  claim if succeeds {
+    any io.read(from, _) returned contents { from == path and image.is_image_of(contents, result) }
+  }
+
   bytes = io.read(path, max_bytes: image.max_bytes) catch e { fail :unreadable(e.unquoted()) }
   image.decode(bytes) catch e { fail refusal(path, e.text()) }
 }

@@ -27,7 +27,7 @@ pub fn distances(code: [Instruction], flow: Flow, unit: Unit) -> List<Cycles?> {
 fn search(code: [Instruction], flow: Flow, unit: Unit) -> (List<Cycles?>, Bounds) {
   graph = Routes.of(code, flow, unit)
   along_routes = graph.distances(code, it => it.needs(unit))
-  after_return = after_passive_returns(code, flow, graph.is_active, along_routes)
+  after_passive = after_passive_returns(code, flow, graph.is_active, along_routes)
   ahead = flow.uses_ahead(code, unit)
   listed = List<Cycles?>.filled_by(code.size, at => {
     if along_routes[at] < far { return some(along_routes[at]) }
@@ -35,29 +35,24 @@ fn search(code: [Instruction], flow: Flow, unit: Unit) -> (List<Cycles?>, Bounds
     if not has_use_ahead { return none }
     if graph.is_active[flow.routine[at]] { return some(far) }
     run = flow.to_return[at] else panic("a passive routine has to return before a use")
-    some(later(run, after_return[flow.routine[at]]))
+    some(later(run, after_passive[flow.routine[at]]))
   })
 
-  to_use = List<Cycles?>.filled_by(code.size, at => if ahead.before_return[at] {
-    along_routes[at]
-  } else {
-    none
+  to_use = List<Cycles?>.filled_by(code.size, at => {
+    if ahead.before_return[at] { along_routes[at] } else { none }
   })
 
-  beyond = List<Cycles?>.filled_by(code.size, at => {
+  after_return = List<Cycles?>.filled_by(code.size, at => {
     if not ahead.after_return[at] { return none }
     routine = flow.routine[at]
     if graph.is_active[routine] {
       along_routes[routes.return_node(flow, at)]
     } else {
-      after_return[routine]
+      after_passive[routine]
     }
   })
 
-  (
-    listed,
-    Bounds { is_reached: flow.is_reached, to_use, to_return: flow.to_return, after_return: beyond },
-  )
+  (listed, Bounds { is_reached: flow.is_reached, to_use, to_return: flow.to_return, after_return })
 }
 
 // Returns, for each passive routine, the least distance just after any call of it. The search goes
