@@ -30,5 +30,6 @@ None.
 - `gate` refuses an image that already has a sleep or a wake, or whose result wouldn't fit the address space.
 - `gate`, `check` and `list --distances` refuse an image in which a path runs past the last instruction or returns without a call.
 - `check` is stricter than the processor. It refuses a wake of a unit that may be awake, and paths that meet with a unit in different states, unless they meet at its sleep or in a routine that leaves it alone.
+- `check` covers rules 1 and 2. It accepts a stall or a repeated sleep that costs more than it saves, which `gate` never writes.
 - The estimate is for one run, with sensor readings that are random and depend only on `--seed`. A run that's stopped just after a sleep can show a loss. If the return stack overflows, the report says so and covers the run until then.
 - An output may not be one of the command's inputs.

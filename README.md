@@ -33,19 +33,32 @@ The exit code is 1 if an input is refused, 2 for a wrong command line or a file 
 
 ## How sure it is
 
+The rules have their numbers from [NOTES.md](NOTES.md).
+
 **Proved**
-- If the audit accepts some code, then on every path, however long and however deep its calls, no instruction uses a unit that is asleep or still waking, and every sleep lasts longer than its unit's break-even time. src/rules.stet says this exactly. It takes each instruction's cycles and units from src/instructions.stet, as the definition of the processor.
-- A sleep is longer than the break-even time exactly when the leakage that it avoids is more than the energy of the switch and its two instructions.
-- Each instruction's word decodes to that instruction, and no other word does. No bytes can crash the decoder of images.
+- Leaving the sleeps and wakes out of the new firmware gives the old instructions, all of them and in order, with each target leading to the same one (rule 3). The same holds between what `strip` is given and what it returns. src/padding.stet says this without the code that inserts or strips.
+- So long as each unit is ready when it's used, the new firmware computes what the old one did (rule 4). For any seed, and after any number of the old instructions, both have the same registers, memory and next output, and have ended in the same way if they've ended. src/execution.stet defines this, and the simulator is proved to follow it. The two share their arithmetic, which is only tested.
+- If the audit accepts some code, as `check` reports, then on every path, however long and however deep its calls, no instruction uses a unit that is asleep or still waking, and every sleep lasts longer than its unit's break-even time. src/rules.stet says this exactly. In the simulator, the only fault that such code can have is a full return stack.
+- A sleep of up to 2^60 cycles is longer than the break-even time exactly when the leakage that it avoids is more than the energy of the switch and its two instructions.
+- Any code that fits the address space and has its targets inside it reads back from its image. Bytes are accepted only if they're such an image, with the right header, size, words and checksum, and no bytes can crash the decoder (rule 6). Damage that leaves all of those right can't be seen.
+- A command changes a file only by replacing it with a whole image, through the library's `io.save` (rule 6).
+- The cycles and units that the code gives each instruction equal those in src/datasheet.stet, a separate copy of PROCESSOR.md's table, which the rules use.
 
 **Checked on every call**
-- `gate` audits its result, and checks that stripping it gives back the original instructions. If either check failed, it would crash and write nothing. It's proved that the pass can't return without both.
+
+The searches aren't proved, but a check of their answers is. If a check failed, the command would crash, and save or list nothing.
+- `gate` audits its result for rules 1 and 2. It's proved that the bytes it saves read back as code that keeps those rules and rules 3 and 5, for the image and the table that it read.
+- That audit also checks that each sleep, wake and stall is paid for. It's proved that a run that halts then takes no more energy than before, on any path and as the simulator counts it (rule 5). `check` leaves this part out.
+- `list --distances` checks each unit's distances. It's proved that then every instruction on a path from reset to a use has one, and that it's no longer than the rest of that path (rules 7 and 8). This stops at the numbers, before they're printed.
+- `gate` also strips its result, and compares that with the original.
 
 **Only tested**
-- That the placement passes those checks, and that it's good. It's tested on cases worked by hand, on random firmware against a plain search of the paths, and on images that fill the address space.
-- That the new firmware gives the same output, and that a run that halts never takes more energy than before, stalls included.
-- That `list --distances` shows every unit with a use ahead of a reachable instruction, and that no path to that use is shorter than it says. It's tested on cases worked by hand, and on random firmware against a plain search of the paths.
-- Stripping, the simulator and its estimate, the assembler, and reading and writing whole images and tables.
+- That the placement and the distances pass those checks, and that they're good. A pass that added nothing, or a listing of zeros, would keep every rule. They're tested on cases worked by hand, on random firmware against a plain search of the paths, and on images that fill the address space.
+- That the cycles and units are the ones in PROCESSOR.md, by a test that reads its table, and that each opcode keeps its number.
+- The simulator's arithmetic, that it passes on the value of each `out`, and the exact cycle at which it reports a unit that isn't ready.
+- The text of the listing and of the estimate, and the assembler.
+- Reading a table, and refusing a malformed one. A table has no checksum, so a number that's wrong but in range is believed.
+- That a kill, a power cut or a failing disk leaves the old image or the new one, for `asm`, `gate` and `strip`.
 
 ## The code
 
@@ -54,5 +67,8 @@ The exit code is 1 if an input is refused, 2 for a wrong command line or a file 
 | instructions, encoding, image, assembly, costs | the processor and its files |
 | flow, routes, next_use, timing | routines, and distances along every path |
 | placement, rewrite, gating | the pass |
-| rules, certificate, audit | the rules, their proved check, and the search for what it needs |
-| machine, report, main | the simulator and the commands |
+| datasheet, rules, padding, execution, energy | what the claims mean, none of which runs |
+| certificate, payment, distance_check | the proved checks |
+| audit | the search for a certificate |
+| equivalence, proofs/ | the proof of rule 4, and other modules' lemmas |
+| machine, comparison, report, main | the simulator and the commands |
