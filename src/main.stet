@@ -79,6 +79,10 @@ fn main() -> u8 {
 }
 
 fn perform(command: Command) fails Failure {
+  // A command prints only through the call that fails if its output is lost.
+  claim never uses Console except [io.with_stdout]
+  claim never uses Stdout except [io.with_stdout]
+
   match command {
     :gate(file, options) => gate(file.path(), options)
     :asm(source, options) => assemble(source.path(), options.out.path())
