@@ -10,7 +10,7 @@ import ./flow { Flow }
 import ./gating
 import ./image
 import ./instructions { Instruction }
-import ./machine { Trial }
+import ./machine { Run, Trial }
 import ./report
 import ./rewrite
 
@@ -147,7 +147,13 @@ fn run(path: Path, options: Running) fails Failure {
   code = read_image(path)
   table = read_costs(options.costs.path())
   trial = Trial { steps: options.steps, seed: options.seed }
-  outcome = machine.run(code, table, trial, value => Console.print("{value}"))
+  var outcome = Run {}
+  io.with_stdout(add => {
+    outcome = machine.run(code, table, trial, value => add("{value}\n"))
+  }) catch e {
+    fail lost_output(e)
+  }
+
   if outcome.ending is :fault(_, _) { fail refusal(path, "the firmware {outcome.ending}") }
   io.print_error(report.of_run(outcome, table))
 }
@@ -180,9 +186,11 @@ fn write_image(out: Path, code: [Instruction], inputs: [Path]) fails Failure {
 }
 
 fn print(text: Str) fails Failure {
-  io.with_stdout(add => add(text)) catch e {
-    fail :unwritable("the output is incomplete: {e.text()}")
-  }
+  io.with_stdout(add => add(text)) catch e { fail lost_output(e) }
+}
+
+fn lost_output(cause: io.Error) -> Failure {
+  :unwritable("the output is incomplete: {cause.text()}")
 }
 
 fn refusal(path: Path, reason: Str) -> Failure { :refused("{path}: {reason}") }
