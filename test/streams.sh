@@ -14,3 +14,19 @@ do
   test $code = 3
   grep -F 'doze: the output is incomplete' complaint
 done
+
+# An image that's sent to standard output arrives with nothing else, whatever name that goes by.
+cp "$examples/watch.s" .
+for command in 'asm watch.s' 'strip watch.img' 'gate watch.img -c costs --steps 1000'; do
+  "$PROGRAM" $command -o saved.img > report
+  for name in /dev/stdout /dev/fd/1; do
+    echo "$command -o $name"
+    "$PROGRAM" $command -o $name 2> diverted | cat > piped.img
+    cmp saved.img piped.img
+    cmp report diverted
+
+    "$PROGRAM" $command -o $name 2> diverted > redirected.img
+    cmp saved.img redirected.img
+    cmp report diverted
+  done
+done
