@@ -33,3 +33,4 @@ None.
 - `check` covers rules 1 and 2. It accepts a stall or a repeated sleep that costs more than it saves, which `gate` never writes.
 - The estimate is for one run, with sensor readings that are random and depend only on `--seed`. A run that's stopped just after a sleep can show a loss. If the return stack overflows, the report says so and covers the run until then.
 - An output may not be one of the command's inputs.
+- If `gate`'s output is the same file as standard output, as with `-o /dev/stdout`, its report goes to standard error.

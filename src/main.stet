@@ -114,7 +114,10 @@ fn gate(path: Path, options: Gating) fails Failure {
 
   trial = Trial { steps: options.steps, seed: options.seed }
   Comparison { before, after } = Comparison.of(code, gated, table, trial)
-  print(report.of_growth(code, gated) + report.of_saving(before, after, table))
+  print_apart_from(
+    options.out.path(),
+    report.of_growth(code, gated) + report.of_saving(before, after, table),
+  )
 }
 
 fn assemble(source: Path, out: Path) fails Failure {
@@ -187,6 +190,12 @@ fn write_image(out: Path, code: [Instruction], inputs: [Path]) fails Failure {
 
 fn print(text: Str) fails Failure {
   io.with_stdout(add => add(text)) catch e { fail lost_output(e) }
+}
+
+// If the image went to standard output, any text after it would damage it.
+fn print_apart_from(out: Path, text: Str) fails Failure {
+  is_taken = io.is_same_file(out, "/dev/stdout") catch e { fail lost_output(e) }
+  if is_taken { io.print_error(text.trim_suffix("\n")) } else { print(text) }
 }
 
 fn lost_output(cause: io.Error) -> Failure {
