@@ -108,6 +108,16 @@ test "each command refuses a damaged image or table, and leaves its output alone
   })
 }
 
+test "an image that's too long, or a table that isn't text, is refused" with scenarios {
+  with_tool(() => {
+    var bytes = scenarios.read_file_bytes("square.img") else panic("it was assembled")
+    bytes.grow_to(image.max_bytes + 1, 0xff)
+    write_file("dump", bytes)
+    expect run_command("list dump") == complaint(1, "dump: it's too large")
+    expect run_command("check square.img -c dump") == complaint(1, "dump: it isn't UTF-8 text")
+  })
+}
+
 test "run prints the output, and then the time and energy" with scenarios {
   with_tool(() => {
     write_file("nine.s", "addi r1, r0, 3\nmul r1, r1, r1\nout r1\nhalt")
