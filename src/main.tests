@@ -118,6 +118,23 @@ test "an image that's too long, or a table that isn't text, is refused" with sce
   })
 }
 
+test "whatever byte of an input changes, it's either accepted or refused" (place: u16, value: u8)
+    with scenarios {
+  with_tool(() => {
+    for (name, command) in [
+      ("square.s", "asm changed -o out"),
+      ("square.img", "gate changed -c costs -o out"),
+      ("costs", "check square.img -c changed"),
+    ] {
+      var bytes = scenarios.read_file_bytes(name) else panic("the machine has it")
+      bytes[Int(place) % bytes.size] = value
+      write_file("changed", bytes)
+      ran = run_command(command)
+      expect ran.exit_code == if ran.stderr.starts_with("doze: changed: ") { 1 } else { 0 }
+    }
+  })
+}
+
 test "run prints the output, and then the time and energy" with scenarios {
   with_tool(() => {
     write_file("nine.s", "addi r1, r0, 3\nmul r1, r1, r1\nout r1\nhalt")
