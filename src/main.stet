@@ -162,7 +162,7 @@ fn run(path: Path, options: Running) fails Failure {
 }
 
 fn read_text(path: Path) -> Text fails Failure {
-  io.read_text(path) catch e { fail :unreadable(e.unquoted()) }
+  io.read_text(path) catch e { fail failed_read(e) }
 }
 
 fn read_costs(path: Path) -> Costs fails Failure {
@@ -175,8 +175,14 @@ fn read_image(path: Path) -> List<Instruction> fails Failure {
     any io.read(from, _) returned contents { from == path and image.is_image_of(contents, result) }
   }
 
-  bytes = io.read(path, max_bytes: image.max_bytes) catch e { fail :unreadable(e.unquoted()) }
+  bytes = io.read(path, max_bytes: image.max_bytes) catch e { fail failed_read(e) }
   image.decode(bytes) catch e { fail refusal(path, e.text()) }
+}
+
+// A file that's too large, or isn't text, could be read. It's what it holds that is wrong.
+fn failed_read(cause: io.Error) -> Failure {
+  message = cause.unquoted()
+  if cause.reason is :too_large | :not_utf8 { :refused(message) } else { :unreadable(message) }
 }
 
 fn write_image(out: Path, code: [Instruction], inputs: [Path]) fails Failure {
