@@ -34,3 +34,7 @@ test "a listing assembles to the same code" (drawn: List<Instruction>) {
   code = drawn.map(it => it.retargeted(target => Address(Int(target) % drawn.size)))
   expect assemble(listing(code, at => "{at}")) == code
 }
+
+test "a line that ends with only a carriage return is refused" {
+  expect mistake("halt\r\n; a note\rin r1\rhalt") == "line 2: a line has to end with LF or CR LF"
+}
