@@ -38,3 +38,22 @@ test "a listing assembles to the same code" (drawn: List<Instruction>) {
 test "a line that ends with only a carriage return is refused" {
   expect mistake("halt\r\n; a note\rin r1\rhalt") == "line 2: a line has to end with LF or CR LF"
 }
+
+table LineEnd | chars: Str {
+  lf          | "\n"
+  cr_lf       | "\r\n"
+  cr          | "\r"
+}
+
+test "however its lines end, no instruction is lost" (lines: List<(Bool, LineEnd)>) {
+  var source = ""
+  for (has_comment, end) in lines {
+    source.add(if has_comment { "ret ; a note{end.chars}" } else { "ret{end.chars}" })
+  }
+
+  if lines.any(line => line.1 is :cr) {
+    expect assemble(source + "halt") fails Mistake { .. }
+  } else {
+    expect assemble(source + "halt").size == lines.size + 1
+  }
+}
