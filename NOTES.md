@@ -34,3 +34,4 @@ None.
 - The estimate is for one run, with sensor readings that are random and depend only on `--seed`. A run that's stopped just after a sleep can show a loss. If the return stack overflows, the report says so and covers the run until then.
 - An output may not be one of the command's inputs.
 - If `gate`'s output is the same file as standard output, as with `-o /dev/stdout`, its report goes to standard error.
+- `asm` refuses a carriage return in the middle of a line, even in a comment.

@@ -16,6 +16,10 @@ pub fn assemble(source: Str) -> List<Instruction> fails Mistake {
   var labels = Map<Text, Int>(), statements = List<Statement>()
   for index, whole_line in source.lines() {
     line = index + 1
+    if whole_line.trim().has('\r') {
+      fail Mistake { line, message: "a line has to end with LF or CR LF" }
+    }
+
     (label, text) = split_label(whole_line.cut(';').0)
     if label is some(name) {
       if not is_label(name) {
