@@ -25,6 +25,7 @@ None.
 - A distance of more than 2^60 cycles is listed as 2^60, which is 1152921504606846976.
 - No jumps are added. So all the jumps to one label have a unit in the same state, and so do all the calls of a routine that uses it.
 - A wake stalls only right after an instruction or a call that's long enough for the sleep through it to pay for the stall. A shared wake stalls for the longest that any of its units needs.
+- The search for a unit's sleeps revises at most 2^24 distances exactly. After that it takes them to be 0, so the unit may stay awake where a sleep would have paid. Random images of nearly a million instructions need under a twentieth of that.
 - A unit whose leak is 0 is never put to sleep.
 - Code that nothing reaches is kept, with nothing inserted. Its lines list only the units that they use themselves, at 0.
 - `gate` refuses an image that already has a sleep or a wake, or whose result wouldn't fit the address space.

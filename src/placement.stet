@@ -18,6 +18,10 @@ import ./rewrite { Action, Switch }
 import ./routes { Edge, Gap, Routes }
 import ./timing { Cycles, Nearest, later }
 
+// Each wake that comes nearer revises all the code above it, which can take quadratic time. So
+// after this many revisions, any more go straight to 0. That's final, and can only cost a sleep.
+const max_revisions = 1 << 24
+
 type Planner {
   routes: Routes,
   ties: Components,     // groups of nodes that have no gap between them
@@ -37,6 +41,7 @@ type ShortSleeps {
   // none while it's more than the break-even time.
   left: List<Cycles?>,
   shortened: Nearest = Nearest(),
+  exact_revisions: Size,  // how many more times an item of `left` may fall by just what it has to
 }
 
 pub fn place(
@@ -45,11 +50,12 @@ pub fn place(
   costs: Costs,
   unit: Unit,
   max_stall: u16,
+  exact_revisions: Size = max_revisions,
 ) -> List<Switch> {
   // A unit that doesn't leak gains nothing, even from a sleep that never ends.
   if costs.of(unit).leak == 0 { return [] }
 
-  var planner = Planner(Routes.of(code, flow, unit), costs.break_even(unit))
+  var planner = Planner(Routes.of(code, flow, unit), costs.break_even(unit), exact_revisions)
   planner.to_keep_awake.push(planner.routes.reset)
   for at, instruction in code {
     if not flow.is_reached[at] { continue }
@@ -78,7 +84,7 @@ fn worthwhile_stall(edge: Edge, cycles: u16, costs: Costs, unit: Unit) -> Stall?
   if edge.link is :gap(_) and edge.cycles > price { Stall { cycles, price } } else { none }
 }
 
-fn Planner.new(take routes: Routes, break_even: Cycles) -> Planner {
+fn Planner.new(take routes: Routes, break_even: Cycles, exact_revisions: Size) -> Planner {
   ties = Graph
     .filled_by(routes.node_count, (edit tied, node) => {
       for index in routes.leaving(node) {
@@ -87,7 +93,8 @@ fn Planner.new(take routes: Routes, break_even: Cycles) -> Planner {
     })
     .connected_components()
   is_awake = List.filled(routes.node_count, false)
-  sleeps = ShortSleeps { break_even, left: List<Cycles?>.filled(routes.node_count, none) }
+  left = List<Cycles?>.filled(routes.node_count, none)
+  sleeps = ShortSleeps { break_even, left, exact_revisions }
   stalls = List.filled(routes.edges.size, Stall {})
   Planner { routes, ties, stalls, is_awake, sleeps }
 }
@@ -136,8 +143,13 @@ fn Planner.spread_back(edit self, node: u32, left: Cycles) {
 
 fn ShortSleeps.shorten(edit self, node: u32, left: Cycles) {
   if left > @break_even or (@left[node] is some(known) and known <= left) { return }
-  @left[node] = left
-  @shortened.push(node, left)
+  var bound = left
+  if @left[node] is not none {
+    if @exact_revisions > 0 { @exact_revisions -= 1 } else { bound = 0 }
+  }
+
+  @left[node] = bound
+  @shortened.push(node, bound)
 }
 
 fn Planner.switches(self, unit: Unit) -> List<Switch> {
