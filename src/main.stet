@@ -11,6 +11,7 @@ import ./gating
 import ./image
 import ./instructions { Instruction }
 import ./machine { Run, Trial }
+import ./padding
 import ./report
 import ./rewrite
 
@@ -134,6 +135,15 @@ fn list(path: Path, options: Listing) fails Failure {
 }
 
 fn check(path: Path, options: Checking) fails Failure {
+  // It only passes an image that keeps the rules, for the table that was named.
+  claim if succeeds {
+    last read_image(from) returned checked
+      and from == path
+      and (last read_costs(named) returned given
+        and named == options.costs.path()
+        and audit.keeps_rules(checked, given))
+  }
+
   code = read_image(path)
   table = read_costs(options.costs.path())
   audit.audit(code, table) catch e { fail refusal(path, "{e}") }
@@ -141,6 +151,17 @@ fn check(path: Path, options: Checking) fails Failure {
 }
 
 fn strip(path: Path, out: Path) fails Failure {
+  // The bytes that are saved hold the image that was read, less its sleeps and wakes.
+  claim before io.save(to, bytes, _) {
+    to == out
+      and (last read_image(from) returned padded
+        and from == path
+        and image.decode(bytes) returns saved
+        and padding.pads(padded, saved))
+  }
+
+  claim if succeeds { io.save returned _ }
+
   code = rewrite.strip(read_image(path))
     else fail refusal(path, "a jump leads to a sleep or a wake with no other instruction after it")
   write_image(out, code, inputs: [path])
