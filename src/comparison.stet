@@ -1,5 +1,6 @@
 // The two trial runs behind the estimate. Their claims tie the other proofs together.
 import ./costs { Costs }
+import ./energy
 import ./equivalence
 import ./gating
 import ./instructions { Instruction }
@@ -24,6 +25,11 @@ pub fn Comparison.of(
   // A run that halts never takes more energy than it did before.
   claim if result.after.ending is :halted {
     result.after.energy(costs) <= result.before.energy(costs)
+  }
+
+  // One that's stopped, however late, has lost no more than the cost of one sleep for each unit.
+  claim if result.after.ending is :out_of_steps {
+    result.after.energy(costs) <= result.before.energy(costs) + energy.outlay(costs)
   }
 
   proof equivalence.padding_changes_nothing(gated, code, trial.seed, trial.steps)

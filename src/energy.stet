@@ -7,16 +7,21 @@ import ./instructions { Instruction, Unit }
 import ./padding { is_added }
 import ./rules { AnyPath, State }
 
-// At each halt, the sleeps have saved at least what the switches and their stalls have cost.
 pub spec fn never_wastes(code: [Instruction], costs: Costs) -> Bool {
-  every path: AnyPath {
-    if next_after(code, costs, path.choices) is some(:halt) { is_repaid(code, costs, path.choices) }
-  }
+  every path: AnyPath { is_repaid(code, costs, path.choices) }
 }
 
+// At a halt, the sleeps have saved at least what the switches and their stalls have cost. Anywhere
+// else, however long the path, they're short by no more than the outlay.
 pub spec fn is_repaid(code: [Instruction], costs: Costs, path: [Bool]) -> Bool {
+  owing = if next_after(code, costs, path) is some(:halt) { 0 } else { outlay(costs) }
   added_cycles(code, costs, path) * costs.full_cycle()
-    <= Unit.all.sum(unit => saving(tally(code, costs, unit, path), costs, unit))
+    <= owing + Unit.all.sum(unit => saving(tally(code, costs, unit, path), costs, unit))
+}
+
+// What it costs to put each unit to sleep once.
+pub spec fn outlay(costs: Costs) -> Int {
+  Unit.all.sum(unit => costs.of(unit).wake_energy + costs.full_cycle())
 }
 
 pub spec data Tally { sleeps: Int, cycles_asleep: Int }

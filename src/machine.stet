@@ -97,10 +97,14 @@ pub fn run<E>(code: [Instruction], costs: Costs, trial: Trial, output: fn(u32) f
     fault is :stack_full
   }
 
-  // If it also never wastes energy, it takes no more than it would have with every unit awake.
+  // If it also never wastes energy, it takes no more than it would have with every unit awake,
+  // apart from the sleeps that a stop cuts short.
   claim if succeeds and audit.keeps_rules(code, costs) and energy.never_wastes(code, costs) {
-    if result.ending is :halted {
-      result.energy(costs) <= working_cycles(result) * costs.full_cycle()
+    loss = result.energy(costs) - working_cycles(result) * costs.full_cycle()
+    match result.ending {
+      :halted => loss <= 0
+      :out_of_steps => loss <= energy.outlay(costs)
+      :fault(_, _) => true
     }
   }
 
@@ -147,8 +151,8 @@ pub fn run<E>(code: [Instruction], costs: Costs, trial: Trial, output: fn(u32) f
   proof {
     if audit.keeps_rules(code, costs)
         and energy.never_wastes(code, costs)
-        and machine.run.ending is :halted {
-      a_halted_run_is_repaid(code, machine, path)
+        and machine.run.ending is :halted | :out_of_steps {
+      a_run_is_repaid(code, machine, path)
     }
   }
 

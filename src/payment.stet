@@ -100,11 +100,7 @@ pub proof fn payers_prevent_waste(code: [Instruction], costs: Costs, payers: [Un
 
   claim energy.never_wastes(code, costs)
 
-  prove every path: AnyPath {
-    if energy.next_after(code, costs, path.choices) is some(:halt) {
-      energy.is_repaid(code, costs, path.choices)
-    }
-  } by {
+  prove every path: AnyPath { energy.is_repaid(code, costs, path.choices) } by {
     a_path_is_repaid(code, costs, payers, path.choices)
   }
 }

@@ -48,12 +48,14 @@ proof fn a_step_is_counted(
   }
 }
 
-proof fn a_halted_run_is_repaid(code: [Instruction], machine: Machine, path: [Bool]) {
+proof fn a_run_is_repaid(code: [Instruction], machine: Machine, path: [Bool]) {
   require energy.never_wastes(code, machine.costs), has_counted(code, machine, path)
-  require energy.next_after(code, machine.costs, path) is some(:halt)
   require every unit: Unit { machine.power[Int(unit)] is :awake(_) }
-  claim machine.run.energy(machine.costs)
-    <= working_cycles(machine.run) * machine.costs.full_cycle()
+
+  spec costs = machine.costs
+  spec loss = machine.run.energy(costs) - working_cycles(machine.run) * costs.full_cycle()
+  claim loss <= energy.outlay(costs)
+  claim if energy.next_after(code, costs, path) is some(:halt) { loss <= 0 }
 
   prove energy.is_repaid(code, machine.costs, AnyPath { choices: path }.choices)
   prove every unit: Unit {

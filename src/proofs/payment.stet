@@ -134,11 +134,17 @@ proof fn a_path_is_repaid(code: [Instruction], costs: Costs, payers: [Unit?], pa
   require audit.keeps_rules(code, costs), is_assigned(code, costs, payers)
   require every unit: Unit { always_pays(code, costs, payers, unit) }
 
-  require energy.next_after(code, costs, path) is some(:halt)
   claim energy.is_repaid(code, costs, path)
 
   each_cycle_is_charged_once(code, costs, payers, path)
-  prove every unit: Unit { balance_after(code, costs, payers, unit, path) >= 0 } by {
+  prove every unit: Unit {
+    funds = balance_after(code, costs, payers, unit, path)
+    if energy.next_after(code, costs, path) is some(:halt) {
+      funds >= 0
+    } else {
+      funds + costs.of(unit).wake_energy + costs.full_cycle() >= 0
+    }
+  } by {
     a_unit_stays_solvent(code, costs, payers, unit, path)
     units_share_a_place(code, costs, unit, path)
   }
