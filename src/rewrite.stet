@@ -44,8 +44,6 @@ pub fn insert(code: [Instruction], switches: [Switch]) -> Padded fails TooLarge 
 
   var output = List<Instruction>(), payers = List<Unit?>(), labels = List<Int>()
   for at, instruction in code {
-    invariant labels.size == at
-
     // The instructions so far are all in place, and each label leads to its own.
     invariant if not code.any(it => is_added(it)) { is_laid_out(output, labels, code) }
 

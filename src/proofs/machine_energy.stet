@@ -58,6 +58,8 @@ proof fn a_run_is_repaid(code: [Instruction], machine: Machine, path: [Bool]) {
   claim if energy.next_after(code, costs, path) is some(:halt) { loss <= 0 }
 
   prove energy.is_repaid(code, machine.costs, AnyPath { choices: path }.choices)
+
+  // With no sleep still going on, the run's counts are the whole tally.
   prove every unit: Unit {
     machine.run.saved_by(unit, machine.costs)
       == energy.saving(tally_of(machine, unit), machine.costs, unit)
