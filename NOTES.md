@@ -1,7 +1,9 @@
 # Notes
 
 ## Open questions about the spec
-None.
+- Should a table have to end with a newline? Today one that's cut off inside its last number is accepted, despite rule 6. With `40000` cut to `40`, examples/costs.txt gives the checksum unit a break-even time of 91 cycles and not 136, and `gate` then breaks rule 2 for the real costs. Requiring the newline would catch that, but would change a settled format, and refuse whole tables that lack one. Only a checksum would catch a changed digit.
+- Should `check` refuse a stall that wastes energy? It accepts `sleep multiplier`, `delay 69`, `wake multiplier, 65535`, a `mul` and a `halt`, which take 900 times the energy that they would without the switches. That keeps the spec's rules. The alternative is to hold hand-written images to rule 5 too.
+- May `gate` add jumps? The spec only has it insert sleeps and wakes. So if a branch leads straight into a short idle loop, and its other arm needs a unit at once or halts, that unit stays awake in the loop for good. A jump by way of a sleep would save that energy, and `strip` would have to undo it.
 
 ## Rules that must always hold
 1. No instruction uses a unit that is asleep or still waking, on any path.
@@ -17,7 +19,7 @@ None.
 - The processor, the image format and the table format are the invented ones in PROCESSOR.md. The processor has no interrupts and no indirect jumps, and its units keep no data.
 - The break-even time is worked out from the table's costs, and includes the energy of the two inserted instructions.
 - A `halt` ends an idle stretch, so nothing is put to sleep just before one.
-- Any branch is taken to go either way, so a loop counts for its shortest pass. A unit stays awake in a loop that could leave for a use at any time.
+- Any branch is taken to go either way, so a loop counts for its shortest pass. A unit stays awake in a loop that could leave for a use at any time, unless each pass has room for a sleep and a wake.
 - A routine that never uses or switches a unit, even through its calls, counts for its shortest run, and returns only to its caller. One that does has to suit all its callers, so a distance through it is to whichever caller needs the unit soonest. That may be shorter than any real path, and is never longer.
 - Routines that jump into each other count as one.
 - Inside a routine that never uses a unit, the listed distance is the shortest run through its return, plus the least distance just after any call of it. Each unit has its own nearest caller. A call that nothing reaches, or that never returns, doesn't count.
@@ -30,9 +32,11 @@ None.
 - Code that nothing reaches is kept, with nothing inserted. Its lines list only the units that they use themselves, at 0.
 - `gate` refuses an image that already has a sleep or a wake, or whose result wouldn't fit the address space.
 - `gate`, `check` and `list --distances` refuse an image in which a path runs past the last instruction or returns without a call.
-- `check` is stricter than the processor. It refuses a wake of a unit that may be awake, and paths that meet with a unit in different states, unless they meet at its sleep or in a routine that leaves it alone.
+- `check` is stricter than the processor. It refuses a wake of a unit that may be awake, and paths that meet with a unit in different states, unless they meet at its sleep or in a routine that leaves it alone. A sleep of a unit that's already asleep has to outlast the break-even time by itself.
 - `check` covers rules 1 and 2. It accepts a stall or a repeated sleep that costs more than it saves, which `gate` never writes.
 - The estimate is for one run, with sensor readings that are random and depend only on `--seed`. A run that's stopped just after a sleep can show a loss. If the return stack overflows, the report says so and covers the run until then.
+- `--steps` and the reported number of instructions leave out sleeps and wakes.
+- `gate` saves its image before the trial run, so the new image is in place even if the report is lost.
 - An output may not be one of the command's inputs.
 - If `gate`'s output is the same file as standard output, as with `-o /dev/stdout`, its report goes to standard error.
 - `asm` refuses a carriage return in the middle of a line, even in a comment.

@@ -4,7 +4,7 @@ There are sixteen 32-bit registers, of which r0 is always zero, and 65,536 words
 
 | Instruction | Cycles | Units | What it does |
 |-|-|-|-|
-| `add`, `sub`, `and`, `or`, `xor`, `shl`, `shr`, `less` `rD, rA, rB` | 1 | | arithmetic that wraps; `less` gives 1 or 0 |
+| `add`, `sub`, `and`, `or`, `xor`, `shl`, `shr`, `less` `rD, rA, rB` | 1 | | arithmetic that wraps; a shift uses rB's low five bits; `less` gives 1 or 0 |
 | `mul rD, rA, rB` | 2 | multiplier | |
 | `div`, `rem` `rD, rA, rB` | 12 | divider | by zero, they give all ones and rA |
 | `vadd rD, rA, rB` | 1 | vector | adds four bytes to four bytes |
@@ -19,7 +19,7 @@ There are sixteen 32-bit registers, of which r0 is always zero, and 65,536 words
 | `sleep UNITS` | 1 | | switches them off, as in `sleep vector+divider` |
 | `wake UNITS` or `wake UNITS, N` | 1 + N | | starts to wake them, and then stalls for N cycles |
 
-A sleep or a wake takes effect after its first cycle, and does nothing to a unit that's already in that state. A unit is ready once its wake time has passed, and it leaks while it wakes. Nothing waits for it: using it any sooner is a fault.
+A sleep or a wake takes effect after its first cycle, and does nothing to a unit that's already in that state. A unit is ready once its wake time has passed, and it leaks during both instructions and while it wakes. Nothing waits for it: using it any sooner is a fault.
 
 ## Assembly text
 Each line has an optional `label:`, an instruction and a `; comment`. See examples/watch.s.

@@ -29,16 +29,16 @@ That writes the new image, and estimates the saving by running both images in a 
     tmp/doze run tmp/gated.img -c examples/costs.txt --steps 3000
     tmp/doze strip tmp/gated.img -o tmp/stripped.img         # the same bytes as watch.img
 
-The exit code is 1 if an input is refused, 2 for a wrong command line or a file that can't be read, and 3 if the output can't be written. Gating nearly 4 MiB of generated firmware takes about 2 seconds and 450 MB on four cores, and adds 3% to its size.
+The exit code is 1 if an input is refused, 2 for a wrong command line or a file that can't be read, and 3 if a command's output can't be written. A closed pipe ends it quietly with 141. Gating nearly 4 MiB of generated firmware takes about 2 seconds and 450 MB on four cores, and adds 3% to its size.
 
 ## How sure it is
 
 The rules have their numbers from [NOTES.md](NOTES.md).
 
 **Proved**
-- Leaving the sleeps and wakes out of the new firmware gives the old instructions, all of them and in order, with each target leading to the same one (rule 3). The same holds between what `strip` is given and what it returns. src/padding.stet says this without the code that inserts or strips.
+- Leaving the sleeps and wakes out of the new firmware gives the old instructions, all of them and in order, with each target leading to the same one (rule 3). The same holds between the image that `strip` reads and the one that it saves. src/padding.stet says this without the code that inserts or strips.
 - So long as each unit is ready when it's used, the new firmware computes what the old one did (rule 4). For any seed, and after any number of the old instructions, both have the same registers, memory and next output, and have ended in the same way if they've ended. src/execution.stet defines this, and the simulator is proved to follow it. The two share their arithmetic, which is only tested.
-- If the audit accepts some code, as `check` reports, then on every path, however long and however deep its calls, no instruction uses a unit that is asleep or still waking, and every sleep lasts longer than its unit's break-even time. src/rules.stet says this exactly. In the simulator, the only fault that such code can have is a full return stack.
+- If `check` succeeds, then for the image and the table that it read, on every path, however long and however deep its calls, no instruction uses a unit that is asleep or still waking, and no wake or halt ends a sleep within its unit's break-even time. src/rules.stet says this exactly. In the simulator, the only fault that such code can have is a full return stack.
 - A sleep of up to 2^60 cycles is longer than the break-even time exactly when the leakage that it avoids is more than the energy of the switch and its two instructions.
 - Any code that fits the address space and has its targets inside it reads back from its image. Bytes are accepted only if they're such an image, with the right header, size, words and checksum, and no bytes can crash the decoder (rule 6). Damage that leaves all of those right can't be seen.
 - A command changes a file only by replacing it with a whole image, through the library's `io.save` (rule 6).
@@ -48,12 +48,14 @@ The rules have their numbers from [NOTES.md](NOTES.md).
 
 The searches aren't proved, but a check of their answers is. If a check failed, the command would crash, and save or list nothing.
 - `gate` audits its result for rules 1 and 2. It's proved that the bytes it saves read back as code that keeps those rules and rules 3 and 5, for the image and the table that it read.
-- That audit also checks that each sleep, wake and stall is paid for. It's proved that a run that halts then takes no more energy than before, on any path and as the simulator counts it (rule 5). `check` leaves this part out.
+- That audit also checks that each sleep, wake and stall is paid for. It's proved that a run that halts then takes no more energy than before, on any path and as the simulator counts it (rule 5). One that's stopped, however late, has lost at most the cost of putting each unit to sleep once. `check` leaves this part out.
 - `list --distances` checks each unit's distances. It's proved that then every instruction on a path from reset to a use has one, and that it's no longer than the rest of that path (rules 7 and 8). This stops at the numbers, before they're printed.
 - `gate` also strips its result, and compares that with the original.
 
 **Only tested**
 - That the placement and the distances pass those checks, and that they're good. A pass that added nothing, or a listing of zeros, would keep every rule. They're tested on cases worked by hand, on random firmware against a plain search of the paths, and on images that fill the address space.
+- That `gate` keeps to `--max-stall`, and takes only seconds on the largest images, even those built to slow it down.
+- The exit codes, that an output never replaces an input, and that no report gets into an image.
 - That the cycles and units are the ones in PROCESSOR.md, by a test that reads its table, and that each opcode keeps its number.
 - The simulator's arithmetic, that it passes on the value of each `out`, and the exact cycle at which it reports a unit that isn't ready.
 - The text of the listing and of the estimate, and the assembler.
