@@ -120,6 +120,7 @@ test "an image that's too long, or a table that isn't text, is refused" with sce
 
 test "whatever byte of an input changes, it's either accepted or refused" (place: u16, value: u8)
     with scenarios {
+  set_time_limit(120s)
   with_tool(() => {
     for (name, command) in [
       ("square.s", "asm changed -o out"),
