@@ -13,7 +13,7 @@ USES = ["mul", "div", "vadd", "vdot", "crc"]
 def doze(*arguments, exit_code=0):
     done = subprocess.run([os.environ["PROGRAM"], *arguments], capture_output=True, text=True)
     assert done.returncode == exit_code, (arguments, done.returncode, done.stderr)
-    return done.stdout + done.stderr
+    return done
 
 
 def routines():
@@ -81,7 +81,7 @@ for make in [routines, deep_calls, tangle]:
     assemble(make())
     for costs in ["cheap", "dear"]:
         start = time.monotonic()
-        report = doze("gate", "in.img", "-c", costs, "-o", "out.img")
+        report = doze("gate", "in.img", "-c", costs, "-o", "out.img").stdout
         print(f"{make.__name__}, {costs}: {time.monotonic() - start:.1f} s. {report.splitlines()[0]}")
         assert costs == "dear" or not report.startswith("Added 0 sleeps")
         doze("check", "out.img", "-c", costs)
@@ -94,15 +94,15 @@ nested = ["call f0", "mul r1, r1, r1", "halt"]
 for n in range(depth):
     nested += [f"f{n}: call f{n + 1}", "delay 3", "ret"]
 assemble(nested + [f"f{depth}: ret"])
-listing = doze("list", "in.img", "--distances")
+listing = doze("list", "in.img", "--distances").stdout
 assert listing.count("multiplier") == listing.count(";") - 1  # all but the halt
 assert listing.endswith(f"multiplier {2 + 5 * depth}\n")
 
 # A full image can be read, but has no room for a sleep. One more instruction can't be assembled.
 full = ["addi r1, r1, 1"] * (ADDRESSES - 1) + ["halt"]
 assemble(full)
-assert doze("list", "in.img", "--distances").count("\n") == ADDRESSES
-assert "would need 1048577" in doze("gate", "in.img", "-c", "cheap", "-o", "no.img", exit_code=1)
+assert doze("list", "in.img", "--distances").stdout.count("\n") == ADDRESSES
+assert "would need 1048577" in doze("gate", "in.img", "-c", "cheap", "-o", "no.img", exit_code=1).stderr
 assert not Path("no.img").exists()
 Path("in.s").write_text("\n".join(full + ["halt"]))
-assert "more instructions than addresses" in doze("asm", "in.s", "-o", "no.img", exit_code=1)
+assert "more instructions than addresses" in doze("asm", "in.s", "-o", "no.img", exit_code=1).stderr
