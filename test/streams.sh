@@ -5,14 +5,21 @@ examples=$(dirname "$0")/../examples
 cp "$examples/costs.txt" costs
 "$PROGRAM" asm "$examples/watch.s" -o watch.img
 
-# Each command that prints exits with 3 if that's lost.
-for command in 'list' 'list --distances' 'check -c costs' 'gate -c costs -o new.img' 'run -c costs'
-do
+reports_lost_output() {
   code=0
-  "$PROGRAM" $command watch.img > /dev/full 2> complaint || code=$?
-  echo "$command: exit code $code"
+  "$PROGRAM" "$@" > /dev/full 2> complaint || code=$?
+  echo "$*: exit code $code"
   test $code = 3
   grep -F 'doze: the output is incomplete' complaint
+}
+
+# Each command that prints exits with 3 if that's lost, and so does each way to ask for help.
+for command in 'list' 'list --distances' 'check -c costs' 'gate -c costs -o new.img' 'run -c costs'
+do
+  reports_lost_output $command watch.img
+done
+for request in --help -h help 'help gate' 'run --help'; do
+  reports_lost_output $request
 done
 
 # An image that's sent to standard output arrives with nothing else, whatever name that goes by.
