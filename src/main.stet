@@ -66,6 +66,13 @@ type Failure = refused(Text) | unreadable(Text) | unwritable(Text)
 claim never uses files except [files.read, io.save]
 claim before io.save(_, bytes, _) { last image.encode returned encoded and bytes == encoded }
 
+// The only way to print is the call that fails if its output is lost. cli has its own way to print
+// the help, so it's never asked to.
+claim never uses Console except [io.with_stdout, cli.read, cli.report]
+claim never uses Stdout except [io.with_stdout, cli.read, cli.report]
+claim before cli.read(prints_help: prints_help) { not prints_help }
+claim before cli.report(stop) { stop.reason is not :help }
+
 fn main() -> u8 {
   command = cli.read<Command>("doze") catch e { return cli.report(e) }
   perform(command) catch failure {
@@ -80,10 +87,6 @@ fn main() -> u8 {
 }
 
 fn perform(command: Command) fails Failure {
-  // A command prints only through the call that fails if its output is lost.
-  claim never uses Console except [io.with_stdout]
-  claim never uses Stdout except [io.with_stdout]
-
   match command {
     :gate(file, options) => gate(file.path(), options)
     :asm(source, options) => assemble(source.path(), options.out.path())
