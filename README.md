@@ -29,7 +29,7 @@ That writes the new image, and estimates the saving by running both images in a 
     tmp/doze run tmp/gated.img -c examples/costs.txt --steps 3000
     tmp/doze strip tmp/gated.img -o tmp/stripped.img         # the same bytes as watch.img
 
-The exit code is 1 if an input is refused, 2 for a wrong command line or a file that can't be read, and 3 if a command's output can't be written. A closed pipe ends it quietly with 141. Gating nearly 4 MiB of generated firmware takes about 2 seconds and 450 MB on four cores, and adds 3% to its size.
+The exit code is 1 if an input is refused, 2 for a wrong command line or a file that can't be read, and 3 if a command's output or the help can't be written. A closed pipe ends it quietly with 141. Gating nearly 4 MiB of generated firmware takes about 2 seconds and 450 MB on four cores, and adds 3% to its size.
 
 ## How sure it is
 

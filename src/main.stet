@@ -74,15 +74,14 @@ claim before cli.read(prints_help: prints_help) { not prints_help }
 claim before cli.report(stop) { stop.reason is not :help }
 
 fn main() -> u8 {
-  command = cli.read<Command>("doze") catch e { return cli.report(e) }
-  perform(command) catch failure {
-    return match failure {
-      :refused(message) => complain(1, message)
-      :unreadable(message) => complain(2, message)
-      :unwritable(message) => complain(3, message)
-    }
+  command = cli.read<Command>("doze", prints_help: false) catch stop {
+    if stop.reason is not :help { return cli.report(stop) }
+    help = stop.help.map(line => "{line.unquoted()}\n").join("")
+    print(help) catch failure { return report_failure(failure) }
+    return 0
   }
 
+  perform(command) catch failure { return report_failure(failure) }
   0
 }
 
@@ -233,6 +232,14 @@ fn lost_output(cause: io.Error) -> Failure {
 }
 
 fn refusal(path: Path, reason: Str) -> Failure { :refused("{path}: {reason}") }
+
+fn report_failure(failure: Failure) -> u8 {
+  match failure {
+    :refused(message) => complain(1, message)
+    :unreadable(message) => complain(2, message)
+    :unwritable(message) => complain(3, message)
+  }
+}
 
 fn complain(exit_code: u8, message: Str) -> u8 {
   io.report(exit_code, "doze: {system.unquoted_line(message)}")

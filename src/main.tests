@@ -43,6 +43,24 @@ test "list shows what asm wrote" with scenarios {
   })
 }
 
+test "the help gives each option and its default" with scenarios {
+  request = each("gate --help", "gate -h", "help gate")
+  help = """
+    usage: doze gate [options] IMAGE
+    insert sleeps and wakes, and estimate the saving
+      -c, --costs PATH  the table of costs (required)
+      -o, --out PATH    where to write the new image (required)
+      --max-stall N     never stall for more than N cycles at a wake (65535 by default)
+      --steps N         estimate from a run of at most N instructions (10000000 by default)
+      --seed N          choose the sensor's readings for that run (1 by default)
+      -h, --help
+
+    """
+  with_tool(() => {
+    expect run_command(request) == CommandResult { stdout: help }
+  })
+}
+
 test "each kind of failure has its exit code" with scenarios {
   with_tool(() => {
     write_file("bad.s", "halt\nin r99")
