@@ -6,7 +6,7 @@ test "break-even times, worked by hand" {
 }
 
 test "rows may come in any order, among comments and blank lines" {
-  shuffled = "# costs\n\n" + round_table.lines().reversed().join("  # a note\r\n")
+  shuffled = "# costs\n\n" + round_table.lines().reversed().join("  # a note\r\n") + "\r\n"
   expect parse(shuffled) == round_costs()
   expect parse(shuffled).of(:divider) == UnitCosts { leak: 10, wake_cycles: 8, wake_energy: 1800 }
 }
@@ -14,9 +14,8 @@ test "rows may come in any order, among comments and blank lines" {
 test "a table needs each row once, with numbers in range" {
   expect parse("") fails :missing("multiplier")
   expect parse(round_table.replace("core 60", "")) fails :missing("core")
-  expect parse(round_table + "\ncore 1") fails :repeated(6, "core")
-  expect parse(round_table + "\nvector 1 1 1") fails :repeated(6, "vector")
-  expect parse(
-    each("radio 1 2 3", "vector 1 2", "core -1", "core 4294967296", "vector 1 65536 1")
-  ) fails :bad_row(1, _)
+  expect parse(round_table + "core 1\n") fails :repeated(6, "core")
+  expect parse(round_table + "vector 1 1 1\n") fails :repeated(6, "vector")
+  row = each("radio 1 2 3", "vector 1 2", "core -1", "core 4294967296", "vector 1 65536 1")
+  expect parse("{row}\n") fails :bad_row(1, _)
 }

@@ -11,6 +11,15 @@ const square = """
   halt
   """
 
+const watch_table = """
+  core 30000
+  multiplier 2500 6 90000
+  divider 1800 10 120000
+  vector 6000 16 600000
+  checksum 900 4 40000
+
+  """
+
 // Runs a test's commands on a machine that has a table of costs, square.s, and its image in
 // square.img.
 fn with_tool(scene: fn()) {
@@ -104,7 +113,7 @@ test "each command refuses a damaged image or table, and leaves its output alone
     var bytes = scenarios.read_file_bytes("square.img") else panic("it was assembled")
     bytes[10] ^= 0x20  // This makes `in r1` another valid instruction.
     write_file("bad.img", bytes)
-    write_file("short", round_table.lines()[..4].join("\n"))
+    write_file("short", round_table.lines()[..4].join("\n") + "\n")
     write_file("out", "as it was")
     for command in [
       "gate -c costs -o out",
@@ -129,7 +138,8 @@ test "each command refuses a damaged image or table, and leaves its output alone
 test "an image that's too long, or a table that isn't text, is refused" with scenarios {
   with_tool(() => {
     var bytes = scenarios.read_file_bytes("square.img") else panic("it was assembled")
-    bytes.grow_to(image.max_bytes + 1, 0xff)
+    bytes.grow_to(image.max_bytes, 0xff)
+    bytes.push('\n')
     write_file("dump", bytes)
     expect run_command("list dump") == complaint(1, "dump: it's too large")
     expect run_command("check square.img -c dump") == complaint(1, "dump: it isn't UTF-8 text")
@@ -260,14 +270,7 @@ test "list goes by each unit's nearest caller, while gate suits each caller" wit
 
       """
 
-    table = """
-      core 30000
-      multiplier 2500 6 90000
-      divider 1800 10 120000
-      vector 6000 16 600000
-      checksum 900 4 40000
-      """
-    write_file("costs.txt", table)
+    write_file("costs.txt", watch_table)
     expect run_command("gate a.img -c costs.txt -o g.img").stdout == """
       Added 2 sleeps and 2 wakes: 16 bytes, or 44.44% more code.
       In a trial run, the firmware halted after 11 instructions.
@@ -363,7 +366,7 @@ test "gate refuses firmware that can lose its way, and won't replace the table" 
 
 test "a trial of no steps, or with nothing to save, still gives a report" with scenarios {
   with_tool(() => {
-    write_file("free", "core 0\nmultiplier 0 0 0\ndivider 0 0 0\nvector 0 0 0\nchecksum 0 0 0")
+    write_file("free", "core 0\nmultiplier 0 0 0\ndivider 0 0 0\nvector 0 0 0\nchecksum 0 0 0\n")
     for options in ["-c free", "-c costs --steps 0"] {
       expect run_command("gate square.img {options} -o new.img").stdout.ends_with("0 fJ (0.00%)\n")
     }

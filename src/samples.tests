@@ -11,6 +11,7 @@ pub const round_table = """
   divider 10 8 1800
   vector 20 3 800
   checksum 0 2 10
+
   """
 
 pub fn round_costs() -> Costs {

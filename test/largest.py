@@ -72,7 +72,7 @@ def assemble(lines):
 
 def write_costs(name, wake_energy):
     rows = [f"{unit} 2000 12 {wake_energy}" for unit in ["multiplier", "divider", "vector", "checksum"]]
-    Path(name).write_text("\n".join(["core 30000"] + rows))
+    Path(name).write_text("\n".join(["core 30000"] + rows) + "\n")
 
 
 write_costs("cheap", 100_000)
