@@ -135,6 +135,20 @@ test "each command refuses a damaged image or table, and leaves its output alone
   })
 }
 
+const cut_off = "the table doesn't end with a newline, so it may have been cut off"
+
+test "a table that's cut off in or just after its last number is refused" with scenarios {
+  lost = each("000\n", "\n")
+  with_tool(() => {
+    write_file("cut.txt", watch_table.trim_suffix(lost))
+    for command in ["gate -o new.img", "check", "run"] {
+      expect run_command("{command} square.img -c cut.txt") == complaint(1, "cut.txt: {cut_off}")
+    }
+
+    expect scenarios.read_file_bytes("new.img") is none
+  })
+}
+
 test "an image that's too long, or a table that isn't text, is refused" with scenarios {
   with_tool(() => {
     var bytes = scenarios.read_file_bytes("square.img") else panic("it was assembled")
