@@ -1,4 +1,4 @@
-import ./samples { round_costs, round_table }
+import ./samples { round_costs, round_table, written }
 
 test "break-even times, worked by hand" {
   expect round_costs().full_cycle() == 100
@@ -18,4 +18,16 @@ test "a table needs each row once, with numbers in range" {
   expect parse(round_table + "vector 1 1 1\n") fails :repeated(6, "vector")
   row = each("radio 1 2 3", "vector 1 2", "core -1", "core 4294967296", "vector 1 65536 1")
   expect parse("{row}\n") fails :bad_row(1, _)
+}
+
+test "a table that's cut at any byte is refused, or has the same costs" (
+  table: Costs,
+  layout: u32,
+) {
+  whole = written(table, layout)
+  for size in 0..=whole.size {
+    part = whole.bytes[..size].utf8() else continue
+    given = parse(part) catch _ { continue }
+    expect given == table
+  }
 }

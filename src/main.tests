@@ -149,6 +149,21 @@ test "a table that's cut off in or just after its last number is refused" with s
   })
 }
 
+test "a table with no final newline is said to be cut off, whatever it ends in" with scenarios {
+  with_tool(() => {
+    last_line = " # µJ\r\n"
+    for size in 1..last_line.size {
+      write_file("cut.txt", concat([watch_table, last_line.bytes[..size]]))
+      expect run_command("check square.img -c cut.txt") == complaint(1, "cut.txt: {cut_off}")
+    }
+
+    write_file("whole.txt", watch_table + last_line)
+    expect run_command("check square.img -c whole.txt").exit_code == 0
+    write_file("empty.txt", "")
+    expect run_command("check square.img -c empty.txt") == complaint(1, "empty.txt: {cut_off}")
+  })
+}
+
 test "an image that's too long, or a table that isn't text, is refused" with scenarios {
   with_tool(() => {
     var bytes = scenarios.read_file_bytes("square.img") else panic("it was assembled")

@@ -2,7 +2,7 @@
 import random
 import ./assembly
 import ./costs { Costs }
-import ./instructions { Instruction, Operation }
+import ./instructions { Instruction, Operation, Unit }
 
 // A full cycle costs 100, so the multiplier breaks even at (800 + 2 * 100) / 10 = 100 cycles.
 pub const round_table = """
@@ -171,4 +171,22 @@ pub fn random_costs(seed: u32) -> Costs {
   }
 
   table
+}
+
+// Writes a table in one of the many layouts that the format allows.
+pub fn written(table: Costs, layout: u32) -> Text {
+  var rng = random.new(layout), lines: List<Text> = ["", "", "core {table.core}"]
+  for index, own in table.units {
+    lines.push("{Unit.all[index].name} {own.leak} {own.wake_cycles} {own.wake_energy}")
+  }
+
+  rng.shuffle(edit lines)
+  var text = pick(edit rng, ["", "\u{feff}"])
+  for line in lines {
+    text.add(line.replace(" ", pick(edit rng, [" ", "\t", "   "])))
+    text.add(pick(edit rng, ["", "", " ", "#1", "  # under 5 µJ"]))
+    text.add(pick(edit rng, ["\n", "\r\n"]))
+  }
+
+  text
 }
