@@ -1,7 +1,6 @@
 # Notes
 
 ## Open questions about the spec
-- Should a table have to end with a newline? Today one that's cut off inside its last number is accepted, despite rule 6. With `40000` cut to `40`, examples/costs.txt gives the checksum unit a break-even time of 91 cycles and not 136, and `gate` then breaks rule 2 for the real costs. Requiring the newline would catch that, but would change a settled format, and refuse whole tables that lack one. Only a checksum would catch a changed digit.
 - Should `check` refuse a stall that wastes energy? It accepts `sleep multiplier`, `delay 69`, `wake multiplier, 65535`, a `mul` and a `halt`, which take 900 times the energy that they would without the switches. That keeps the spec's rules. The alternative is to hold hand-written images to rule 5 too.
 - May `gate` add jumps? The spec only has it insert sleeps and wakes. So if a branch leads straight into a short idle loop, and its other arm needs a unit at once or halts, that unit stays awake in the loop for good. A jump by way of a sleep would save that energy, and `strip` would have to undo it.
 
@@ -11,7 +10,7 @@
 3. Removing the inserted instructions gives back the original instruction sequence.
 4. The new firmware computes what the old one did.
 5. A run that reaches `halt` never takes more energy than it did before.
-6. A damaged image or table is refused, and a command that fails leaves no half-written image.
+6. A damaged image or table is refused, and a command that fails leaves no half-written image. A good table that's cut off at any byte is either refused, or gives the same costs as the whole one. But a table has no checksum, so a changed digit can't be seen.
 7. `list --distances` leaves a unit off a reachable instruction's line only if no path from there uses it.
 8. No listed distance is longer than a real path to that unit's next use.
 

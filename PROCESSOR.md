@@ -22,13 +22,15 @@ There are sixteen 32-bit registers, of which r0 is always zero, and 65,536 words
 A sleep or a wake takes effect after its first cycle, and does nothing to a unit that's already in that state. A unit is ready once its wake time has passed, and it leaks during both instructions and while it wakes. Nothing waits for it: using it any sooner is a fault.
 
 ## Assembly text
-Each line has an optional `label:`, an instruction and a `; comment`. See examples/watch.s.
+Each line has an optional `label:`, an instruction and a `; comment`. The last line needs no newline. See examples/watch.s.
 
 ## Images
 An image is a series of little-endian 32-bit words: the letters `DOZE`, the number of instructions, the instructions, and the CRC-32 of all that. src/encoding.stet gives each instruction's bits.
 
 ## The table of costs
 See examples/costs.txt. The row for `core` has the energy of a cycle, apart from the units. Each unit's row has its leak per cycle, its wake time in cycles, and the energy of one sleep and wake. Energies are whole femtojoules up to 4294967295, and a wake time is at most 65535. All five rows are needed.
+
+A table has to end with a newline (LF or CR LF), whatever its last line holds, even a comment. One that doesn't is refused, since it may have been cut off.
 
 A *full cycle* costs the core's energy and all four leaks. A unit's break-even time is
 

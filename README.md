@@ -29,6 +29,8 @@ That writes the new image, and estimates the saving by running both images in a 
     tmp/doze run tmp/gated.img -c examples/costs.txt --steps 3000
     tmp/doze strip tmp/gated.img -o tmp/stripped.img         # the same bytes as watch.img
 
+A table that doesn't end with a newline is refused, since it may have been cut off. It has no checksum, so a changed digit can't be seen: a number that's wrong but in range is believed.
+
 The exit code is 1 if an input is refused, 2 for a wrong command line or a file that can't be read, and 3 if a command's output or the help can't be written. A closed pipe ends it quietly with 141. Gating nearly 4 MiB of generated firmware takes about 2 seconds and 450 MB on four cores, and adds 3% to its size.
 
 ## How sure it is
@@ -59,7 +61,7 @@ The searches aren't proved, but a check of their answers is. If a check failed, 
 - That the cycles and units are the ones in PROCESSOR.md, by a test that reads its table, and that each opcode keeps its number.
 - The simulator's arithmetic, that it passes on the value of each `out`, and the exact cycle at which it reports a unit that isn't ready.
 - The text of the listing and of the estimate, and the assembler.
-- Reading a table, and refusing a malformed one. A table has no checksum, so a number that's wrong but in range is believed.
+- Reading a table, and refusing one that's malformed or cut off.
 - That a kill, a power cut or a failing disk leaves the old image or the new one, for `asm`, `gate` and `strip`.
 
 ## The code

@@ -38,11 +38,18 @@ pub fn Costs.stall_price(self, unit: Unit, stall: u16) -> Cycles {
   (stall * @full_cycle()).ceil_div(@of(unit).leak)
 }
 
-pub type BadTable = bad_row(line: Int, expected: Text) | repeated(line: Int, Text) | missing(Text)
+pub type BadTable =
+  | cut_off
+  | not_utf8
+  | bad_row(line: Int, expected: Text)
+  | repeated(line: Int, Text)
+  | missing(Text)
 
 BadTable is Shown {
   fn text(self) -> Text {
     match self {
+      :cut_off => "the table doesn't end with a newline, so it may have been cut off"
+      :not_utf8 => "it isn't UTF-8 text"
       :bad_row(line, expected) => "line {line}: expected {expected}"
       :repeated(line, name) => "line {line}: there's already a row for {name}"
       :missing(name) => "there's no row for {name}"
@@ -50,7 +57,11 @@ BadTable is Shown {
   }
 }
 
-pub fn parse(text: Str) -> Costs fails BadTable {
+pub fn parse(bytes: [u8]) -> Costs fails BadTable {
+  // This comes first, since a cut may fall in the middle of a character.
+  if not bytes.ends_with("\n") { fail :cut_off }
+  text = bytes.utf8() else fail :not_utf8
+
   var core: u32? = none, rows = Map<Unit, UnitCosts>()
   for index, whole_line in text.lines() {
     line = index + 1

@@ -12,7 +12,8 @@ test "rows may come in any order, among comments and blank lines" {
 }
 
 test "a table needs each row once, with numbers in range" {
-  expect parse("") fails :missing("multiplier")
+  expect parse("") fails :cut_off
+  expect parse("\n") fails :missing("multiplier")
   expect parse(round_table.replace("core 60", "")) fails :missing("core")
   expect parse(round_table + "core 1\n") fails :repeated(6, "core")
   expect parse(round_table + "vector 1 1 1\n") fails :repeated(6, "vector")
@@ -26,8 +27,7 @@ test "a table that's cut at any byte is refused, or has the same costs" (
 ) {
   whole = written(table, layout)
   for size in 0..=whole.size {
-    part = whole.bytes[..size].utf8() else continue
-    given = parse(part) catch _ { continue }
+    given = parse(whole.bytes[..size]) catch _ { continue }
     expect given == table
   }
 }

@@ -124,7 +124,7 @@ fn gate(path: Path, options: Gating) fails Failure {
 }
 
 fn assemble(source: Path, out: Path) fails Failure {
-  text = read_text(source)
+  text = io.read_text(source) catch e { fail failed_read(e) }
   code = assembly.assemble(text) catch e { fail refusal(source, e.text()) }
   write_image(out, code, inputs: [source])
 }
@@ -184,13 +184,9 @@ fn run(path: Path, options: Running) fails Failure {
   io.print_error(report.of_run(outcome, table))
 }
 
-fn read_text(path: Path) -> Text fails Failure {
-  io.read_text(path) catch e { fail failed_read(e) }
-}
-
 fn read_costs(path: Path) -> Costs fails Failure {
-  text = read_text(path)
-  costs.parse(text) catch e { fail refusal(path, e.text()) }
+  bytes = io.read(path) catch e { fail failed_read(e) }
+  costs.parse(bytes) catch e { fail refusal(path, e.text()) }
 }
 
 fn read_image(path: Path) -> List<Instruction> fails Failure {

@@ -213,6 +213,7 @@ test "run reports a fault and a bad table" with scenarios {
     expect run_command("asm bad.s -o bad.img") == CommandResult {}
     expect run_command("run bad.img -c costs")
       == complaint(1, "bad.img: the firmware used the divider unit before it was ready, at 1")
+    write_file("square.s", "{square}\n")
     expect run_command("run square.img -c square.s")
       == complaint(1, "square.s: line 1: expected core and one number, or a unit and three")
   })
