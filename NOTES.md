@@ -1,8 +1,7 @@
 # Notes
 
 ## Open questions about the spec
-- Should `check` refuse a stall that wastes energy? It accepts `sleep multiplier`, `delay 69`, `wake multiplier, 65535`, a `mul` and a `halt`, which take 900 times the energy that they would without the switches. That keeps the spec's rules. The alternative is to hold hand-written images to rule 5 too.
-- May `gate` add jumps? The spec only has it insert sleeps and wakes. So if a branch leads straight into a short idle loop, and its other arm needs a unit at once or halts, that unit stays awake in the loop for good. A jump by way of a sleep would save that energy, and `strip` would have to undo it.
+None.
 
 ## Rules that must always hold
 1. No instruction uses a unit that is asleep or still waking, on any path.
@@ -24,7 +23,7 @@
 - Inside a routine that never uses a unit, the listed distance is the shortest run through its return, plus the least distance just after any call of it. Each unit has its own nearest caller. A call that nothing reaches, or that never returns, doesn't count.
 - A unit isn't listed where every path halts or loops forever without a use. But a routine that uses or switches it, or the one that starts at reset, may show a shared routine's lower bound there.
 - A distance of more than 2^60 cycles is listed as 2^60, which is 1152921504606846976.
-- No jumps are added. So all the jumps to one label have a unit in the same state, and so do all the calls of a routine that uses it.
+- `gate` adds only sleeps and wakes, and no jumps. So all the jumps to one label have a unit in the same state, and so do all the calls of a routine that uses it. A unit may stay awake for good in an idle loop that a branch leads straight into.
 - A wake stalls only right after an instruction or a call that's long enough for the sleep through it to pay for the stall. A shared wake stalls for the longest that any of its units needs.
 - The search for a unit's sleeps revises at most 2^24 distances exactly. After that it takes them to be 0, so the unit may stay awake where a sleep would have paid. Random images of nearly a million instructions need under a twentieth of that.
 - A unit whose leak is 0 is never put to sleep.
@@ -32,7 +31,7 @@
 - `gate` refuses an image that already has a sleep or a wake, or whose result wouldn't fit the address space.
 - `gate`, `check` and `list --distances` refuse an image in which a path runs past the last instruction or returns without a call.
 - `check` is stricter than the processor. It refuses a wake of a unit that may be awake, and paths that meet with a unit in different states, unless they meet at its sleep or in a routine that leaves it alone. A sleep of a unit that's already asleep has to outlast the break-even time by itself.
-- `check` covers rules 1 and 2. It accepts a stall or a repeated sleep that costs more than it saves, which `gate` never writes.
+- `check` covers rules 1 and 2 alone. It accepts a stall or a repeated sleep that costs more than it saves, which `gate` never writes.
 - The estimate is for one run, with sensor readings that are random and depend only on `--seed`. A run that's stopped just after a sleep can show a loss. If the return stack overflows, the report says so and covers the run until then.
 - `--steps` and the reported number of instructions leave out sleeps and wakes.
 - `gate` saves its image before the trial run, so the new image is in place even if the report is lost.
