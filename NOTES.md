@@ -12,6 +12,7 @@ None.
 6. A damaged image or table is refused, and a command that fails leaves no half-written image. A good table that's cut off at any byte is either refused, or gives the same costs as the whole one. But a table has no checksum, so a changed digit can't be seen.
 7. `list --distances` leaves a unit off a reachable instruction's line only if no path from there uses it.
 8. No listed distance is longer than a real path to that unit's next use.
+9. Each number in an accepted table is used exactly as it's written.
 
 ## Other rules
 - The processor, the image format and the table format are the invented ones in PROCESSOR.md. The processor has no interrupts and no indirect jumps, and its units keep no data.

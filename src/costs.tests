@@ -31,3 +31,23 @@ test "a table that's cut at any byte is refused, or has the same costs" (
     expect given == table
   }
 }
+
+test "a table reads back as it was written" (table: Costs, layout: u32) {
+  expect parse(written(table, layout)) == table
+}
+
+test "the largest numbers are accepted, and one that's out of range is refused in any column" {
+  most = UnitCosts { leak: 4294967295, wake_cycles: 65535, wake_energy: 4294967295 }
+  largest = Costs { core: 4294967295, units: [most; 4] }
+  expect parse(written(largest, 0)) == largest
+
+  numbers = each("4294967296 0 0", "0 65536 0", "0 0 4294967296", "-1 0 0", "0 -1 0", "0 0 -1")
+  expect parse(round_table.replace("20 3 800", numbers)) fails :bad_row(4, _)
+}
+
+test "a number isn't rounded, or read only in part" {
+  number = each("2.5", "4e4", "40k", "40,000", "40 000", "0x10", "18446744073709551621")
+  numbers = each("N 3 800", "20 N 800", "20 3 N").replace("N", number)
+  expect parse(round_table.replace("20 3 800", numbers)) fails :bad_row(4, _)
+  expect parse(round_table.replace("60", number)) fails :bad_row(1, _)
+}

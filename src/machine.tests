@@ -72,6 +72,14 @@ test "energy, worked by hand" {
   expect run_source("sleep vector / delay 9 / halt").energy(round_costs()) == 1100 + 800 - 200
 }
 
+test "a run's energy is exact for any table" (table: Costs, unit: Unit) {
+  own = table.units[Int(unit)]
+  nap = program("sleep {unit.name} / delay 100 / wake {unit.name} / halt")
+  full_cycle = Int(table.core) + table.units.sum(it => Int(it.leak))
+  expect run(nap, table, Trial { steps: 9, seed: 1 }, _ => {}).energy(table)
+    == 103 * full_cycle - 100 * Int(own.leak) + own.wake_energy
+}
+
 test "each way for a run to end" {
   expect run_source("top: jump top", steps: 5) == Run { steps: 5, cycles: 10 }
   expect run_source("top: call top").ending == :fault(0, :stack_full)

@@ -231,10 +231,14 @@ test "list shows the distance to each unit's next use" with scenarios {
   })
 }
 
-// Assembles text whose lines are joined by " / " into a.img, and lists that with its distances.
-fn listed_distances(source: Str) -> Text {
+// Assembles text whose lines are joined by " / " into a.img.
+fn make_image(source: Str) {
   write_file("a.s", source.replace(" / ", "\n"))
   expect run_command("asm a.s -o a.img") == CommandResult {}
+}
+
+fn listed_distances(source: Str) -> Text {
+  make_image(source)
   listed = run_command("list a.img --distances")
   expect listed.exit_code == 0
   listed.stdout
@@ -408,5 +412,48 @@ test "--max-stall 0 leaves no stalls" with scenarios {
     expect run_command("gate square.img -c costs -o new.img").stdout.contains("with 5 stalled")
     expect run_command("gate square.img -c costs -o new.img --max-stall 0").stdout
       .contains("with 0 stalled")
+  })
+}
+
+test "gate goes by a long wake time and a large switch energy" with scenarios {
+  with_tool(() => {
+    make_image("mul r1, r1, r1 / delay 10002 / delay 256 / delay 44 / mul r1, r1, r1 / halt")
+    table = """
+      core 30000
+      multiplier 2500 300 20000000
+      divider 0 10 120000
+      vector 0 16 600000
+      checksum 0 4 40000
+
+      """
+    write_file("slow.txt", table)
+    summary = """
+      Added 1 sleep and 1 wake: 8 bytes, or 33.33% more code.
+      In a trial run, the firmware halted after 6 instructions.
+
+      unit            break-even  sleeps  asleep      saved
+      multiplier    8,026 cycles       1  97.02%    5.00 nJ
+      divider              never       0   0.00%       0 fJ
+      vector               never       0   0.00%       0 fJ
+      checksum             never       0   0.00%       0 fJ
+      added cycles                                -65.00 pJ
+
+      Time:    2 cycles more (0.02%), with 0 stalled
+      Energy:  334.98 nJ before and 330.04 nJ after, which saves 4.94 nJ (1.47%)
+
+      """
+    expect run_command("gate a.img -c slow.txt -o g.img --max-stall 0")
+      == CommandResult { stdout: summary }
+    expect run_command("list g.img").stdout == """
+        mul r1, r1, r1               ; 0
+        sleep multiplier             ; 1
+        delay 10002                  ; 2
+        wake multiplier              ; 3
+        delay 256                    ; 4
+        delay 44                     ; 5
+        mul r1, r1, r1               ; 6
+        halt                         ; 7
+
+      """
   })
 }
