@@ -4,6 +4,7 @@
 //   multiplier  2500   6   90000      leak per cycle, cycles to wake, energy of a sleep and wake
 import ./timing { Cycles, far }
 import ./instructions { Unit }
+import ./table_text { fields, states_core, states_unit }
 
 pub data UnitCosts { leak: u32, wake_cycles: u16, wake_energy: u32 }
 
@@ -58,12 +59,17 @@ BadTable is Shown {
 }
 
 pub fn parse(bytes: [u8]) -> Costs fails BadTable {
+  claim if succeeds { table_text.is_table_of(bytes, result) }
+
   // This comes first, since a cut may fall in the middle of a character.
   if not bytes.ends_with("\n") { fail :cut_off }
   text = bytes.utf8() else fail :not_utf8
 
   var core: u32? = none, rows = Map<Unit, UnitCosts>()
-  for index, whole_line in text.lines() {
+  lines = text.lines()
+  for index, whole_line in lines {
+    invariant has_read(lines[..index], core, rows)
+
     line = index + 1
     match whole_line.cut('#').0.words().list() {
       [] => {}
@@ -89,6 +95,23 @@ pub fn parse(bytes: [u8]) -> Costs fails BadTable {
   }
 
   Costs { core: core else fail :missing("core"), units }
+}
+
+// What's been found is just what these lines state.
+spec fn has_read(lines: [Str], core: u32?, rows: Map<Unit, UnitCosts>) -> Bool {
+  (if core is some(energy) {
+    any line in lines { states_core(line, energy) }
+  })
+    and (every unit: Unit {
+      if rows.get(unit) is some(own) {
+        any line in lines { states_unit(line, unit, own) }
+      }
+    })
+    and every line in lines {
+      fields(line).size == 0
+        or (core is some(energy) and states_core(line, energy))
+        or any unit: Unit { rows.get(unit) is some(own) and states_unit(line, unit, own) }
+    }
 }
 
 fn parse_energy(text: Str, line: Int) -> u32 fails BadTable {

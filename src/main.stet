@@ -14,6 +14,7 @@ import ./machine { Run, Trial }
 import ./padding
 import ./report
 import ./rewrite
+import ./table_text
 
 const default_steps: u32 = 10_000_000
 
@@ -185,6 +186,12 @@ fn run(path: Path, options: Running) fails Failure {
 }
 
 fn read_costs(path: Path) -> Costs fails Failure {
+  claim if succeeds {
+    any io.read(from, _) returned contents {
+      from == path and table_text.is_table_of(contents, result)
+    }
+  }
+
   bytes = io.read(path) catch e { fail failed_read(e) }
   costs.parse(bytes) catch e { fail refusal(path, e.text()) }
 }
