@@ -1,6 +1,7 @@
 // These tests run the real main on a simulated machine.
 import server/scenarios { CommandResult, check_all_or_nothing, read_file, run_command, write_file }
-import ./samples { round_table }
+import ./instructions { Unit }
+import ./samples { round_costs, round_table }
 
 const square = """
   in r1
@@ -455,5 +456,73 @@ test "gate goes by a long wake time and a large switch energy" with scenarios {
         halt                         ; 7
 
       """
+  })
+}
+
+test "gate leaves out a stall that's over the limit, and run continues a CRC" with scenarios {
+  with_tool(() => {
+    make_image(
+      "addi r1, r0, 5 / crc r2, r0, r1 / crc r2, r2, r1 / out r2"
+        + " / vdot r3, r1, r1 / delay 2000 / vdot r3, r1, r1 / halt"
+    )
+    write_file("costs.txt", watch_table)
+    summary = """
+      Added 3 sleeps and 1 wake: 16 bytes, or 50.00% more code.
+      In a trial run, the firmware halted after 8 instructions.
+
+      unit          break-even  sleeps  asleep       saved
+      multiplier     68 cycles       1  98.67%     4.91 nJ
+      divider       112 cycles       1  99.95%     3.53 nJ
+      vector        113 cycles       0   0.00%        0 fJ
+      checksum      136 cycles       1  99.46%     1.77 nJ
+      added cycles                              -412.00 pJ
+
+      Time:    10 cycles more (0.50%), with 6 stalled
+      Energy:  83.10 nJ before and 73.30 nJ after, which saves 9.80 nJ (11.79%)
+
+      """
+    expect run_command("gate a.img -c costs.txt -o g.img --max-stall 10")
+      == CommandResult { stdout: summary }
+    ran = run_command("run g.img -c costs.txt")
+    expect ran.exit_code == 0 and ran.stdout == "438051135\n"
+  })
+}
+
+type Stall = u16 where it > 0
+
+test "--max-stall allows a stall of just that length, and no longer" (stall: Stall) with scenarios {
+  set_time_limit(120s)
+  with_tool(() => {
+    var table = round_costs()
+    table.units[Int(Unit.multiplier)].wake_cycles = stall
+    write_file("slow.txt", samples.written(table, 0))
+    make_image("mul r1, r1, r1 / delay 16000000 / mul r1, r1, r1 / halt")
+    command = "gate a.img -c slow.txt -o g.img"
+    stalled = "with {Int(stall).with_commas()} stalled"
+    expect run_command(command).stdout.contains(stalled)
+    expect run_command("{command} --max-stall {stall}").stdout.contains(stalled)
+    expect run_command("{command} --max-stall {stall - 1}").stdout.contains("with 0 stalled")
+  })
+}
+
+test "gate and run go by --steps and --seed" (steps: u8, seed: u64) with scenarios {
+  set_time_limit(120s)
+
+  // Each reading's top bit decides whether there's a delay and a use.
+  source = "addi r2, r0, 31 / top: in r1 / out r1 / shr r1, r1, r2 / bz r1, top"
+    + " / delay 500 / mul r1, r1, r1 / jump top"
+  code = samples.program(source)
+  table = round_costs()
+  trial = Trial { steps, seed }
+  var readings = ""
+  before = machine.run(code, table, trial, value => readings.add("{value}\n"))
+  after = machine.run(gating.gate(code, table, 65535), table, trial, _ => {})
+  with_tool(() => {
+    make_image(source)
+    options = "a.img -c costs --steps {steps} --seed {seed}"
+    expect run_command("gate {options} -o g.img").stdout
+      .ends_with(report.of_saving(before, after, table))
+    expect run_command("run {options}")
+      == CommandResult { stdout: readings, stderr: "{report.of_run(before, table)}\n" }
   })
 }
