@@ -18,7 +18,7 @@ AlreadyGated is Shown {
   }
 }
 
-// All that the pass promises of its result.
+// What the pass promises of its result, whatever the limit on stalls.
 pub spec fn is_gated(gated: [Instruction], code: [Instruction], costs: Costs) -> Bool {
   audit.keeps_rules(gated, costs)
     and energy.never_wastes(gated, costs)
@@ -27,9 +27,18 @@ pub spec fn is_gated(gated: [Instruction], code: [Instruction], costs: Costs) ->
     and instructions.is_whole(gated)
 }
 
+pub spec fn stalls_at_most(code: [Instruction], cycles: u16) -> Bool {
+  every instruction in code {
+    if instruction is :wake(_, stall) { stall <= cycles }
+  }
+}
+
 pub fn gate(code: [Instruction], costs: Costs, max_stall: u16) -> List<Instruction>
     fails AlreadyGated | BadFlow | TooLarge {
-  claim if succeeds { is_gated(result, code, costs) }
+  claim if succeeds {
+    is_gated(result, code, costs) and stalls_at_most(result, max_stall)
+  }
+
   claim if succeeds { rewrite.strip(result) is some(stripped) and stripped == code }
 
   if code.find_where(it => it.is_switch()) is some(at) { fail AlreadyGated { at } }
@@ -40,6 +49,7 @@ pub fn gate(code: [Instruction], costs: Costs, max_stall: u16) -> List<Instructi
   if not payment.is_assigned(gated, costs, payers) { panic("a switch has no unit to pay for it") }
   audit.audit(gated, costs, payers) catch e { panic("the pass broke a rule: {e}") }
   if rewrite.strip(gated) != code { panic("the pass changed the original instructions") }
+  if gated.any(it => it is :wake(_, stall) and stall > max_stall) { panic("a stall is too long") }
   proof payment.payers_prevent_waste(gated, costs, payers)
   gated
 }

@@ -106,7 +106,20 @@ fn gate(path: Path, options: Gating) fails Failure {
         and (last read_costs(named) returned given
           and named == options.costs.path()
           and image.decode(bytes) returns saved
-          and gating.is_gated(saved, original, given)))
+          and gating.is_gated(saved, original, given)
+          and gating.stalls_at_most(saved, options.max_stall)))
+  }
+
+  // The pass and the trial go by the options as they were given, and by the table.
+  claim before gating.gate(_, used, max_stall) {
+    max_stall == options.max_stall and last read_costs returned given and used == given
+  }
+
+  claim before machine.run(_, used, chosen, _) {
+    chosen.steps == options.steps
+      and chosen.seed == options.seed
+      and last read_costs returned given
+      and used == given
   }
 
   claim if succeeds { io.save returned _ }
@@ -171,6 +184,15 @@ fn strip(path: Path, out: Path) fails Failure {
 }
 
 fn run(path: Path, options: Running) fails Failure {
+  // The run goes by the options as they were given, and by the table that was named.
+  claim before machine.run(_, used, chosen, _) {
+    chosen.steps == options.steps
+      and chosen.seed == options.seed
+      and last read_costs(named) returned given
+      and named == options.costs.path()
+      and used == given
+  }
+
   code = read_image(path)
   table = read_costs(options.costs.path())
   trial = Trial { steps: options.steps, seed: options.seed }
