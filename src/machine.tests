@@ -24,22 +24,65 @@ test "operations, worked by hand" {
   expect compute(:crc, 0, 0) == 0x2144_df1c
 }
 
-// The claims share `compute` with the simulator, so only tests can catch a slip in it.
-test "operations agree with exact arithmetic" (left: u32, right: u32) {
+// What PROCESSOR.md says that an operation gives, before it wraps.
+fn exact(operation: Operation, left: u32, right: u32) -> i128 {
   (a, b) = (i128(left), i128(right))
-  expect compute(:add, left, right) == u32.wrap(a + b)
-  expect compute(:subtract, left, right) == u32.wrap(a - b)
-  expect compute(:multiply, left, right) == u32.wrap(a * b)
-  expect compute(:less, left, right) == if a < b { 1 } else { 0 }
-
   scale = 2.pow(Int(right) % 32)
-  expect compute(:shift_left, left, right) == u32.wrap(a * scale)
-  expect compute(:shift_right, left, right) == u32(a / scale)
+  match operation {
+    :add => a + b
+    :subtract => a - b
+    :bit_and => by_lanes(left, right, 1, (x, y) => min(x, y))
+    :bit_or => by_lanes(left, right, 1, (x, y) => max(x, y))
+    :bit_xor => by_lanes(left, right, 1, (x, y) => (x + y) % 2)
+    :shift_left => a * scale
+    :shift_right => a / scale
+    :less => if a < b { 1 } else { 0 }
+    :multiply => a * b
+    :divide => if b == 0 { 0xffff_ffff } else { a / b }
+    :remainder => if b == 0 { a } else { a - a / b * b }
+    :vector_add => by_lanes(left, right, 8, (x, y) => (x + y) % 256)
+    :vector_dot => [0, 1, 2, 3].sum(lane => Int(left.le_bytes()[lane]) * right.le_bytes()[lane])
+    :crc => crc_by_bits(left, right)
+  }
+}
 
-  (xs, ys) = (left.le_bytes(), right.le_bytes())
-  sums = compute(:vector_add, left, right).le_bytes()
-  for lane in 0..4 { expect sums[lane] == xs[lane] +% ys[lane] }
-  expect compute(:vector_dot, left, right) == [0, 1, 2, 3].sum(lane => u32(xs[lane]) * ys[lane])
+// Combines each `width` bits of one word with the same bits of the other.
+fn by_lanes(left: Int, right: Int, width: Int, combine: fn(Int, Int) -> Int) -> Int {
+  var word = 0
+  base = 2.pow(width)
+  for lane in 0..32 / width {
+    place = base.pow(lane)
+    word += place * combine(left / place % base, right / place % base)
+  }
+
+  word
+}
+
+fn crc_by_bits(so_far: u32, word: u32) -> u32 {
+  var remainder = ~so_far ^ word
+  for _ in 0..32 {
+    remainder = if remainder % 2 == 1 { (remainder >> 1) ^ 0xedb8_8320 } else { remainder >> 1 }
+  }
+
+  ~remainder
+}
+
+// The claims share `compute` with the simulator, so only tests can catch a slip in it.
+test "every operation agrees with exact arithmetic" (left: u32, right: u32) {
+  for operation in Operation.all {
+    expect compute(operation, left, right) == u32.wrap(exact(operation, left, right))
+  }
+}
+
+const edge_values: List<u32> = [0, 1, 31, 32, 0xff, 0x1_0000, 0x7fff_ffff, 0x8000_0000, 0xffff_ffff]
+
+test "every operation agrees with exact arithmetic at the edges" {
+  (operation, left, right) = (each(Operation.all), each(edge_values), each(edge_values))
+  expect compute(operation, left, right) == u32.wrap(exact(operation, left, right))
+}
+
+test "two steps of crc give the standard CRC-32 of the text 12345678" {
+  expect compute(:crc, compute(:crc, 0, 0x3433_3231), 0x3837_3635) == 0x9ae0_daaf
 }
 
 test "loops, calls, memory and r0" {
