@@ -66,7 +66,5 @@ proof fn a_cut_at_a_newline_keeps_whole_lines(whole: [u8], size: Int) {
 
   if size == 0 { return }
   next = whole.find_or_end('\n') + 1
-  prove whole[..size].find_or_end('\n') + 1 == next and next <= size
-  prove whole[..size][next..] == whole[next..][..size - next]
   a_cut_at_a_newline_keeps_whole_lines(whole[next..], size - next)
 }
