@@ -35,6 +35,7 @@ pub fn Costs.break_even(self, unit: Unit) -> Cycles {
 pub fn Costs.stall_price(self, unit: Unit, stall: u16) -> Cycles {
   require @of(unit).leak > 0
   claim result * @of(unit).leak >= stall * @full_cycle()
+  claim (result - 1) * @of(unit).leak < stall * @full_cycle()
 
   (stall * @full_cycle()).ceil_div(@of(unit).leak)
 }

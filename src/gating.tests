@@ -149,3 +149,19 @@ test "the placement passes its checks on tangled code with many stalls" {
 
   expect stalling > 100
 }
+
+test "multiplying every energy by the same number moves no sleep or wake" (seed: u32) {
+  code = samples.busy_program(seed)
+  var table = random_costs(seed)
+  expected = gate(code, table, 65535)
+
+  // Each energy starts below 2^10, so it ends below 2^32.
+  for _ in 0..11 {
+    table.core *= 4
+    for edit own in table.units {
+      (own.leak, own.wake_energy) = (4 * own.leak, 4 * own.wake_energy)
+    }
+
+    expect gate(code, table, 65535) == expected
+  }
+}

@@ -75,6 +75,15 @@ claim before cli.read(prints_help: prints_help) { not prints_help }
 claim before cli.report(stop) { stop.reason is not :help }
 
 fn main() -> u8 {
+  // The options reach their command as they were read.
+  claim before gate(_, options) {
+    last cli.read<Command> returned asked and asked is :gate(_, given) and identical(options, given)
+  }
+
+  claim before run(_, options) {
+    last cli.read<Command> returned asked and asked is :run(_, given) and identical(options, given)
+  }
+
   command = cli.read<Command>("doze", prints_help: false) catch stop {
     if stop.reason is not :help { return cli.report(stop) }
     help = stop.help.map(line => "{line.unquoted()}\n").join("")

@@ -134,3 +134,29 @@ test "however slow the code is, a unit is listed exactly where it has a use ahea
     expect (shown[2 * at] is not none) == (shortest < far)
   }
 }
+
+test "the reports go by the whole of each number in any table" (table: Costs) {
+  before = Run { cycles: 100 }
+  after = Run { cycles: 102, sleeps: [machine.Sleeps { count: 1, cycles: 90 }; 4] }
+  rows = of_saving(before, after, table).lines().map(line => line.words().list().join(" "))
+  full_cycle = Int(table.core) + table.units.sum(it => Int(it.leak))
+  var total = 102 * full_cycle
+  for index, own in table.units {
+    price = own.wake_energy + 2 * full_cycle
+    break_even: Text = if own.leak == 0 {
+      "never"
+    } else {
+      (price / own.leak).with_noun("cycle", "cycles")
+    }
+
+    saved = 90 * Int(own.leak) - own.wake_energy
+    expect rows.has("{Unit.all[index].name} {break_even} 1 88.24% {energy(saved)}")
+    total -= saved
+  }
+
+  expect rows.has("added cycles {energy(-2 * full_cycle)}")
+  expect rows.any(
+    row => row.contains(" {energy(100 * full_cycle)} before and {energy(total)} after")
+  )
+  expect of_run(after, table).ends_with(" {energy(total)}.")
+}
