@@ -43,6 +43,8 @@ The rules have their numbers from [NOTES.md](NOTES.md).
 - If `check` succeeds, then for the image and the table that it read, on every path, however long and however deep its calls, no instruction uses a unit that is asleep or still waking, and no wake or halt ends a sleep within its unit's break-even time. src/rules.stet says this exactly. In the simulator, the only fault that such code can have is a full return stack.
 - A sleep of up to 2^60 cycles is longer than the break-even time exactly when the leakage that it avoids is more than the energy of the switch and its two instructions.
 - Any code that fits the address space and has its targets inside it reads back from its image. Bytes are accepted only if they're such an image, with the right header, size, words and checksum, and no bytes can crash the decoder (rule 6). Damage that leaves all of those right can't be seen.
+- A table is accepted only if it ends with a newline and has all five rows, and then each cost that's read from it is the number that's written there (rule 9). src/table_text.stet says this without the parser. An accepted table that's cut off at any byte is either refused, or gives the same costs (rule 6).
+- `gate` and `run` hand those costs, `--steps` and `--seed` to the simulator unchanged, and `gate` hands the costs and `--max-stall` to the pass unchanged.
 - A command changes a file only by replacing it with a whole image, through the library's `io.save` (rule 6).
 - The cycles and units that the code gives each instruction equal those in src/datasheet.stet, a separate copy of PROCESSOR.md's table, which the rules use.
 
@@ -52,16 +54,16 @@ The searches aren't proved, but a check of their answers is. If a check failed, 
 - `gate` audits its result for rules 1 and 2. It's proved that the bytes it saves read back as code that keeps those rules and rules 3 and 5, for the image and the table that it read.
 - That audit also checks that each sleep, wake and stall is paid for. It's proved that a run that halts then takes no more energy than before, on any path and as the simulator counts it (rule 5). One that's stopped, however late, has lost at most the cost of putting each unit to sleep once. `check` leaves this part out.
 - `list --distances` checks each unit's distances. It's proved that then every instruction on a path from reset to a use has one, and that it's no longer than the rest of that path (rules 7 and 8). This stops at the numbers, before they're printed.
-- `gate` also strips its result, and compares that with the original.
+- `gate` also strips its result, and compares that with the original. And it checks that no stall is longer than `--max-stall`, which is then proved of the bytes that it saves.
 
 **Only tested**
 - That the placement and the distances pass those checks, and that they're good. A pass that added nothing, or a listing of zeros, would keep every rule. They're tested on cases worked by hand, on random firmware against a plain search of the paths, and on images that fill the address space.
-- That `gate` keeps to `--max-stall`, and takes only seconds on the largest images, even those built to slow it down.
+- That `gate` allows a stall of just `--max-stall`, and takes only seconds on the largest images, even those built to slow it down.
 - The exit codes, that an output never replaces an input, and that no report gets into an image.
 - That the cycles and units are the ones in PROCESSOR.md, by a test that reads its table, and that each opcode keeps its number.
-- The simulator's arithmetic, that it passes on the value of each `out`, and the exact cycle at which it reports a unit that isn't ready.
+- The simulator's arithmetic, against a plain model of every operation. Also that it passes on the value of each `out`, and the exact cycle at which it reports a unit that isn't ready.
 - The text of the listing and of the estimate, and the assembler.
-- Reading a table, and refusing one that's malformed or cut off.
+- That a good table is accepted, and the message for a bad one. That the placement and the reports go by the whole of each number in it (rule 9).
 - That a kill, a power cut or a failing disk leaves the old image or the new one, for `asm`, `gate` and `strip`.
 
 ## The code
@@ -71,7 +73,7 @@ The searches aren't proved, but a check of their answers is. If a check failed, 
 | instructions, encoding, image, assembly, costs | the processor and its files |
 | flow, routes, next_use, timing | routines, and distances along every path |
 | placement, rewrite, gating | the pass |
-| datasheet, rules, padding, execution, energy | what the claims mean, none of which runs |
+| datasheet, table_text, rules, padding, execution, energy | what the claims mean, none of which runs |
 | certificate, payment, distance_check | the proved checks |
 | audit | the search for a certificate |
 | equivalence, proofs/ | the proof of rule 4, and other modules' lemmas |
