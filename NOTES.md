@@ -1,7 +1,8 @@
 # Notes
 
 ## Open questions about the spec
-None.
+- Should the watch's multiplier stop waking on each pass of `gather` even with `--max-stall 0`? It takes 6 cycles to wake, and is used 4 after that loop, so it can't sleep through without a stall. For now it keeps its sleep in each pass there, so that the saving doesn't fall.
+- Does a counted loop's call use a unit, if only another routine that shares its code does? For now it does, since routines that jump into each other count as one. The loop is still listed with its passes, but it's ordinary for that unit. If the code is shared with the routine that starts at reset, it's ordinary for every unit.
 
 ## Rules that must always hold
 1. No instruction uses a unit that is asleep or still waking, on any path.
@@ -13,12 +14,18 @@ None.
 7. `list --distances` leaves a unit off a reachable instruction's line only if no path from there uses it.
 8. No listed distance is longer than a real path to that unit's next use.
 9. Each number in an accepted table is used exactly as it's written.
+10. Whatever the sensor reads, a run that leaves a loop listed with `passes N` has run its closing `bnz` exactly N times since entering it.
+11. With `--count-loops`, rules 1 to 9 hold on every path on which counted loops make their N passes, whichever way the other branches go. Without it, no loop is counted, and they hold on every path.
 
 ## Other rules
 - The processor, the image format and the table format are the invented ones in PROCESSOR.md. The processor has no interrupts and no indirect jumps, and its units keep no data.
 - The break-even time is worked out from the table's costs, and includes the energy of the two inserted instructions.
 - A `halt` ends an idle stretch, so nothing is put to sleep just before one.
-- Any branch is taken to go either way, so a loop counts for its shortest pass. A unit stays awake in a loop that could leave for a use at any time, unless each pass has room for a sleep and a wake.
+- Any branch but a counted loop's closing `bnz` is taken to go either way, so an ordinary loop counts for its shortest pass. A unit stays awake in a loop that could leave for a use at any time, unless each pass has room for a sleep and a wake.
+- With `--count-loops`, entering a counted loop counts for N times its shortest pass, for each unit that the loop and its calls neither use nor switch. From inside, the current pass may be the last. README.md says which loops count.
+- A sleep or a wake just above a counted loop's label is part of the loop only if a jump or a branch in the loop leads to it, or to one above it.
+- Once `gate` has put a unit's sleep inside a counted loop, that loop and those around it are ordinary for the unit. So a wake above them can rely on only one pass.
+- `gate` puts no switch of a unit in a routine that never uses it, even in a counted loop that the unit can't sleep through.
 - A routine that never uses or switches a unit, even through its calls, counts for its shortest run, and returns only to its caller. One that does has to suit all its callers, so a distance through it is to whichever caller needs the unit soonest. That may be shorter than any real path, and is never longer.
 - Routines that jump into each other count as one.
 - Inside a routine that never uses a unit, the listed distance is the shortest run through its return, plus the least distance just after any call of it. Each unit has its own nearest caller. A call that nothing reaches, or that never returns, doesn't count.
@@ -30,7 +37,7 @@ None.
 - A unit whose leak is 0 is never put to sleep.
 - Code that nothing reaches is kept, with nothing inserted. Its lines list only the units that they use themselves, at 0.
 - `gate` refuses an image that already has a sleep or a wake, or whose result wouldn't fit the address space.
-- `gate`, `check` and `list --distances` refuse an image in which a path runs past the last instruction or returns without a call.
+- `gate`, `check`, `list --distances` and `list --count-loops` refuse an image in which a path runs past the last instruction or returns without a call.
 - `check` is stricter than the processor. It refuses a wake of a unit that may be awake, and paths that meet with a unit in different states, unless they meet at its sleep or in a routine that leaves it alone. A sleep of a unit that's already asleep has to outlast the break-even time by itself.
 - `check` covers rules 1 and 2 alone. It accepts a stall or a repeated sleep that costs more than it saves, which `gate` never writes.
 - The estimate is for one run, with sensor readings that are random and depend only on `--seed`. A run that's stopped just after a sleep can show a loss. If the return stack overflows, the report says so and covers the run until then.
