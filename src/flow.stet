@@ -1,7 +1,11 @@
 // How control moves through an image, whatever the data: any branch may go either way.
 import graph { Graph }
 import ./timing { Cycles, Nearest, later }
+import ./effects { Effect }
 import ./instructions { Instruction, Unit }
+import ./loop_search
+import ./loops { Loops }
+import ./survey { Survey }
 
 pub type Flow {
   // The fewest cycles from each address until its routine has returned, if it can.
@@ -12,6 +16,9 @@ pub type Flow {
   // each other are one. This is the number of each address's routine.
   pub readonly routine: List<u32>,
   calls: Graph,  // from each routine to those that it calls
+
+  // There are none unless they were asked for.
+  pub readonly loops: Loops,
 }
 
 pub type BadFlow = runs_past_the_end | returns_without_a_call
@@ -25,7 +32,16 @@ BadFlow is Shown {
   }
 }
 
-pub fn Flow.of(code: [Instruction]) -> Flow fails BadFlow {
+pub fn Flow.of(code: [Instruction], count_loops: Bool = false) -> Flow fails BadFlow {
+  var flow = with_ordinary_loops(code)
+  if count_loops {
+    flow.loops = Loops(loop_search.find(code, flow.survey(code)))
+  }
+
+  flow
+}
+
+fn with_ordinary_loops(code: [Instruction]) -> Flow fails BadFlow {
   if code.is_empty() { fail :runs_past_the_end }
   to_return = cycles_to_return(code)
   if to_return[0] is not none { fail :returns_without_a_call }
@@ -48,7 +64,22 @@ pub fn Flow.of(code: [Instruction]) -> Flow fails BadFlow {
     }
   })
 
-  Flow { to_return, is_reached, routine: routines.labels, calls }
+  Flow { to_return, is_reached, routine: routines.labels, calls, loops: Loops([]) }
+}
+
+// A call of an active routine is taken to touch its unit, wherever in that routine it leads.
+fn Flow.survey(self, code: [Instruction]) -> Survey {
+  var own = code.map(instruction => effects.of(instruction))
+  for unit in Unit.all {
+    is_active = @active_routines(code, unit)
+    for at, routine in @routine {
+      if is_active[routine] { own[at] |= Effect.touches(unit).bit() }
+    }
+  }
+
+  onward = successors(code, at => @continues(code[at]))
+  ahead = onward.gather_bits(onward.strongly_connected_components(), own)
+  Survey { is_reached: @is_reached, ahead }
 }
 
 pub fn Flow.routine_count(self) -> Size { @calls.node_count }

@@ -87,6 +87,13 @@ pub fn Instruction.switches(self, unit: Unit) -> Bool {
   self is :sleep(units) | :wake(units, _) and unit.is_in(units)
 }
 
+pub fn Instruction.written(self) -> Register? {
+  match self {
+    :compute(_, to, _, _) | :add_constant(to, _, _) | :load(to, _, _) | :input(to) => to
+    else => none
+  }
+}
+
 pub fn Instruction.target(self) -> Address? {
   match self {
     :jump(target) | :branch(_, _, target) | :call(target) => target

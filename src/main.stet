@@ -40,7 +40,8 @@ data Writing {
 }
 
 data Listing {
-  distances: Bool,  // show the fewest cycles to each unit's next use
+  distances: Bool,    // show the fewest cycles to each unit's next use
+  count_loops: Bool,  // count the passes of loops that run a fixed number of times
 }
 
 data Checking {
@@ -154,9 +155,14 @@ fn assemble(source: Path, out: Path) fails Failure {
 
 fn list(path: Path, options: Listing) fails Failure {
   code = read_image(path)
-  if not options.distances { return print(assembly.listing(code, at => "{at}")) }
-  flow = Flow.of(code) catch e { fail refusal(path, e.text()) }
-  print(report.of_distances(code, flow))
+  if not options.distances and not options.count_loops {
+    return print(assembly.listing(code, at => "{at}"))
+  }
+
+  flow = Flow.of(code, options.count_loops) catch e { fail refusal(path, e.text()) }
+  print(
+    if options.distances { report.of_distances(code, flow) } else { report.of_loops(code, flow) }
+  )
 }
 
 fn check(path: Path, options: Checking) fails Failure {

@@ -526,3 +526,24 @@ test "gate and run go by --steps and --seed" (steps: u8, seed: u64) with scenari
       == CommandResult { stdout: readings, stderr: "{report.of_run(before, table)}\n" }
   })
 }
+
+test "list --count-loops gives each loop's passes, and refuses code that loses its way"
+    with scenarios {
+  with_tool(() => {
+    make_image("addi r1, r0, 1000 / top: addi r1, r1, -1 / bnz r1, top / halt")
+    listing = """
+        addi r1, r0, 1000            ; 0
+      L1:
+        addi r1, r1, -1              ; 1
+        bnz r1, L1                   ; 2  passes 1000
+        halt                         ; 3
+
+      """
+    expect run_command("list a.img --count-loops") == CommandResult { stdout: listing }
+    expect run_command("list a.img --distances").stdout == listing.replace("  passes 1000", "")
+
+    make_image("in r1")
+    expect run_command("list a.img --count-loops")
+      == complaint(1, "a.img: a path runs past the last instruction")
+  })
+}

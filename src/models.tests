@@ -1,6 +1,6 @@
 // Slow and plain versions of the rules, for the tests of several modules.
 import ./costs { Costs }
-import ./instructions { Instruction, Unit }
+import ./instructions { Instruction, Register, Unit }
 import ./samples
 import ./timing { far }
 
@@ -56,4 +56,84 @@ pub fn slow_distances(code: [Instruction], unit: Unit) -> Map<Int, Int> {
   }
 
   shortest
+}
+
+// Tries the ticket's five conditions on every branch of some code that has no sleeps or wakes.
+// Returns the passes of each counted loop, by the address of its closing `bnz`.
+pub fn slow_loops(code: [Instruction]) -> Map<Int, Int> {
+  var returning = Set<Int>()
+  for _ in code {
+    before = returning.size
+    for instruction in code {
+      :call(target) = instruction else continue
+      if can_run(code, target, returning, enters_calls: false).any(at => code[at] is :ret) {
+        returning.add(target)
+      }
+    }
+
+    if returning.size == before { break }
+  }
+
+  reached = can_run(code, 0, returning).sorted()
+  var passes = Map<Int, Int>()
+  for end in reached {
+    :branch(:nonzero, counter, label) = code[end] else continue
+    if counter == 0 or label >= end or code[end - 1] != :add_constant(counter, counter, -1) {
+      continue
+    }
+
+    setup = reached.last_where(at => at < label and (writes(code[at], counter) or steers(code[at])))
+      else continue
+    :add_constant(_, 0, count) = code[setup] else continue
+    body = reached.filter(at => label <= at < end - 1)
+    called =
+      body.flat_map(at => if code[at] is :call(to) { can_run(code, to, returning) } else { [] })
+    is_spoiled = (body + called).any(at => writes(code[at], counter) or code[at] is :halt)
+    is_left = body.any(
+      at => code[at] is :ret
+        or (code[at] is :jump(to) | :branch(_, _, to) and not label <= to < end)
+    )
+    is_entered = reached.any(
+      at => code[at].target() is some(to)
+        and setup < to <= end
+        and (code[at] is :call(_) or not label <= at <= end)
+    )
+    if count >= 1 and not (is_spoiled or is_left or is_entered) { passes[end] = count }
+  }
+
+  passes
+}
+
+fn can_run(
+  code: [Instruction],
+  from: Int,
+  returning: Set<Int>,
+  enters_calls: Bool = true,
+) -> List<Int> {
+  var seen = Set<Int>(), pending: List<Int> = [from]
+  while pending.pop() is some(at) {
+    if at == code.size or seen.has(at) { continue }
+    seen.add(at)
+    match code[at] {
+      :ret | :halt => {}
+      :jump(target) => pending.push(target)
+      :branch(_, _, target) => pending.extend([Int(target), at + 1])
+      :call(target) => {
+        if enters_calls { pending.push(target) }
+        if returning.has(target) { pending.push(at + 1) }
+      }
+      else => pending.push(at + 1)
+    }
+  }
+
+  seen.keys()
+}
+
+fn writes(instruction: Instruction, register: Register) -> Bool {
+  instruction is :compute(_, to, _, _) | :add_constant(to, _, _) | :load(to, _, _) | :input(to)
+    and to == register
+}
+
+fn steers(instruction: Instruction) -> Bool {
+  instruction is :jump(_) | :branch(_, _, _) | :call(_) | :ret | :halt
 }

@@ -9,17 +9,26 @@ import ./machine { Run }
 import ./next_use
 import ./timing { far }
 
-// A listing that gives the distance to each unit's next use, wherever there's one ahead.
+// A listing that gives the passes of each counted loop.
+pub fn of_loops(code: [Instruction], flow: Flow) -> Text {
+  assembly.listing(code, at => address_and_passes(flow, at))
+}
+
+// A listing that also gives the distance to each unit's next use, wherever there's one ahead.
 pub fn of_distances(code: [Instruction], flow: Flow) -> Text {
   distances = Unit.all.map(unit => next_use.distances(code, flow, unit))
   assembly.listing(code, at => {
-    var comment = "{at}"
+    var comment = address_and_passes(flow, at)
     for unit in Unit.all {
       if distances[Int(unit)][at] is some(distance) { comment.add("  {unit.name} {distance}") }
     }
 
     comment
   })
+}
+
+fn address_and_passes(flow: Flow, at: Int) -> Text {
+  if flow.loops.closed_by(at) is some(counted) { "{at}  passes {counted.passes}" } else { "{at}" }
 }
 
 pub fn of_run(run: Run, costs: Costs) -> Text {

@@ -122,6 +122,81 @@ pub fn busy_program(seed: u32) -> List<Instruction> {
   code + [:ret]
 }
 
+// Returns a program that's full of short counted loops, some nested and some in routines. A wild
+// one has stray instructions that may spoil them, and its routines share units and counters.
+pub fn looping_program(seed: u32, shape: Shape) -> List<Instruction> {
+  var writer = LoopWriter { rng: random.new(seed), shape, lines: ["addi r15, r0, 31"] }
+  for routine in 0..3 {
+    writer.lines.push("routine_{routine}:")
+    writer.add_block(routine, depth: 0)
+    if routine == 0 { writer.add_block(routine, depth: 0) }
+    writer.lines.push(if routine == 0 { "halt" } else { "ret" })
+  }
+
+  // Each line has a label, and a stray jump leads to one nearby in its own routine.
+  var source = ""
+  for number, line in writer.lines {
+    var near = number
+    direction = if writer.rng.chance(0.5) { 1 } else { -1 }
+    for _ in 0..writer.rng.below(8) {
+      if near == 0 or writer.lines[near] is "halt" | "ret" | "routine_1:" | "routine_2:" { break }
+      near += direction
+    }
+
+    source.add("line_{number}: / {line.replace("NEAR", "line_{near}")} / ")
+  }
+
+  program(source)
+}
+
+type LoopWriter { rng: random.Rng, shape: Shape, lines: List<Text> }
+
+fn LoopWriter.add_block(edit self, routine: Int, depth: Int) {
+  is_wild = @shape is :wild
+  uses_units = (routine == 0 or (is_wild and @rng.chance(0.3))) and (depth == 0 or @rng.chance(0.3))
+  for _ in 0..1 + @rng.below(4) {
+    match @rng.below(16) {
+      0..=4 if depth < 2 => {
+        counter = if is_wild and @rng.chance(0.1) {
+          4 + @rng.below(6)
+        } else {
+          4 + 2 * routine + depth
+        }
+
+        @lines.push("addi r{counter}, r0, {1 + @rng.below(4)}")
+        if @rng.chance(0.2) { @add_simple() }
+        label = @lines.size
+        @add_block(routine, depth + 1)
+        @lines.push("addi r{counter}, r{counter}, -1")
+        @lines.push("bnz r{counter}, line_{label}")
+      }
+      5..=6 if routine < 2 => @lines.push("call routine_{routine + 1 + @rng.below(2 - routine)}")
+      7..=9 => {
+        @lines.push("in r1 / shr r1, r1, r15 / bz r1, line_{@lines.size + 2}")
+        @lines.push("delay {1 + @rng.below(600)} / delay {1 + @rng.below(30)}")
+      }
+      else => @add_simple()
+    }
+
+    if uses_units and @rng.chance(0.5) {
+      @lines.push("{pick(edit @rng, ["mul", "div", "vadd", "vdot", "crc"])} r2, r2, r3")
+    }
+  }
+}
+
+fn LoopWriter.add_simple(edit self) {
+  line = if @shape is :wild and @rng.chance(0.3) {
+    write = "addi r{4 + @rng.below(6)}, r0, {@rng.below(3)}"
+    pick(edit @rng, ["bz r1, NEAR", "bnz r1, NEAR", "jump NEAR", "call NEAR", "halt", write])
+  } else if @rng.chance(0.7) {
+    "delay {1 + @rng.below(1 << @rng.below(9))}"
+  } else {
+    "in r3 / add r2, r2, r3 / out r2"
+  }
+
+  @lines.push(line)
+}
+
 fn pick(edit rng: random.Rng, choices: [Text]) -> Text { choices[rng.below(choices.size)] }
 
 // An address with one particular stack, and the positions of the moves that can follow it.
