@@ -4,8 +4,9 @@ part proofs/distance_check
 
 import ./datasheet
 import ./instructions { Instruction, Unit }
+import ./loops { Loops }
 import ./rules { AnyPath, Limits, State }
-import ./timing { Cycles }
+import ./timing { Cycles, far }
 
 // On any path from reset to a use of the unit, each instruction has a distance listed, and that's
 // no more than the rest of the path takes.
@@ -36,22 +37,28 @@ spec fn state_after(code: [Instruction], unit: Unit, path: [Bool]) -> State {
 pub data Bounds {
   is_reached: [Bool],
   to_use: List<Cycles?>,        // until a use, before this routine returns
-  to_return: [Cycles?],         // until it has returned
+  to_return: List<Cycles?>,     // until it has returned
   after_return: List<Cycles?>,  // from then until a use
 }
 
-pub fn accepts(code: [Instruction], unit: Unit, listed: [Cycles?], bounds: Bounds) -> Bool {
+pub fn accepts(
+  code: [Instruction],
+  unit: Unit,
+  listed: [Cycles?],
+  bounds: Bounds,
+  counting: Loops = Loops([]),
+) -> Bool {
   claim if result {
     every path: AnyPath { hides_no_use(code, unit, listed, path.choices) }
   }
 
   if not covers(bounds, code.size) or listed.size != code.size { return false }
   for at in 0..code.size {
-    if not fits(code, unit, listed, bounds, at) { return false }
+    if not fits(code, unit, listed, bounds, counting, at) { return false }
   }
 
   prove every path: AnyPath { hides_no_use(code, unit, listed, path.choices) } by {
-    no_path_has_a_hidden_use(code, unit, listed, bounds, path.choices)
+    no_path_has_a_hidden_use(code, unit, listed, bounds, counting, path.choices)
   }
 
   true
@@ -67,7 +74,14 @@ fn covers(bounds: Bounds, size: Size) -> Bool {
 
 fn reaches(bounds: Bounds, at: Int) -> Bool { bounds.is_reached.get(at) == true }
 
-fn fits(code: [Instruction], unit: Unit, listed: [Cycles?], bounds: Bounds, at: Size) -> Bool {
+fn fits(
+  code: [Instruction],
+  unit: Unit,
+  listed: [Cycles?],
+  bounds: Bounds,
+  counting: Loops,
+  at: Size,
+) -> Bool {
   if not bounds.is_reached[at] { return true }
   if code[at].needs(unit) and bounds.to_use[at] != 0 { return false }
   if not is_below_both(listed[at], bounds, at, bounds.after_return[at]) { return false }
@@ -75,12 +89,12 @@ fn fits(code: [Instruction], unit: Unit, listed: [Cycles?], bounds: Bounds, at: 
   cycles = Int(code[at].cycles())
   match code[at] {
     :jump(target) => leads_to(bounds, at, cycles, target)
-    :branch(_, _, target) =>
-      leads_to(bounds, at, cycles, target) and leads_to(bounds, at, cycles, at + 1)
+    :branch(_, _, target) => leads_to(bounds, at, cycles - counting.refund(unit, at), target)
+      and leads_to(bounds, at, cycles, at + 1)
     :call(target) => call_fits(bounds, at, cycles, target)
     :ret => is_at_most(bounds.to_return[at], cycles, 0)
     :halt => true
-    else => leads_to(bounds, at, cycles, at + 1)
+    else => leads_to(bounds, at, cycles + counting.credit(unit, at), at + 1)
   }
 }
 
@@ -108,8 +122,9 @@ fn is_below_both(distance: Cycles?, bounds: Bounds, at: Int, beyond: Cycles?) ->
   is_at_most(distance, run, beyond)
 }
 
-// Whether `time` <= `cycles` + `rest`, where none is longer than any time.
+// Whether `time` <= `cycles` + `rest`, where none is longer than any time, and `far` may stand
+// for any longer one.
 fn is_at_most(time: Cycles?, cycles: Int, rest: Cycles?) -> Bool {
   further = rest else return true
-  time is some(known) and known - further <= cycles
+  time is some(known) and (known - further <= cycles or further == far)
 }

@@ -4,11 +4,12 @@ import ./timing { Cycles, Nearest, later }
 import ./effects { Effect }
 import ./instructions { Instruction, Unit }
 import ./loop_search
-import ./loops { Loops }
+import ./loops { Loop, Loops }
 import ./survey { Survey }
 
 pub type Flow {
-  // The fewest cycles from each address until its routine has returned, if it can.
+  // The fewest cycles from each address until its routine has returned, if it can. This counts
+  // every loop in `loops`, which suits any unit that the routine leaves alone.
   pub readonly to_return: List<Cycles?>,
   pub readonly is_reached: List<Bool>,
 
@@ -34,16 +35,21 @@ BadFlow is Shown {
 
 pub fn Flow.of(code: [Instruction], count_loops: Bool = false) -> Flow fails BadFlow {
   var flow = with_ordinary_loops(code)
-  if count_loops {
-    flow.loops = Loops(loop_search.find(code, flow.survey(code)))
-  }
+  if not count_loops { return flow }
+  found = loop_search.find(code, flow.survey(code))
+  to_end = cycles_to_end(code, Loops(found))
+  flow.loops = Loops(found.map(counted => {
+    shortest_pass = to_end[counted.label] else panic("a closing bnz is reached from its label")
+    Loop { ..counted, shortest_pass }
+  }))
 
+  flow.to_return = past_loops(to_end, flow.loops)
   flow
 }
 
 fn with_ordinary_loops(code: [Instruction]) -> Flow fails BadFlow {
   if code.is_empty() { fail :runs_past_the_end }
-  to_return = cycles_to_return(code)
+  to_return = cycles_to_end(code, Loops([]))
   if to_return[0] is not none { fail :returns_without_a_call }
 
   // allow(slow-guard): the loop is over the one start.
@@ -97,6 +103,13 @@ pub fn Flow.active_routines(self, code: [Instruction], unit: Unit) -> List<Bool>
   @calls.ancestors(touches)
 }
 
+// This is `to_return` as one unit sees it, for which a loop that touches it is ordinary.
+pub fn Flow.to_return_for(self, code: [Instruction], unit: Unit) -> List<Cycles?> {
+  idle = Loops(@loops.all.filter(counted => counted.leaves_idle(unit)))
+  if idle.all.size == @loops.all.size { return @to_return }
+  past_loops(cycles_to_end(code, idle), idle)
+}
+
 pub data Call { target: Int, returns_to: Int }
 
 // The calls that a path from reset can make and then return from.
@@ -145,13 +158,17 @@ fn successors(code: [Instruction], leads_on: fn(Int) -> Bool) -> Graph {
   })
 }
 
-// This is Dijkstra's search backward from every return, as Knuth extended it to grammars: a call
+// Returns the fewest cycles from each address to the end of its pass of the innermost of these
+// loops, or outside them, until its routine has returned.
+//
+// This is Dijkstra's search backward from every such end, as Knuth extended it to grammars: a call
 // has a distance once both its routine and the code below it have one. So recursion is no trouble.
-fn cycles_to_return(code: [Instruction]) -> List<Cycles?> {
+// Entering a loop is much like a call.
+fn cycles_to_end(code: [Instruction], counting: Loops) -> List<Cycles?> {
   predecessors = successors(code, at => has_next(code[at])).reversed()
   var best = List<Cycles?>.filled(code.size, none), queue = Nearest()
   for at, instruction in code {
-    if instruction is :ret {
+    if instruction is :ret or counting.closed_by(at) is not none {
       best[at] = instruction.cycles()
       queue.push(at, instruction.cycles())
     }
@@ -159,19 +176,42 @@ fn cycles_to_return(code: [Instruction]) -> List<Cycles?> {
 
   while queue.pop() is some((at, cycles)) {
     if best[at] != cycles { continue }
-    for before in predecessors.successors(at) {
-      rest = match code[before] {
-        :call(target) => {
-          (some(callee), some(some(below))) = (best[target], best.get(before + 1)) else continue
-          later(callee, below)
-        }
-        else => cycles
+    for previous in predecessors.successors(at) {
+      // What's below a closing `bnz` only matters to the instruction that enters its loop.
+      before = if counting.closed_by(previous) is some(closed) {
+        closed.start - 1
+      } else {
+        Int(previous)
+      }
+
+      rest = if code[before] is :call(target) {
+        (some(callee), some(some(below))) = (best[target], best.get(before + 1)) else continue
+        later(callee, below)
+      } else if counting.entered_by(before) is some(counted) {
+        (some(first), some(pass), some(below)) =
+          (best[counted.start], best[counted.label], best[counted.end + 1]) else continue
+        later(later(first, counted.repeats(pass)), below)
+      } else {
+        cycles
       }
 
       total = later(rest, code[before].cycles())
       if best[before] is some(known) and known <= total { continue }
       best[before] = total
       queue.push(before, total)
+    }
+  }
+
+  best
+}
+
+// Carries the cycles to the end of a pass on to the return, through one more loop at a time.
+fn past_loops(take to_end: List<Cycles?>, counting: Loops) -> List<Cycles?> {
+  var best = to_end
+  for counted in counting.all {
+    below = best[counted.end + 1]
+    for at in counted.start..=counted.end {
+      if best[at] is some(inside) { best[at] = below.map(rest => later(inside, rest)) }
     }
   }
 

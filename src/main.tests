@@ -547,3 +547,92 @@ test "list --count-loops gives each loop's passes, and refuses code that loses i
       == complaint(1, "a.img: a path runs past the last instruction")
   })
 }
+
+const grid_sum = "addi r2, r0, 20 / addi r4, r0, 0 / row: addi r3, r0, 50"
+  + " / cell: call fetch / addi r3, r3, -1 / bnz r3, cell"
+  + " / crc r4, r4, r5 / addi r2, r2, -1 / bnz r2, row"
+  + " / out r4 / vadd r1, r4, r4 / delay 510 / halt / fetch: load r5, r3, 0 / ret"
+
+test "list counts nested loops for each unit that they leave idle" with scenarios {
+  with_tool(() => {
+    make_image(grid_sum)
+    expect run_command("list a.img --distances --count-loops").stdout == """
+        addi r2, r0, 20              ; 0  vector 9163  checksum 453
+        addi r4, r0, 0               ; 1  vector 9162  checksum 452
+      L2:
+        addi r3, r0, 50              ; 2  vector 459  checksum 451
+      L3:
+        call L13                     ; 3  vector 17  checksum 9
+        addi r3, r3, -1              ; 4  vector 11  checksum 3
+        bnz r3, L3                   ; 5  passes 50  vector 10  checksum 2
+        crc r4, r4, r5               ; 6  vector 8  checksum 0
+        addi r2, r2, -1              ; 7  vector 4  checksum 454
+        bnz r2, L2                   ; 8  passes 20  vector 3  checksum 453
+        out r4                       ; 9  vector 1
+        vadd r1, r4, r4              ; 10  vector 0
+        delay 510                    ; 11
+        halt                         ; 12
+      L13:
+        load r5, r3, 0               ; 13  vector 15  checksum 7
+        ret                          ; 14  vector 13  checksum 5
+
+      """
+  })
+}
+
+test "list doesn't count a loop that's changed, left, entered or set to 0" with scenarios {
+  with_tool(() => {
+    make_image(
+      "addi r1, r0, 100 / changed: call reset / addi r1, r1, -1 / bnz r1, changed"
+        + " / addi r2, r0, 100 / left: bz r9, done / addi r2, r2, -1 / bnz r2, left"
+        + " / done: bz r9, entered / addi r3, r0, 100 / entered: addi r3, r3, -1 / bnz r3, entered"
+        + " / addi r4, r0, 0 / zero: addi r4, r4, -1 / bnz r4, zero"
+        + " / call wait / mul r6, r6, r6 / halt"
+        + " / reset: call deeper / ret / deeper: addi r1, r0, 1 / ret"
+        + " / wait: addi r5, r0, 32767 / poll: in r9 / bz r9, skip / delay 40"
+        + " / skip: addi r5, r5, -1 / bnz r5, poll / ret"
+    )
+    expect run_command("list a.img --distances --count-loops").stdout == """
+        addi r1, r0, 100             ; 0  multiplier 196632
+      L1:
+        call L18                     ; 1  multiplier 196631
+        addi r1, r1, -1              ; 2  multiplier 196622
+        bnz r1, L1                   ; 3  multiplier 196621
+        addi r2, r0, 100             ; 4  multiplier 196619
+      L5:
+        bz r9, L8                    ; 5  multiplier 196618
+        addi r2, r2, -1              ; 6  multiplier 196619
+        bnz r2, L5                   ; 7  multiplier 196618
+      L8:
+        bz r9, L10                   ; 8  multiplier 196616
+        addi r3, r0, 100             ; 9  multiplier 196615
+      L10:
+        addi r3, r3, -1              ; 10  multiplier 196614
+        bnz r3, L10                  ; 11  multiplier 196613
+        addi r4, r0, 0               ; 12  multiplier 196611
+      L13:
+        addi r4, r4, -1              ; 13  multiplier 196610
+        bnz r4, L13                  ; 14  multiplier 196609
+        call L22                     ; 15  multiplier 196607
+        mul r6, r6, r6               ; 16  multiplier 0
+        halt                         ; 17
+      L18:
+        call L20                     ; 18  multiplier 196629
+        ret                          ; 19  multiplier 196624
+      L20:
+        addi r1, r0, 1               ; 20  multiplier 196627
+        ret                          ; 21  multiplier 196626
+      L22:
+        addi r5, r0, 32767           ; 22  multiplier 196605
+      L23:
+        in r9                        ; 23  multiplier 8
+        bz r9, L26                   ; 24  multiplier 7
+        delay 40                     ; 25  multiplier 45
+      L26:
+        addi r5, r5, -1              ; 26  multiplier 5
+        bnz r5, L23                  ; 27  passes 32767  multiplier 4
+        ret                          ; 28  multiplier 2
+
+      """
+  })
+}

@@ -5,10 +5,15 @@ import ./samples
 import ./timing { far }
 
 // Searches forward from every sleep and wake, along every path with up to four calls open.
-pub fn keeps_rules(code: [Instruction], costs: Costs, unit: Unit) -> Bool {
+pub fn keeps_rules(
+  code: [Instruction],
+  costs: Costs,
+  unit: Unit,
+  passes: Map<Int, Int> = Map(),
+) -> Bool {
   own = costs.of(unit)
   cycle_energy = Int(costs.core) + costs.units.sum(it => Int(it.leak))
-  moves = samples.all_moves(code)
+  moves = samples.all_moves(code, passes)
 
   // For each move, awake and asleep, this is the least time since the last switch.
   var least = Map<(Int, Bool), Int>(), pending = Deque<(Int, Bool, Int)>()
@@ -37,8 +42,12 @@ pub fn keeps_rules(code: [Instruction], costs: Costs, unit: Unit) -> Bool {
 }
 
 // Follows every path with a real stack, and returns the shortest distance from each address.
-pub fn slow_distances(code: [Instruction], unit: Unit) -> Map<Int, Int> {
-  moves = samples.all_moves(code)
+pub fn slow_distances(
+  code: [Instruction],
+  unit: Unit,
+  passes: Map<Int, Int> = Map(),
+) -> Map<Int, Int> {
+  moves = samples.all_moves(code, passes)
   var best = List.filled(moves.size, far), is_changed = true
   while is_changed {
     is_changed = false

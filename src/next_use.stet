@@ -16,7 +16,7 @@ pub fn distances(code: [Instruction], flow: Flow, unit: Unit) -> List<Cycles?> {
   }
 
   (listed, bounds) = search(code, flow, unit)
-  if not distance_check.accepts(code, unit, listed, bounds) {
+  if not distance_check.accepts(code, unit, listed, bounds, flow.loops) {
     panic("a distance is missing or too long")
   }
 
@@ -52,7 +52,8 @@ fn search(code: [Instruction], flow: Flow, unit: Unit) -> (List<Cycles?>, Bounds
     }
   })
 
-  (listed, Bounds { is_reached: flow.is_reached, to_use, to_return: flow.to_return, after_return })
+  to_return = flow.to_return_for(code, unit)
+  (listed, Bounds { is_reached: flow.is_reached, to_use, to_return, after_return })
 }
 
 // Returns, for each passive routine, the least distance just after any call of it. The search goes

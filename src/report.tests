@@ -2,8 +2,8 @@ import ./models
 import ./samples { Shape, random_program, tangled_program }
 
 // Reads back from the listing the distance that each instruction's line gives for the unit.
-fn listed(code: [Instruction], unit: Unit) -> List<Int?> {
-  listing = of_distances(code, Flow.of(code))
+fn listed(code: [Instruction], unit: Unit, count_loops: Bool = false) -> List<Int?> {
+  listing = of_distances(code, Flow.of(code, count_loops))
   comments = listing.lines().filter_map(line => line.cut(';').1)
   comments.map(comment => number_after(comment, unit.name))
 }
@@ -159,4 +159,68 @@ test "the reports go by the whole of each number in any table" (table: Costs) {
     row => row.contains(" {energy(100 * full_cycle)} before and {energy(total)} after")
   )
   expect of_run(after, table).ends_with(" {energy(total)}.")
+}
+
+fn counted_to_multiply(source: Str) -> List<Int?> {
+  listed(samples.shorthand(source), :multiplier, count_loops: true)
+}
+
+test "a loop counts in full until it's entered, and then its pass may be the last" {
+  source = "addi r5,r0,10 / in r1 / top: call f / addi r5,r5,-1 / bnz r5,top / USE / halt / f: ret"
+  expect counted_to_multiply(source) == [72, 71, 7, 3, 2, 0, none, 5]
+}
+
+test "a loop that may use or switch the unit is ordinary, but one inside it still counts" {
+  touch = each("USE", "OFF", "ON", "call f")
+  source = "FOR 7 / FOR 10 / NEXT / bz r1,end / delay 9 / {touch} / end: NEXT / USE / halt"
+  expect counted_to_multiply("{source} / f: USE / ret")[0] == 37
+  expect counted_to_multiply("FOR 7 / sleep vector / jump end / USE / end: NEXT / USE / halt")[0]
+    == 43
+}
+
+test "a switch above the label is in the loop only if the loop jumps to it" {
+  source =
+    "addi r5,r0,10 / above: SWITCH / top: bz r1,BACK / addi r5,r5,-1 / bnz r5,top / USE / halt"
+  for (switch, back, cycles) in [
+    ("OFF", "top", 52),
+    ("OFF", "above", 7),
+    ("sleep vector", "above", 52),
+  ] {
+    expect counted_to_multiply(source.replace("SWITCH", switch).replace("BACK", back))[0] == cycles
+  }
+}
+
+test "a loop's call uses a unit if a routine that shares its code does" {
+  source = "FOR 10 / call f / NEXT / call g / halt / g: USE / f: ret"
+  expect counted_to_multiply(source)[0] == 10
+}
+
+test "nested loops multiply, up to the cap" {
+  depth = each(1..=15)
+  nest = "FOR 32767 / ".repeat(depth) + "NEXT / ".repeat(depth)
+  var cycles = i128(0)
+  for _ in 0..depth { cycles = min(1 + 32767 * (cycles + 3), far) }
+  expect counted_to_multiply(nest + "USE / halt")[0] == Int(cycles)
+  expect counted_to_multiply("call f / USE / halt / f: {nest}ret")[0] == min(Int(cycles) + 4, far)
+}
+
+test "with counted loops, no path is shorter than is listed, and in tame code one is as short" {
+  set_time_limit(120s)
+  for seed in 0..150 {
+    for shape in Shape.all {
+      code = samples.looping_program(u32(seed), shape)
+      unit = Unit.all[seed % 4]
+
+      // Tame code has no use in a routine. Any loop that has one is ordinary.
+      var passes = models.slow_loops(code)
+      passes.retain(
+        (end, _) => not code[(code[end].target() else end)..end].any(it => it.needs(unit))
+      )
+      shown = listed(code, unit, count_loops: true)
+      for at, shortest in models.slow_distances(code, unit, passes) {
+        if shortest < far { expect shown[at] is some(distance) and distance <= shortest }
+        if shape is :tame { expect (shown[at] else far) == shortest }
+      }
+    }
+  }
 }

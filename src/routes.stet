@@ -2,9 +2,13 @@
 //
 // A call to a passive routine is a single edge, as long as that routine's shortest run. An active
 // routine is shared by its callers, so its returns lead to all of them.
+//
+// A counted loop that leaves the unit idle is a single edge too, from a node for its entry to the
+// gap below its closing `bnz`. Its own edges hang from that node, as those of an ordinary loop.
 import graph { Network }
 import ./flow { Flow }
 import ./instructions { Instruction, Unit }
+import ./loops { Loop }
 import ./timing { Cycles, Nearest, far, later }
 
 // A place for new instructions. Only the code above passes `above_label`, while jumps to the
@@ -14,13 +18,13 @@ pub type Gap = above_label(u32) | below_label(u32)
 pub type Link =
   | gap(Gap)  // The unit may be switched along this edge.
   | tied      // There's no room for a switch, so the unit is the same at both ends.
-  | passive   // This edge is in a passive routine, or leads into one.
+  | passive   // This edge is in a passive routine, leads into one, or ends an idle loop.
 
 // `cycles` pass before the edge's gap is reached.
 pub data Edge { from: u32, to: u32, cycles: Cycles, link: Link }
 
 // Node n is the moment when the instruction at address n starts. After those come a node for reset,
-// one for each routine's return, and one for each label.
+// one for each routine's return, one for each label and one for each idle loop's entry.
 pub type Routes {
   pub readonly edges: List<Edge>,
   pub readonly node_count: Size,
@@ -68,14 +72,44 @@ pub fn Routes.of(code: [Instruction], flow: Flow, unit: Unit) -> Routes {
       }
     }
 
-    link: Link = if in_active { :gap(:above_label(u32(at + 1))) } else { :passive }
-    edges.push(Edge { from, to: arrival[at + 1], cycles, link })
+    var to = arrival[at + 1]
+    if flow.loops.entered_by(at) is some(counted) and counted.leaves_idle(unit) {
+      to = u32(node_count)
+      node_count += 1
+      edges.extend(from_entry(code, counted, to, arrival, in_active))
+    }
+
+    ends_idle_loop = flow.loops.closed_by(at) is some(counted) and counted.leaves_idle(unit)
+    edges.push(Edge { from, to, cycles, link: link_below(at, in_active and not ends_idle_loop) })
   }
 
   ends = edges.map(edge => (Int(edge.from), Int(edge.to)))
   forward = Network.from_edges(node_count, ends) else panic("each edge joins two nodes")
   backward = forward.reversed()
   Routes { edges, node_count, reset, is_active, forward, backward }
+}
+
+// The edges from an idle loop's entry, one into the loop and one right through it.
+fn from_entry(
+  code: [Instruction],
+  counted: Loop,
+  entry: u32,
+  arrival: [u32],
+  in_active: Bool,
+) -> [Edge; 2] {
+  Loop { start, label, end, shortest_pass, .. } = counted
+  repeats = counted.repeats(shortest_pass)
+  first_pass = later(code[start..label].sum(it => Int(it.cycles())), shortest_pass)
+  whole = later(first_pass, repeats)
+  inward: Link = if in_active { :tied } else { :passive }
+  [
+    Edge { from: entry, to: arrival[start], cycles: repeats, link: inward },
+    Edge { from: entry, to: arrival[end + 1], cycles: whole, link: link_below(end, in_active) },
+  ]
+}
+
+fn link_below(at: Size, may_switch: Bool) -> Link {
+  if may_switch { :gap(:above_label(u32(at + 1))) } else { :passive }
 }
 
 // The node for the moment when the routine that holds this address has returned.

@@ -202,19 +202,32 @@ fn pick(edit rng: random.Rng, choices: [Text]) -> Text { choices[rng.below(choic
 // An address with one particular stack, and the positions of the moves that can follow it.
 pub data Move { at: Int, next: List<Int> }
 
-// Lists all that a program can do with up to four calls open, starting from reset.
-pub fn all_moves(code: [Instruction]) -> List<Move> {
-  var states: List<(Int, List<Int>)> = [(0, [])], positions = Map.of_pairs([(states[0], 0)])
+// `repeats` has a loop's closing `bnz` once for each time that it's been taken since the entry.
+data Place { at: Int = 0, stack: List<Int> = [], repeats: List<Int> = [] }
+
+// Lists all that a program can do with up to four calls open, starting from reset. If a branch's
+// address is in `passes`, it closes a loop that makes exactly that many.
+pub fn all_moves(code: [Instruction], passes: Map<Int, Int> = Map()) -> List<Move> {
+  var states: List<Place> = [Place {}], positions = Map.of_pairs([(states[0], 0)])
   var moves = List<Move>()
   while moves.size < states.size {
-    (at, stack) = copy states[moves.size]
-    following: List<(Int, List<Int>)> = match code[at] {
+    Place { at, stack, repeats } = copy states[moves.size]
+    below = Place { at: at + 1, stack, repeats }
+    following: List<Place> = match code[at] {
       :halt => []
-      :jump(target) => [(target, stack)]
-      :branch(_, _, target) => [(target, stack), (at + 1, stack)]
-      :call(target) => if stack.size < 4 { [(target, stack + [at + 1])] } else { [] }
-      :ret => [(stack[stack.size - 1], copy stack[..stack.size - 1])]
-      else => [(at + 1, stack)]
+      :jump(target) => [Place { ..below, at: target }]
+      :branch(_, _, target) if passes.get(at) is some(count) => {
+        if repeats.count(it => it == at) + 1 < count {
+          [Place { at: target, stack, repeats: repeats + [at] }]
+        } else {
+          [Place { ..below, repeats: repeats.filter(it => it != at) }]
+        }
+      }
+      :branch(_, _, target) => [Place { ..below, at: target }, below]
+      :call(_) if stack.size == 4 => []
+      :call(target) => [Place { at: target, stack: stack + [at + 1], repeats }]
+      :ret => [Place { at: stack[stack.size - 1], stack: copy stack[..stack.size - 1], repeats }]
+      else => [below]
     }
 
     for state in following {
@@ -229,9 +242,24 @@ pub fn all_moves(code: [Instruction]) -> List<Move> {
   moves
 }
 
-// Like `program`, with OFF, ON and USE for the multiplier's instructions.
+// Like `program`, with OFF, ON and USE for the multiplier's instructions. `FOR N` and `NEXT` are
+// the two ends of a counted loop.
 pub fn shorthand(source: Str) -> List<Instruction> {
-  switched = source.replace("OFF", "sleep multiplier").replace("ON", "wake multiplier")
+  var lines = List<Text>(), open_loops = List<Int>()
+  for line in source.split_text(" / ") {
+    if line.cut_text("FOR ") is (label, some(count)) {
+      open_loops.push(lines.size)
+      lines.push("{label}addi r{16 - open_loops.size}, r0, {count} / loop_{lines.size}:")
+    } else if line.strip_suffix("NEXT") is some(label) {
+      counter = "r{16 - open_loops.size}"
+      start = open_loops.pop() else panic("each NEXT has a FOR")
+      lines.push("{label}addi {counter}, {counter}, -1 / bnz {counter}, loop_{start}")
+    } else {
+      lines.push(line)
+    }
+  }
+
+  switched = lines.join(" / ").replace("OFF", "sleep multiplier").replace("ON", "wake multiplier")
   program(switched.replace("USE", "mul r1, r1, r1"))
 }
 

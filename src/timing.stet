@@ -8,6 +8,8 @@ pub type Cycles = Int where 0 <= it <= far
 
 pub fn later(first: Cycles, second: Cycles) -> Cycles { min(first + second, far) }
 
+pub fn repeated(cycles: Cycles, times: u16) -> Cycles { Cycles(min(i128(cycles) * times, far)) }
+
 pub type Nearest { heap: Heap<(Int, Cycles)> }
 
 pub fn Nearest.new() -> Nearest { Nearest { heap: Heap() } }

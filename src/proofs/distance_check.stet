@@ -2,10 +2,16 @@
 // on the time to the next use. That's 0 at a use, and a step lowers it by no more than its cycles.
 part of distance_check
 
-spec fn is_checked(code: [Instruction], unit: Unit, listed: [Cycles?], bounds: Bounds) -> Bool {
+spec fn is_checked(
+  code: [Instruction],
+  unit: Unit,
+  listed: [Cycles?],
+  bounds: Bounds,
+  counting: Loops,
+) -> Bool {
   listed.size == code.size
     and covers(bounds, code.size)
-    and every at in 0..code.size { fits(code, unit, listed, bounds, at) }
+    and every at in 0..code.size { fits(code, unit, listed, bounds, counting, at) }
 }
 
 spec fn is_within(times: [Cycles?], at: Int, cycles: Int) -> Bool {
@@ -59,10 +65,11 @@ proof fn a_step_still_suits(
   unit: Unit,
   listed: [Cycles?],
   bounds: Bounds,
+  counting: Loops,
   state: State,
   is_taken: Bool,
 ) {
-  require is_checked(code, unit, listed, bounds), suits(bounds, state.at, state.stack)
+  require is_checked(code, unit, listed, bounds, counting), suits(bounds, state.at, state.stack)
 
   spec next = rules.step(code, unit, state, is_taken)
   claim suits(bounds, next.at, next.stack)
@@ -73,21 +80,23 @@ proof fn every_path_suits(
   unit: Unit,
   listed: [Cycles?],
   bounds: Bounds,
+  counting: Loops,
   path: [Bool],
 ) {
-  require is_checked(code, unit, listed, bounds)
+  require is_checked(code, unit, listed, bounds, counting)
 
   spec state = state_after(code, unit, path)
   claim suits(bounds, state.at, state.stack)
 
   if path.size > 0 {
     earlier = path[..path.size - 1]
-    every_path_suits(code, unit, listed, bounds, earlier)
+    every_path_suits(code, unit, listed, bounds, counting, earlier)
     a_step_still_suits(
       code,
       unit,
       listed,
       bounds,
+      counting,
       state_after(code, unit, earlier),
       path[path.size - 1],
     )
@@ -99,11 +108,12 @@ proof fn a_use_is_expected_a_step_sooner(
   unit: Unit,
   listed: [Cycles?],
   bounds: Bounds,
+  counting: Loops,
   state: State,
   is_taken: Bool,
   cycles: Int,
 ) {
-  require is_checked(code, unit, listed, bounds), suits(bounds, state.at, state.stack)
+  require is_checked(code, unit, listed, bounds, counting), suits(bounds, state.at, state.stack)
 
   spec next = rules.step(code, unit, state, is_taken)
 
@@ -155,10 +165,11 @@ proof fn a_use_is_expected_all_along(
   unit: Unit,
   listed: [Cycles?],
   bounds: Bounds,
+  counting: Loops,
   path: [Bool],
   done: Int,
 ) {
-  require is_checked(code, unit, listed, bounds), 0 <= done <= path.size
+  require is_checked(code, unit, listed, bounds, counting), 0 <= done <= path.size
   require code.get(state_after(code, unit, path).at) is some(last) and datasheet.needs(last, unit)
 
   spec state = state_after(code, unit, path[..done])
@@ -167,21 +178,22 @@ proof fn a_use_is_expected_all_along(
 
   decreases path.size - done
 
-  every_path_suits(code, unit, listed, bounds, path[..done])
+  every_path_suits(code, unit, listed, bounds, counting, path[..done])
   if done < path.size {
-    a_use_is_expected_all_along(code, unit, listed, bounds, path, done + 1)
+    a_use_is_expected_all_along(code, unit, listed, bounds, counting, path, done + 1)
     a_use_is_expected_a_step_sooner(
       code,
       unit,
       listed,
       bounds,
+      counting,
       state,
       path[done],
       left - cycles_at(code, state.at),
     )
   }
 
-  an_expected_use_is_listed(code, unit, listed, bounds, state, left)
+  an_expected_use_is_listed(code, unit, listed, bounds, counting, state, left)
 }
 
 proof fn an_expected_use_is_listed(
@@ -189,10 +201,11 @@ proof fn an_expected_use_is_listed(
   unit: Unit,
   listed: [Cycles?],
   bounds: Bounds,
+  counting: Loops,
   state: State,
   cycles: Int,
 ) {
-  require is_checked(code, unit, listed, bounds), suits(bounds, state.at, state.stack)
+  require is_checked(code, unit, listed, bounds, counting), suits(bounds, state.at, state.stack)
   require expects_use(bounds, state.at, state.stack, cycles)
   claim is_within(listed, state.at, cycles)
 
@@ -206,9 +219,10 @@ proof fn no_path_has_a_hidden_use(
   unit: Unit,
   listed: [Cycles?],
   bounds: Bounds,
+  counting: Loops,
   path: [Bool],
 ) {
-  require is_checked(code, unit, listed, bounds)
+  require is_checked(code, unit, listed, bounds, counting)
   claim hides_no_use(code, unit, listed, path)
 
   if code.get(state_after(code, unit, path).at) is some(last) and datasheet.needs(last, unit) {
@@ -219,7 +233,7 @@ proof fn no_path_has_a_hidden_use(
         duration(code, unit, path) - duration(code, unit, path[..done]),
       )
     } by {
-      a_use_is_expected_all_along(code, unit, listed, bounds, path, done)
+      a_use_is_expected_all_along(code, unit, listed, bounds, counting, path, done)
     }
   }
 }
