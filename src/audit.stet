@@ -41,17 +41,25 @@ pub fn limits(costs: Costs, unit: Unit) -> Limits {
 }
 
 // If it's given the payer of each switch, this checks their tolls too.
-pub fn audit(code: [Instruction], costs: Costs, payers: [Unit?] = []) fails BadFlow | Breach {
+pub fn audit(code: [Instruction], costs: Costs, payers: [Unit?] = [], count_loops: Bool = false)
+    fails BadFlow | Breach {
   claim if succeeds { keeps_rules(code, costs) }
   claim if succeeds {
     every unit: Unit { payment.always_pays(code, costs, payers, unit) }
   }
 
-  flow = Flow.of(code)
+  flow = Flow.of(code, count_loops)
   tolls = Unit.all.map(unit => payment.tolls(code, costs, payers, unit))
   certificates = parallel.map(Unit.all, unit => find_facts(code, flow, unit, tolls[Int(unit)]))
   for index, unit in Unit.all {
-    verdict = certificate.check(code, unit, limits(costs, unit), certificates[index], tolls[index])
+    verdict = certificate.check(
+      code,
+      unit,
+      limits(costs, unit),
+      certificates[index],
+      tolls[index],
+      flow.loops,
+    )
     if verdict is some(violation) {
       fail Breach { unit, at: violation.at, problem: violation.problem }
     }

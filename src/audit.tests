@@ -1,8 +1,8 @@
 import ./samples { Shape, random_program, round_costs, shorthand }
 
 // In these tests, the multiplier takes 5 cycles to wake, and breaks even at 100.
-fn verdict(source: Str) -> (Int, Problem)? {
-  audit(shorthand(source), round_costs()) catch Breach(breach) {
+fn verdict(source: Str, count_loops: Bool = false) -> (Int, Problem)? {
+  audit(shorthand(source), round_costs(), [], count_loops) catch Breach(breach) {
     return (breach.at, breach.problem)
   }
 
@@ -48,11 +48,13 @@ test "firmware that never sleeps keeps the rules" (seed: u32, shape: Shape) {
   audit(random_program(seed, shape), round_costs())
 }
 
-fn is_paid_for(source: Str) -> Bool {
+fn is_paid_for(source: Str, count_loops: Bool = false) -> Bool {
   code = shorthand(source)
-  audit(code, round_costs())  // Each of these keeps the rules, and only a toll is in question.
+
+  // Each of these keeps the rules, and only a toll is in question.
+  audit(code, round_costs(), [], count_loops)
   payers = code.map(it => if it.is_switch() { some(Unit.multiplier) } else { none })
-  audit(code, round_costs(), payers) catch Breach(_) { return false }
+  audit(code, round_costs(), payers, count_loops) catch Breach(_) { return false }
   true
 }
 
@@ -66,4 +68,54 @@ test "a payer's sleep has to cover its stall, on every path" {
 test "a sleep that finds its payer asleep has to be paid for too" {
   expect is_paid_for("OFF / delay 101 / OFF / delay 101 / halt")
   expect not is_paid_for("OFF / OFF / OFF / delay 101 / halt")
+}
+
+fn counted_verdict(source: Str) -> (Int, Problem)? { verdict(source, count_loops: true) }
+
+// FOR takes 1 cycle, and NEXT takes 3.
+test "a counted loop goes toward a sleep for exactly its passes" {
+  expect counted_verdict("OFF / FOR 25 / in r1 / NEXT / halt") is none
+  expect counted_verdict("OFF / FOR 33 / NEXT / halt") == (0, :short_sleep)
+  expect counted_verdict("OFF / call f / halt / f: FOR 32 / NEXT / ret") is none
+  expect counted_verdict("OFF / call f / halt / f: FOR 19 / delay 2 / NEXT / ret")
+    == (0, :short_sleep)
+  expect verdict("OFF / FOR 25 / in r1 / NEXT / halt") == (0, :short_sleep)
+}
+
+test "a switch right above a loop's label has all the passes ahead" {
+  body = "top: addi r5,r5,-1 / bnz r5,top"
+  expect counted_verdict("addi r5,r0,33 / OFF / {body} / delay 2 / halt") is none
+  expect counted_verdict("addi r5,r0,33 / OFF / {body} / delay 1 / halt") == (1, :short_sleep)
+  expect counted_verdict("OFF / delay 101 / addi r5,r0,2 / ON / {body} / USE / halt") is none
+  expect counted_verdict("OFF / delay 101 / addi r5,r0,1 / ON, 1 / {body} / USE / halt")
+    == (3, :woken_late)
+}
+
+test "a loop that may switch the unit counts for one pass" {
+  source =
+    "OFF / delay 101 / ON / addi r5,r0,9 / top: bz r1,end / NAP / end: addi r5,r5,-1 / bnz r5,top"
+  var table = round_costs()
+  table.units[Int(Unit.multiplier)].wake_cycles = 7
+  audit(shorthand(source.replace("NAP", "delay 200") + " / USE / halt"), table, [], true)
+  napping = shorthand(source.replace("NAP", "OFF / delay 200 / ON, 7") + " / USE / halt")
+  expect audit(napping, table, [], true) fails Breach {
+    unit: :multiplier,
+    at: 2,
+    problem: :woken_late,
+  }
+}
+
+test "a counted loop can pay for a stall" {
+  expect is_paid_for("OFF / FOR 50 / NEXT / ON, 5 / USE / halt", count_loops: true)
+  expect not is_paid_for("OFF / delay 2 / FOR 49 / NEXT / ON, 5 / USE / halt", count_loops: true)
+}
+
+test "loops too long to count pay for any sleep, unless the unit doesn't leak" {
+  nest = "FOR 32767 / ".repeat(15) + "NEXT / ".repeat(15)
+  expect is_paid_for(
+    "OFF / {nest}call f / ON, 5 / USE / halt / f: {nest}{nest}ret",
+    count_loops: true,
+  )
+  source = "addi r1,r0,9 / sleep checksum / top: addi r1,r1,-1 / bnz r1,top / idle: jump idle"
+  expect counted_verdict(source) == (1, :short_sleep)
 }

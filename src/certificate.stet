@@ -4,14 +4,19 @@
 part proofs/certificate
 
 import ./instructions { Instruction, Unit }
+import ./loops { Loops }
 import ./rules { AnyPath, Limits, State, Toll }
 import ./timing { Cycles, far }
 
 // The unit is `either` where that makes no difference: in a passive routine, or at its own sleep.
 pub type Power = awake | asleep | either
 
+// This is more than any wake time, toll or break-even time, unless the unit never breaks even. A
+// time that's at least this long may have been capped, so it stands for any longer one.
+const plenty = far / 2
+
 // A margin is negative where a toll is more than the time that's left before it's due.
-pub type Margin = Int where -far <= it <= far
+pub type Margin = Int where -plenty <= it <= far
 
 // What's known about the return from the current routine.
 pub type Exit =
@@ -34,6 +39,7 @@ pub fn check(
   limits: Limits,
   facts: [Fact?],
   tolls: [Toll] = [],
+  counting: Loops = Loops([]),
 ) -> Violation? {
   claim if result is none {
     every path: AnyPath { rules.keeps_rules(code, unit, limits, path.choices) }
@@ -48,12 +54,12 @@ pub fn check(
   }
 
   for at in 0..code.size {
-    if problem_at(code, unit, limits, facts, at) is some(problem) {
+    if problem_at(code, unit, limits, facts, counting, at) is some(problem) {
       return Violation { at, problem }
     }
   }
 
-  if tolls.first_where(toll => not allows_for(facts, toll)) is some(unpaid) {
+  if tolls.first_where(toll => not allows_for(code, unit, facts, toll)) is some(unpaid) {
     return Violation { at: unpaid.at, problem: :short_sleep }
   }
 
@@ -61,15 +67,16 @@ pub fn check(
     rules.keeps_rules(code, unit, limits, path.choices)
       and rules.pays_tolls(code, unit, limits, tolls, path.choices)
   } by {
-    every_path_is_safe(code, unit, limits, facts, path.choices)
+    every_path_is_safe(code, unit, limits, facts, counting, path.choices)
   }
 
   none
 }
 
-fn allows_for(facts: [Fact?], toll: Toll) -> Bool {
+// A toll has to be at a switch, so that it isn't in a loop whose passes are still to be made.
+fn allows_for(code: [Instruction], unit: Unit, facts: [Fact?], toll: Toll) -> Bool {
   fact = fact_at(facts, toll.at) else return true
-  fact.margin <= -toll.cycles
+  code[toll.at].switches(unit) and fact.margin <= -toll.cycles
 }
 
 fn starts_awake(facts: [Fact?]) -> Bool {
@@ -85,6 +92,7 @@ fn problem_at(
   unit: Unit,
   limits: Limits,
   facts: [Fact?],
+  counting: Loops,
   at: Size,
 ) -> Problem? {
   require at < code.size
@@ -93,29 +101,36 @@ fn problem_at(
   instruction = code[at]
   below = fact_at(facts, at + 1)
   cycles: Cycles = instruction.cycles()
+  credit = counting.credit(unit, at)
   fits = match instruction {
     :compute(operation, _, _, _) if unit.is_in(operation.units) => {
       if fact.power is not :awake { return :used_asleep }
-      fact.margin == 0 and leads_to(fact, cycles, below)
+      fact.margin == 0 and leads_to(fact, cycles + credit, below)
     }
     :sleep(units) if unit.is_in(units) => {
       next = below else return :paths_disagree
-      if next.margin <= limits.break_even { return :short_sleep }
+      if min(next.margin + credit, plenty) <= limits.break_even { return :short_sleep }
       next.power is not :awake and keeps_settled_exit(fact.exit, next.exit)
     }
     :wake(units, stall) if unit.is_in(units) => {
       if fact.power is not :asleep { return :needless_wake }
       next = below else return :paths_disagree
-      if next.power is :awake and next.margin + stall < limits.wake_cycles { return :woken_late }
+      if next.power is :awake and next.margin + credit + stall < limits.wake_cycles {
+        return :woken_late
+      }
+
       fact.margin <= 0 and next.power is not :asleep and keeps_settled_exit(fact.exit, next.exit)
     }
     :jump(target) => leads_to(fact, cycles, fact_at(facts, target))
-    :branch(_, _, target) =>
-      leads_to(fact, cycles, fact_at(facts, target)) and leads_to(fact, cycles, below)
+    :branch(_, _, target) => leads_to(
+      fact,
+      cycles - counting.refund(unit, at),
+      fact_at(facts, target),
+    ) and leads_to(fact, cycles, below)
     :call(target) => call_fits(fact, cycles, fact_at(facts, target), below)
     :ret => return_fits(fact, cycles)
     :halt => fact.power is :awake or fact.margin == 0
-    else => leads_to(fact, cycles, below)
+    else => leads_to(fact, cycles + credit, below)
   }
 
   if fits { none } else { :paths_disagree }
@@ -125,7 +140,7 @@ fn problem_at(
 fn leads_to(fact: Fact, cycles: Int, next: Fact?) -> Bool {
   to = next else return false
   keeps_power(fact.power, fact.margin, cycles, to) and match (fact.exit, to.exit) {
-    (:unchanged(from_here), :unchanged(from_there)) => from_here - from_there <= cycles
+    (:unchanged(from_here), :unchanged(from_there)) => is_at_most(from_here, cycles, from_there)
     else => keeps_settled_exit(fact.exit, to.exit)
   }
 }
@@ -133,7 +148,11 @@ fn leads_to(fact: Fact, cycles: Int, next: Fact?) -> Bool {
 // The margin of an `either` is to the end of a sleep, so it doesn't matter to a unit that's awake.
 fn keeps_power(from: Power, margin: Margin, cycles: Int, to: Fact) -> Bool {
   if from is :awake and to.power is :either { return true }
-  (to.power == from or to.power is :either) and margin - to.margin <= cycles
+  (to.power == from or to.power is :either) and is_at_most(margin, cycles, to.margin)
+}
+
+fn is_at_most(time: Margin, cycles: Int, rest: Margin) -> Bool {
+  time - rest <= cycles or rest >= plenty
 }
 
 fn keeps_settled_exit(exit: Exit, next: Exit) -> Bool {

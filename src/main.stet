@@ -45,7 +45,8 @@ data Listing {
 }
 
 data Checking {
-  costs: cli.File,  // the table of costs
+  costs: cli.File,    // the table of costs
+  count_loops: Bool,  // count the passes of loops that run a fixed number of times
 }
 
 data Running {
@@ -177,7 +178,7 @@ fn check(path: Path, options: Checking) fails Failure {
 
   code = read_image(path)
   table = read_costs(options.costs.path())
-  audit.audit(code, table) catch e { fail refusal(path, "{e}") }
+  audit.audit(code, table, count_loops: options.count_loops) catch e { fail refusal(path, "{e}") }
   print("On every path, each unit is ready when it's used, and each sleep is long enough.\n")
 }
 

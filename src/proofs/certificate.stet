@@ -2,10 +2,16 @@
 // each step keeps them true, and a state that they describe is allowed.
 part of certificate
 
-spec fn is_checked(code: [Instruction], unit: Unit, limits: Limits, facts: [Fact?]) -> Bool {
+spec fn is_checked(
+  code: [Instruction],
+  unit: Unit,
+  limits: Limits,
+  facts: [Fact?],
+  counting: Loops,
+) -> Bool {
   facts.size == code.size
     and starts_awake(facts)
-    and every at in 0..code.size { problem_at(code, unit, limits, facts, at) is none }
+    and every at in 0..code.size { problem_at(code, unit, limits, facts, counting, at) is none }
 }
 
 // The cycles that have to pass after a switch, before the unit is used or its sleep ends.
@@ -159,11 +165,12 @@ proof fn a_step_keeps_the_facts(
   unit: Unit,
   limits: Limits,
   facts: [Fact?],
+  counting: Loops,
   state: State,
   is_taken: Bool,
 ) {
   require facts.size == code.size, describes(facts, limits, state)
-  require problem_at(code, unit, limits, facts, state.at) is none
+  require problem_at(code, unit, limits, facts, counting, state.at) is none
   claim describes(facts, limits, rules.step(code, unit, state, is_taken))
 
   cycles = code[state.at].cycles()
@@ -185,16 +192,17 @@ proof fn every_path_is_safe(
   unit: Unit,
   limits: Limits,
   facts: [Fact?],
+  counting: Loops,
   path: [Bool],
 ) {
-  require is_checked(code, unit, limits, facts)
+  require is_checked(code, unit, limits, facts, counting)
   claim describes(facts, limits, rules.state_after(code, unit, limits, path))
   claim rules.keeps_rules(code, unit, limits, path)
 
   if path.size > 0 {
     earlier = path[..path.size - 1]
-    every_path_is_safe(code, unit, limits, facts, earlier)
+    every_path_is_safe(code, unit, limits, facts, counting, earlier)
     state = rules.state_after(code, unit, limits, earlier)
-    a_step_keeps_the_facts(code, unit, limits, facts, state, path[path.size - 1])
+    a_step_keeps_the_facts(code, unit, limits, facts, counting, state, path[path.size - 1])
   }
 }
