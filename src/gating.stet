@@ -33,8 +33,12 @@ pub spec fn stalls_at_most(code: [Instruction], cycles: u16) -> Bool {
   }
 }
 
-pub fn gate(code: [Instruction], costs: Costs, max_stall: u16) -> List<Instruction>
-    fails AlreadyGated | BadFlow | TooLarge {
+pub fn gate(
+  code: [Instruction],
+  costs: Costs,
+  max_stall: u16,
+  count_loops: Bool = false,
+) -> List<Instruction> fails AlreadyGated | BadFlow | TooLarge {
   claim if succeeds {
     is_gated(result, code, costs) and stalls_at_most(result, max_stall)
   }
@@ -42,12 +46,12 @@ pub fn gate(code: [Instruction], costs: Costs, max_stall: u16) -> List<Instructi
   claim if succeeds { rewrite.strip(result) is some(stripped) and stripped == code }
 
   if code.find_where(it => it.is_switch()) is some(at) { fail AlreadyGated { at } }
-  flow = Flow.of(code)
+  flow = Flow.of(code, count_loops)
   switches = parallel.map(Unit.all, unit => placement.place(code, flow, costs, unit, max_stall))
   Padded { code: gated, payers } = rewrite.insert(code, switches.flat_map(of_unit => of_unit))
 
   if not payment.is_assigned(gated, costs, payers) { panic("a switch has no unit to pay for it") }
-  audit.audit(gated, costs, payers) catch e { panic("the pass broke a rule: {e}") }
+  audit.audit(gated, costs, payers, count_loops) catch e { panic("the pass broke a rule: {e}") }
   if rewrite.strip(gated) != code { panic("the pass changed the original instructions") }
   if gated.any(it => it is :wake(_, stall) and stall > max_stall) { panic("a stall is too long") }
   proof payment.payers_prevent_waste(gated, costs, payers)

@@ -12,10 +12,14 @@ fn multiplier_only() -> Costs {
 }
 
 // Whether the pass puts back exactly the sleeps and wakes that this text has.
-fn is_placed(source: Str, max_stall: u16 = 65535) -> Bool {
+fn is_placed(source: Str, max_stall: u16 = 65535, count_loops: Bool = false) -> Bool {
   expected = samples.shorthand(source)
-  expect gate(rewrite.strip(expected) else panic("it strips"), multiplier_only(), max_stall)
-    == expected
+  expect gate(
+    rewrite.strip(expected) else panic("it strips"),
+    multiplier_only(),
+    max_stall,
+    count_loops,
+  ) == expected
   true
 }
 
@@ -163,5 +167,58 @@ test "multiplying every energy by the same number moves no sleep or wake" (seed:
     }
 
     expect gate(code, table, 65535) == expected
+  }
+}
+
+fn is_placed_counting(source: Str, max_stall: u16 = 65535) -> Bool {
+  is_placed(source, max_stall, count_loops: true)
+}
+
+// FOR takes 1 cycle, and NEXT takes 3.
+test "a unit sleeps through a counted loop whose passes outlast its break-even time" {
+  expect is_placed_counting("USE / OFF / FOR 25 / in r1 / NEXT / ON / delay 5 / USE / halt")
+  expect is_placed_counting("USE / FOR 33 / NEXT / delay 5 / USE / halt")
+  expect is_placed_counting("USE / OFF / call f / ON, 5 / USE / halt / f: FOR 50 / NEXT / ret")
+  expect is_placed("USE / FOR 1000 / in r1 / NEXT / delay 5 / USE / halt")
+}
+
+test "a wake stalls below a counted loop only if the loop itself pays for that" {
+  expect is_placed_counting("OFF / delay 500 / FOR 17 / NEXT / ON, 5 / USE / halt")
+  expect is_placed_counting(
+    "OFF / delay 500 / addi r5,r0,10 / ON / top: delay 2 / addi r5,r5,-1 / bnz r5,top / USE / halt"
+  )
+  expect is_placed_counting("USE / OFF / FOR 50 / NEXT / ON, 5 / USE / halt")
+  expect is_placed_counting("USE / delay 2 / FOR 49 / NEXT / USE / halt")
+}
+
+test "a unit that can't sleep through a loop gets the sleep that fits in each pass" {
+  expect is_placed_counting(
+    "USE / OFF / FOR 9 / delay 500 / delay 2 / NEXT / ON, 5 / USE / halt",
+    max_stall: 5,
+  )
+  expect is_placed_counting(
+    "USE / FOR 9 / OFF / delay 500 / ON / delay 2 / NEXT / USE / halt",
+    max_stall: 4,
+  )
+  expect is_placed_counting(
+    "USE / FOR 9 / OFF / FOR 99 / NEXT / ON, 2 / NEXT / USE / halt",
+    max_stall: 4,
+  )
+
+  // Here it's the shortest passes that don't add up to enough.
+  expect is_placed_counting(
+    "USE / FOR 3 / bz r1,end / OFF / delay 500 / ON / end: NEXT / delay 2 / USE / halt"
+  )
+}
+
+test "a wake above a loop relies on all its passes only if there's no sleep in it" {
+  var table = multiplier_only()
+  table.units[Int(Unit.multiplier)].wake_cycles = 12
+  for source in [
+    "OFF / delay 500 / delay 9 / addi r5,r0,3 / ON / top: bz r1,end / delay 50 / delay 9",
+    "OFF / delay 500 / ON / delay 9 / addi r5,r0,3 / top: bz r1,end / OFF / delay 500 / ON / delay 9",
+  ] {
+    expected = samples.shorthand("{source} / end: addi r5,r5,-1 / bnz r5,top / USE / halt")
+    expect gate(rewrite.strip(expected) else panic("it strips"), table, 0, true) == expected
   }
 }

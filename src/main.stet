@@ -31,6 +31,7 @@ data Gating {
   costs: cli.File,             // the table of costs
   out: cli.File,               // where to write the new image
   max_stall: u16 = 65535,      // never stall for more than N cycles at a wake
+  count_loops: Bool,           // count the passes of loops that run a fixed number of times
   steps: u32 = default_steps,  // estimate from a run of at most N instructions
   seed: u64 = 1,               // choose the sensor's readings for that run
 }
@@ -122,8 +123,11 @@ fn gate(path: Path, options: Gating) fails Failure {
   }
 
   // The pass and the trial go by the options as they were given, and by the table.
-  claim before gating.gate(_, used, max_stall) {
-    max_stall == options.max_stall and last read_costs returned given and used == given
+  claim before gating.gate(_, used, max_stall, count_loops) {
+    max_stall == options.max_stall
+      and count_loops == options.count_loops
+      and last read_costs returned given
+      and used == given
   }
 
   claim before machine.run(_, used, chosen, _) {
@@ -137,7 +141,10 @@ fn gate(path: Path, options: Gating) fails Failure {
 
   code = read_image(path)
   table = read_costs(options.costs.path())
-  gated = gating.gate(code, table, options.max_stall) catch e { fail refusal(path, "{e}") }
+  gated = gating.gate(code, table, options.max_stall, options.count_loops) catch e {
+    fail refusal(path, "{e}")
+  }
+
   write_image(options.out.path(), gated, inputs: [path, options.costs.path()])
 
   trial = Trial { steps: options.steps, seed: options.seed }

@@ -61,6 +61,7 @@ test "the help gives each option and its default" with scenarios {
       -c, --costs PATH  the table of costs (required)
       -o, --out PATH    where to write the new image (required)
       --max-stall N     never stall for more than N cycles at a wake (65535 by default)
+      --count-loops     count the passes of loops that run a fixed number of times
       --steps N         estimate from a run of at most N instructions (10000000 by default)
       --seed N          choose the sensor's readings for that run (1 by default)
       -h, --help
@@ -634,5 +635,62 @@ test "list doesn't count a loop that's changed, left, entered or set to 0" with 
         ret                          ; 28  multiplier 2
 
       """
+  })
+}
+
+test "gate sleeps through counted loops, which check accepts only if it counts them too"
+    with scenarios {
+  with_tool(() => {
+    make_image(grid_sum)
+    write_file("costs.txt", watch_table)
+    summary = """
+      Added 3 sleeps and 2 wakes: 20 bytes, or 33.33% more code.
+      In a trial run, the firmware halted after 5,086 instructions.
+
+      unit          break-even  sleeps  asleep     saved
+      multiplier     68 cycles       1  99.99%  24.44 nJ
+      divider       112 cycles       1  99.99%  17.54 nJ
+      vector        113 cycles       2  99.80%  57.56 nJ
+      checksum      136 cycles      21  97.95%   7.81 nJ
+      added cycles                              -5.69 nJ
+
+      Time:    138 cycles more (1.43%), with 95 stalled
+      Energy:  398.61 nJ before and 296.95 nJ after, which saves 101.66 nJ (25.50%)
+
+      """
+    expect run_command("gate a.img -c costs.txt -o g.img --count-loops")
+      == CommandResult { stdout: summary }
+    expect run_command("list g.img --count-loops").stdout == """
+        sleep multiplier+divider+vector+checksum ; 0
+        addi r2, r0, 20              ; 1
+        addi r4, r0, 0               ; 2
+      L3:
+        addi r3, r0, 50              ; 3
+      L4:
+        call L18                     ; 4
+        addi r3, r3, -1              ; 5
+        bnz r3, L4                   ; 6  passes 50
+        wake checksum, 4             ; 7
+        crc r4, r4, r5               ; 8
+        sleep checksum               ; 9
+        addi r2, r2, -1              ; 10
+        bnz r2, L3                   ; 11  passes 20
+        wake vector, 15              ; 12
+        out r4                       ; 13
+        vadd r1, r4, r4              ; 14
+        sleep vector                 ; 15
+        delay 510                    ; 16
+        halt                         ; 17
+      L18:
+        load r5, r3, 0               ; 18
+        ret                          ; 19
+
+      """
+    expect run_command("check g.img -c costs.txt --count-loops") == CommandResult {
+      stdout: "On every path, each unit is ready when it's used, and each sleep is long enough.\n",
+    }
+
+    refused = run_command("check g.img -c costs.txt")
+    expect refused.exit_code == 1 and refused.stdout == "" and refused.stderr.contains("break-even")
   })
 }

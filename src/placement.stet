@@ -10,6 +10,10 @@
 //
 // A wake can't go in the middle of a long delay or a passive call. If a use comes right after one,
 // the unit may sleep through it and then stall, where that costs less than staying awake.
+//
+// An idle loop is slept through in the same way. If its entry has to be awake, it's *opened*: its
+// nodes are planned like any others, so that a sleep can go in each pass. One that does get a sleep
+// no longer counts for all its passes, which brings the next use nearer to the code above it.
 import graph { Components, Graph }
 import ./costs { Costs }
 import ./flow { Flow }
@@ -23,22 +27,26 @@ import ./timing { Cycles, Nearest, later }
 const max_revisions = 1 << 24
 
 type Planner {
-  routes: Routes,
-  ties: Components,     // groups of nodes that have no gap between them
-  stalls: List<Stall>,  // for a wake on each edge
+  routes: read Routes,
+  costs: Costs,
+  unit: Unit,
+  max_stall: u16,
+  ties: read Components,  // groups of nodes that have no gap between them
+  stalls: List<Stall>,    // for a wake on each edge
   is_awake: List<Bool>,
   to_keep_awake: List<u32> = [],
-  sleeps: ShortSleeps,
+  sleeps: ShortTimes,  // the shortest that a sleep can last from each node
+  uses: ShortTimes,    // the fewest cycles from each node to a use
+  newly_opened: List<u32> = [],
+  uncounted: Set<u32> = Set(),  // the loops that were found to have a sleep in them
 }
 
 // `price` is the cycles of sleep that it takes to pay for the stall.
 data Stall { cycles: u16 = 0, price: Cycles = 0 }
 
-type ShortSleeps {
-  break_even: Cycles,
-
-  // The shortest that a sleep can last from each node. It only falls as more nodes wake, and is
-  // none while it's more than the break-even time.
+// A time for each node, which only falls, and is none while it's too long to matter.
+type ShortTimes {
+  longest: Cycles,
   left: List<Cycles?>,
   shortened: Nearest = Nearest(),
   exact_revisions: Size,  // how many more times an item of `left` may fall by just what it has to
@@ -55,7 +63,9 @@ pub fn place(
   // A unit that doesn't leak gains nothing, even from a sleep that never ends.
   if costs.of(unit).leak == 0 { return [] }
 
-  var planner = Planner(Routes.of(code, flow, unit), costs.break_even(unit), exact_revisions)
+  unit_routes = Routes.of(code, flow, unit)
+  ties = tied_groups(unit_routes)
+  var planner = Planner(unit_routes, ties, code, costs, unit, max_stall, exact_revisions)
   planner.to_keep_awake.push(planner.routes.reset)
   for at, instruction in code {
     if not flow.is_reached[at] { continue }
@@ -63,19 +73,9 @@ pub fn place(
     if instruction is :halt { planner.sleeps.shorten(u32(at), 0) }
   }
 
-  to_use = planner.routes.distances(code, instruction => instruction.needs(unit))
-  for index, edge in planner.routes.edges {
-    late_by = costs.of(unit).wake_cycles - to_use[edge.to]
-    if late_by <= 0 { continue }
-    if late_by <= max_stall and worthwhile_stall(edge, u16(late_by), costs, unit) is some(stall) {
-      planner.stalls[index] = stall
-    } else {
-      planner.to_keep_awake.push(edge.from)
-    }
-  }
-
+  for index in 0..planner.routes.edges.size { planner.time_wake(index) }
   planner.settle()
-  planner.switches(unit)
+  planner.switches()
 }
 
 // A stall at the end of an edge is worthwhile if sleeping along the edge more than pays for it.
@@ -84,27 +84,71 @@ fn worthwhile_stall(edge: Edge, cycles: u16, costs: Costs, unit: Unit) -> Stall?
   if edge.link is :gap(_) and edge.cycles > price { Stall { cycles, price } } else { none }
 }
 
-fn Planner.new(take routes: Routes, break_even: Cycles, exact_revisions: Size) -> Planner {
-  ties = Graph
+fn tied_groups(routes: Routes) -> Components {
+  Graph
     .filled_by(routes.node_count, (edit tied, node) => {
       for index in routes.leaving(node) {
         if routes.edges[index].link is :tied { tied.add(routes.edges[index].to) }
       }
     })
     .connected_components()
+}
+
+fn Planner.new(
+  routes: Routes,
+  ties: Components,
+  code: [Instruction],
+  costs: Costs,
+  unit: Unit,
+  max_stall: u16,
+  exact_revisions: Size,
+) -> Planner {
   is_awake = List.filled(routes.node_count, false)
   left = List<Cycles?>.filled(routes.node_count, none)
-  sleeps = ShortSleeps { break_even, left, exact_revisions }
+  sleeps = ShortTimes { longest: costs.break_even(unit), left, exact_revisions }
+
+  wake_cycles = costs.of(unit).wake_cycles
+  to_use = routes
+    .distances(code, instruction => instruction.needs(unit))
+    .map(cycles => if cycles <= wake_cycles { some(cycles) } else { none })
+  uses = ShortTimes { longest: wake_cycles, left: to_use, exact_revisions }
   stalls = List.filled(routes.edges.size, Stall {})
-  Planner { routes, ties, stalls, is_awake, sleeps }
+  Planner { routes, costs, unit, max_stall, ties, stalls, is_awake, sleeps, uses }
+}
+
+// If a wake on this edge would be late, it has to stall, or else the unit has to be awake already.
+fn Planner.time_wake(edit self, index: Size) {
+  edge = @routes.edges[index]
+  to_use = @uses.left[edge.to] else return
+  late_by = @costs.of(@unit).wake_cycles - to_use
+  if late_by <= 0 or edge.link is :passive or @is_slept_through(edge.to) { return }
+  if late_by <= @max_stall and worthwhile_stall(edge, u16(late_by), @costs, @unit) is some(stall) {
+    @stalls[index] = stall
+    if @is_awake[edge.to] { @end_sleep(index) }
+  } else {
+    @to_keep_awake.push(edge.from)
+  }
+}
+
+fn Planner.is_slept_through(self, node: u32) -> Bool {
+  @routes.nesting.around(node) is some(entry) and not @is_awake[entry]
 }
 
 // Waking comes first, so that the search doesn't spread distances that are about to fall again.
 fn Planner.settle(edit self) {
   loop {
     while @to_keep_awake.pop() is some(node) { @keep_awake(node) }
-    (node, left) = @sleeps.shortened.pop() else return
-    if not @is_awake[node] and @sleeps.left[node] == left { @spread_back(u32(node), left) }
+    if @uses.shortened.pop() is some((node, left)) {
+      if @uses.left[node] == left { @spread_use_back(u32(node), left) }
+    } else if @sleeps.shortened.pop() is some((node, left)) {
+      if not @is_awake[node] and @sleeps.left[node] == left { @spread_back(u32(node), left) }
+    } else if @newly_opened.is_empty() {
+      return
+    } else {
+      while @newly_opened.pop() is some(entry) {
+        if @routes.nesting.inside(entry).any(node => not @is_awake[node]) { @uncount(entry) }
+      }
+    }
   }
 }
 
@@ -114,17 +158,53 @@ fn Planner.keep_awake(edit self, node: u32) {
   group = @ties.members(@ties.labels[node])
   for member in group { @is_awake[member] = true }
   for member in group {
-    for index in @routes.entering(member) {
-      edge = @routes.edges[index]
-      if not @is_awake[edge.from] {
-        @sleeps.shorten(edge.from, edge.cycles - @stalls[index].price)
-      }
-    }
-
+    if not @routes.nesting.inside(member).is_empty() { @open(member) }
+    for index in @routes.entering(member) { @end_sleep(index) }
     for index in @routes.leaving(member) {
       edge = @routes.edges[index]
       if edge.link is :gap(_) and @sleeps.left[edge.to] is not none { @to_keep_awake.push(edge.to) }
     }
+  }
+}
+
+// The unit is awake at the end of this edge.
+fn Planner.end_sleep(edit self, index: Size) {
+  edge = @routes.edges[index]
+  if not @is_awake[edge.from] {
+    @sleeps.shorten(edge.from, edge.cycles - @stalls[index].price)
+  }
+}
+
+fn Planner.open(edit self, entry: u32) {
+  @newly_opened.push(entry)
+  for node in @routes.nesting.inside(entry) {
+    for index in @routes.entering(node) { @time_wake(index) }
+  }
+}
+
+// A loop that switches the unit is an ordinary one, and so are those around it.
+fn Planner.uncount(edit self, entry: u32) {
+  if @uncounted.has(entry) { return }
+  @uncounted.add(entry)
+  for index in @routes.leaving(entry) {
+    edge = @routes.edges[index]
+    if @uses.left[edge.to] is some(left) { @uses.shorten(entry, later(@cycles_of(edge), left)) }
+  }
+
+  if @routes.nesting.around(entry) is some(outer) { @uncount(outer) }
+}
+
+// The tied edge from an entry has the loop's repeats, for as long as they count.
+fn Planner.cycles_of(self, edge: Edge) -> Cycles {
+  if edge.link is :tied and @uncounted.has(edge.from) { 0 } else { edge.cycles }
+}
+
+// A use has come nearer to this node, so the wakes before it have less time.
+fn Planner.spread_use_back(edit self, node: u32, left: Cycles) {
+  for index in @routes.entering(node) {
+    edge = @routes.edges[index]
+    @uses.shorten(edge.from, later(@cycles_of(edge), left))
+    @time_wake(index)
   }
 }
 
@@ -141,8 +221,8 @@ fn Planner.spread_back(edit self, node: u32, left: Cycles) {
   }
 }
 
-fn ShortSleeps.shorten(edit self, node: u32, left: Cycles) {
-  if left > @break_even or (@left[node] is some(known) and known <= left) { return }
+fn ShortTimes.shorten(edit self, node: u32, left: Cycles) {
+  if left > @longest or (@left[node] is some(known) and known <= left) { return }
   var bound = left
   if @left[node] is not none {
     if @exact_revisions > 0 { @exact_revisions -= 1 } else { bound = 0 }
@@ -152,14 +232,14 @@ fn ShortSleeps.shorten(edit self, node: u32, left: Cycles) {
   @shortened.push(node, bound)
 }
 
-fn Planner.switches(self, unit: Unit) -> List<Switch> {
+fn Planner.switches(self) -> List<Switch> {
   var switches = List<Switch>()
   for index, edge in @routes.edges {
     :gap(gap) = edge.link else continue
     if @is_awake[edge.from] == @is_awake[edge.to] { continue }
     if @is_awake[edge.to] and @sleeps_at_once(gap) { continue }
     action: Action = if @is_awake[edge.to] { :wake(@stalls[index].cycles) } else { :sleep }
-    switches.push(Switch { gap, unit, action })
+    switches.push(Switch { gap, unit: @unit, action })
   }
 
   switches

@@ -9,6 +9,7 @@ import graph { Network }
 import ./flow { Flow }
 import ./instructions { Instruction, Unit }
 import ./loops { Loop }
+import ./nesting { Nesting }
 import ./timing { Cycles, Nearest, far, later }
 
 // A place for new instructions. Only the code above passes `above_label`, while jumps to the
@@ -30,6 +31,7 @@ pub type Routes {
   pub readonly node_count: Size,
   pub readonly reset: u32,
   pub readonly is_active: List<Bool>,  // for each routine
+  pub readonly nesting: Nesting,
   forward: Network,
   backward: Network,
 }
@@ -50,8 +52,14 @@ pub fn Routes.of(code: [Instruction], flow: Flow, unit: Unit) -> Routes {
   }
 
   edges.push(Edge { from: reset, to: arrival[0], cycles: 0, link: :gap(:above_label(0)) })
+  var nested = Nesting(), entry: u32? = none
   for at, instruction in code {
     if not flow.is_reached[at] { continue }
+    if entry is some(around) {
+      nested.add(around, u32(at))
+      if arrival[at] != at { nested.add(around, arrival[at]) }
+    }
+
     in_active = is_active[flow.routine[at]]
     var from = u32(at), cycles: Cycles = instruction.cycles()
     if instruction.target() is some(target) {
@@ -77,16 +85,22 @@ pub fn Routes.of(code: [Instruction], flow: Flow, unit: Unit) -> Routes {
       to = u32(node_count)
       node_count += 1
       edges.extend(from_entry(code, counted, to, arrival, in_active))
+      if entry is some(around) { nested.add(around, to) }
+      entry = to
     }
 
     ends_idle_loop = flow.loops.closed_by(at) is some(counted) and counted.leaves_idle(unit)
+    if ends_idle_loop {
+      entry = nested.around(entry else panic("a loop is entered before it ends"))
+    }
+
     edges.push(Edge { from, to, cycles, link: link_below(at, in_active and not ends_idle_loop) })
   }
 
   ends = edges.map(edge => (Int(edge.from), Int(edge.to)))
   forward = Network.from_edges(node_count, ends) else panic("each edge joins two nodes")
   backward = forward.reversed()
-  Routes { edges, node_count, reset, is_active, forward, backward }
+  Routes { edges, node_count, reset, is_active, nesting: nested, forward, backward }
 }
 
 // The edges from an idle loop's entry, one into the loop and one right through it.
