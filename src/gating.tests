@@ -102,11 +102,24 @@ fn try_out(code: [Instruction], table: Costs, seed: u64) -> (Run, List<u32>) {
   (run, outputs)
 }
 
+// The passes of the original's loops, by the new address of each closing `bnz`.
+fn moved_loops(code: [Instruction], gated: [Instruction]) -> Map<Int, Int> {
+  new_addresses = List.filled_by(gated.size, at => at).filter(at => not gated[at].is_switch())
+  Map.of(models.slow_loops(code).entry_list(), it => (new_addresses[it.key], it.value))
+}
+
 // Returns how many instructions the pass added.
-fn expect_no_harm(code: [Instruction], table: Costs, max_stall: u16) -> Int {
-  gated = gate(code, table, max_stall)
+fn expect_no_harm(
+  code: [Instruction],
+  table: Costs,
+  max_stall: u16,
+  count_loops: Bool = false,
+) -> Int {
+  gated = gate(code, table, max_stall, count_loops)
+  passes = if count_loops { moved_loops(code, gated) } else { Map<Int, Int>() }
   expect not gated.any(it => it is :wake(_, stall) and stall > max_stall)
-  for unit in Unit.all { expect models.keeps_rules(gated, table, unit) }
+  for unit in Unit.all { expect models.keeps_rules(gated, table, unit, passes) }
+  audit.audit(gated, table, count_loops: true)
   for seed in 0..4 {
     (before, old_outputs) = try_out(code, table, u64(seed))
     (after, new_outputs) = try_out(gated, table, u64(seed))
@@ -221,4 +234,47 @@ test "a wake above a loop relies on all its passes only if there's no sleep in i
     expected = samples.shorthand("{source} / end: addi r5,r5,-1 / bnz r5,top / USE / halt")
     expect gate(rewrite.strip(expected) else panic("it strips"), table, 0, true) == expected
   }
+}
+
+const stall_limits: [u16; 3] = [0, 8, 65535]
+
+test "firmware with counted loops keeps the rules and its output, with the option or without" {
+  set_time_limit(120s)
+  var relying = 0
+  for seed in 0..150 {
+    for shape in Shape.all {
+      (code, table) = (samples.looping_program(u32(seed), shape), random_costs(u32(seed)))
+      max_stall = stall_limits[seed % 3]
+      for count_loops in [false, true] { _ = expect_no_harm(code, table, max_stall, count_loops) }
+      audit.audit(gate(code, table, max_stall, true), table) catch audit.Breach(_) { relying += 1 }
+    }
+  }
+
+  // A pass that ignored the counts would keep every rule.
+  expect relying > 50
+}
+
+test "any table does no harm with counted loops" (
+  seed: u32,
+  shape: Shape,
+  table: Costs,
+  max_stall: u16,
+) {
+  set_time_limit(120s)
+  _ = expect_no_harm(samples.looping_program(seed, shape), table, max_stall, count_loops: true)
+}
+
+test "the placement passes its checks on many counted loops, even with slow wakes" {
+  set_time_limit(120s)
+  var stalling = 0
+  for seed in 0..1500 {
+    var table = random_costs(u32(seed))
+    for edit own in table.units { own.wake_cycles *= u16(1 + seed % 5) }
+    code = samples.looping_program(u32(seed), Shape.all[seed % 2])
+    gated = gate(code, table, stall_limits[seed % 3], count_loops: true)
+    found = Flow.of(gated, count_loops: true).loops.all
+    stalling += found.count(it => gated[it.end + 1] is :wake(_, stall) and stall > 0)
+  }
+
+  expect stalling > 0
 }

@@ -21,3 +21,15 @@ test "a placement that runs out of exact revisions still keeps the rules and pay
 
   expect coarser > 10
 }
+
+test "a placement that runs out of exact revisions among counted loops passes its audit" {
+  set_time_limit(120s)
+  for seed in 0..1000 {
+    (code, table) = (samples.looping_program(u32(seed), :tame), random_costs(u32(seed)))
+    flow = Flow.of(code, count_loops: true)
+    max_stall = u16(seed % 20)
+    switches = Unit.all.flat_map(unit => place(code, flow, table, unit, max_stall, seed % 3))
+    padded = rewrite.insert(code, switches)
+    expect audit.audit(padded.code, table, padded.payers, count_loops: true) succeeds
+  }
+}

@@ -26,3 +26,16 @@ cmp gated.img listed.img
 "$PROGRAM" list watch.img --distances > distances
 grep -E '; 16  multiplier 6  divider 20  vector 6  checksum 943$' distances
 test "$(grep -c 'multiplier .* divider .* vector .* checksum ' distances)" = 49
+
+# With counted loops, the multiplier sleeps once for `gather`, and not in each of its eight passes.
+"$PROGRAM" gate watch.img -c "$costs" -o counted.img --count-loops > report
+grep -E '^multiplier +68 cycles +396,967 ' report
+grep -E 'which saves .* \(25\.68%\)' report
+"$PROGRAM" check counted.img -c "$costs" --count-loops
+"$PROGRAM" run counted.img -c "$costs" --steps 100000 > after
+cmp before after
+
+# That takes a stall. Without one, it still has the sleep in each pass, and saves as much as before.
+"$PROGRAM" gate watch.img -c "$costs" -o gated.img --max-stall 0 > before
+"$PROGRAM" gate watch.img -c "$costs" -o counted.img --max-stall 0 --count-loops > after
+cmp before after
