@@ -5,6 +5,7 @@ import ./effects { Effect }
 import ./instructions { Instruction, Unit }
 import ./loop_search
 import ./loops { Loop, Loops }
+import ./passes
 import ./survey { Survey }
 
 pub type Flow {
@@ -34,6 +35,10 @@ BadFlow is Shown {
 }
 
 pub fn Flow.of(code: [Instruction], count_loops: Bool = false) -> Flow fails BadFlow {
+  claim if succeeds {
+    every counted in result.loops.all { count_loops and passes.is_counted(code, counted) }
+  }
+
   var flow = with_ordinary_loops(code)
   if not count_loops { return flow }
   found = loop_search.find(code, flow.survey(code))
@@ -85,7 +90,7 @@ fn Flow.survey(self, code: [Instruction]) -> Survey {
 
   onward = successors(code, at => @continues(code[at]))
   ahead = onward.gather_bits(onward.strongly_connected_components(), own)
-  Survey { is_reached: @is_reached, ahead }
+  Survey { is_reached: @is_reached, can_return: @to_return.map(it => it is not none), ahead }
 }
 
 pub fn Flow.routine_count(self) -> Size { @calls.node_count }

@@ -2,6 +2,7 @@
 import ./effects { Effect, Effects }
 import ./instructions { Instruction }
 import ./loops { Loop, Passes }
+import ./passes
 import ./survey { Survey }
 
 // The first and the last of the addresses that lead to some target.
@@ -12,6 +13,9 @@ const any_caller = -1
 
 // Returns the loops in the order that they end, so each comes before those around it.
 pub fn find(code: [Instruction], known: Survey) -> List<Loop> {
+  claim every counted in result { passes.meets_conditions(code, known, counted) }
+
+  if not known.is_complete(code) { panic("the survey left out something that can run") }
   sources = find_sources(code, known)
   var found = List<Loop>(), last_two_writes: [(Size?, Size?); 16] = [(none, none); 16]
   for end, instruction in code {
@@ -26,22 +30,47 @@ pub fn find(code: [Instruction], known: Survey) -> List<Loop> {
     // Only the first `bnz` below a decrement can close its loop. So however the loops nest, each
     // address is looked at only a few times for each register.
     last_two_writes[counter] = (none, decrement)
-    :add_constant(_, _, count) = code[setup] else continue
-    passes = Passes.of(count) else continue
-    if not setup < label <= decrement { continue }
+    :add_constant(_, _, constant) = code[setup] else continue
+    count = Passes.of(constant) else continue
+    if label > end { continue }
 
     start = first_target(sources, setup + 1, label)
     inside = effects_of_all(code, known, start, end)
-    candidate = Loop { counter, passes, setup, start, label, decrement, end, effects: inside }
+    candidate = Loop {
+      counter,
+      passes: count,
+      setup,
+      start,
+      label,
+      decrement,
+      end,
+      effects: inside,
+    }
+
     if qualifies(code, known, sources, candidate) { found.push(candidate) }
   }
 
   found
 }
 
+// Whether each instruction above `end` is among its target's sources.
+spec fn has_sources(code: [Instruction], known: Survey, sources: [Sources?], end: Int) -> Bool {
+  sources.size == code.size and every at in 0..min(end, code.size) {
+    if known.reaches(at) and code[at].target() is some(target) {
+      target < sources.size
+        and sources[target] is some(from)
+        and if code[at] is :call(_) { from.first < 0 } else { from.first <= at <= from.last }
+    }
+  }
+}
+
 fn find_sources(code: [Instruction], known: Survey) -> List<Sources?> {
+  claim has_sources(code, known, result, code.size)
+
   var sources = List<Sources?>.filled(code.size, none)
   for at, instruction in code {
+    invariant has_sources(code, known, sources, at)
+
     if not known.is_reached[at] { continue }
     target = instruction.target() else continue
     from = if instruction is :call(_) { any_caller } else { at }
@@ -60,9 +89,25 @@ fn first_target(sources: [Sources?], from: Size, label: Size) -> Size {
   label
 }
 
+spec fn has_effects(
+  code: [Instruction],
+  known: Survey,
+  start: Size,
+  end: Int,
+  set: Effects,
+) -> Bool {
+  every at in start..min(end, code.size) {
+    if known.reaches(at) { effects.includes(set, known.effects_of(code[at])) }
+  }
+}
+
 fn effects_of_all(code: [Instruction], known: Survey, start: Size, end: Size) -> Effects {
+  claim has_effects(code, known, start, end, result)
+
   var all: Effects = 0
   for at in start..end {
+    invariant has_effects(code, known, start, at, all)
+
     if known.is_reached[at] { all |= known.effects_of(code[at]) }
   }
 
@@ -70,9 +115,15 @@ fn effects_of_all(code: [Instruction], known: Survey, start: Size, end: Size) ->
 }
 
 fn qualifies(code: [Instruction], known: Survey, sources: [Sources?], candidate: Loop) -> Bool {
-  Loop { counter, passes, setup, start, decrement, end, .. } = candidate
+  proved require known.is_complete(code), has_sources(code, known, sources, code.size)
+  proved require has_effects(code, known, candidate.start, candidate.end, candidate.effects)
+  claim if result { passes.meets_conditions(code, known, candidate) }
+
+  Loop { counter, setup, start, label, decrement, end, .. } = candidate
   if counter == 0
-      or code[setup] != :add_constant(counter, 0, passes)
+      or not setup < start <= label <= decrement < end
+      or code[end] != :branch(:nonzero, counter, u32(label))
+      or code[setup] != :add_constant(counter, 0, candidate.passes)
       or code[decrement] != :add_constant(counter, counter, -1) {
     return false
   }

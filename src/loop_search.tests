@@ -7,53 +7,53 @@ import ./samples { Shape, looping_program, round_costs }
 fn loops_of(code: [Instruction]) -> List<Loop> { Flow.of(code, count_loops: true).loops.all }
 
 // SET and END are the two ends of a loop of nine passes, whose label is `top`.
-fn passes(source: Str) -> List<Int> {
+fn counts(source: Str) -> List<Int> {
   whole = source.replace("SET", "addi r5,r0,9").replace("END", "addi r5,r5,-1 / bnz r5,top")
   loops_of(samples.shorthand(whole)).map(it => Int(it.passes))
 }
 
 test "the counter has to fall by one, right before a bnz" {
-  expect passes("SET / top: END / halt") == [9]
+  expect counts("SET / top: END / halt") == [9]
   ending = each(
     "addi r5,r5,-2 / bnz r5,top",
     "addi r5,r4,-1 / bnz r5,top",
     "addi r5,r5,-1 / bz r5,top",
     "addi r5,r5,-1 / out r5 / bnz r5,top",
   )
-  expect passes("SET / top: {ending} / halt") == []
-  expect passes("addi r0,r0,9 / top: addi r0,r0,-1 / bnz r0,top / halt") == []
+  expect counts("SET / top: {ending} / halt") == []
+  expect counts("addi r0,r0,9 / top: addi r0,r0,-1 / bnz r0,top / halt") == []
 }
 
 test "the setup has to give a count from 1 to 32767, and lead straight to the label" {
   for count in [1, 32767] {
-    expect passes("addi r5,r0,{count} / top: END / halt") == [count]
+    expect counts("addi r5,r0,{count} / top: END / halt") == [count]
   }
 
-  expect passes("SET / again: SET / USE / store r5,r5,0 / top: END / jump again") == [9]
+  expect counts("SET / again: SET / USE / store r5,r5,0 / top: END / jump again") == [9]
   for setup in ["addi r5,r0,0", "addi r5,r0,-1", "addi r5,r1,9", "in r4"] {
-    expect passes("{setup} / top: END / halt") == []
+    expect counts("{setup} / top: END / halt") == []
   }
 
   between = each("in r5", "jump top", "bz r1,top", "bz r1,out", "call f")
-  expect passes("SET / {between} / top: END / out: halt / f: ret") == []
+  expect counts("SET / {between} / top: END / out: halt / f: ret") == []
 }
 
 test "nothing that the loop can run may write its counter or halt" {
   spoiler = each("in r5", "load r5,r1,0", "add r5,r5,r0", "addi r5,r5,0", "halt")
-  expect passes("SET / top: bz r1,end / {spoiler} / end: END / halt") == []
+  expect counts("SET / top: bz r1,end / {spoiler} / end: END / halt") == []
   routines = "f: call g / ret / g: bz r1,h / {spoiler} / h: ret"
-  expect passes("SET / top: call f / END / halt / {routines}") == []
-  expect passes("SET / top: call h / END / call f / halt / {routines}") == [9]
-  expect passes("call f / halt / f: SET / top: bz r1,end / call f / end: END / ret") == []
+  expect counts("SET / top: call f / END / halt / {routines}") == []
+  expect counts("SET / top: call h / END / call f / halt / {routines}") == [9]
+  expect counts("call f / halt / f: SET / top: bz r1,end / call f / end: END / ret") == []
 }
 
 test "the only way out is past the decrement and the closing bnz" {
   for inside in ["bz r1,top", "bnz r5,top", "bz r1,end", "spin: jump spin"] {
-    expect passes("SET / top: bz r2,end / {inside} / end: END / halt") == [9]
+    expect counts("SET / top: bz r2,end / {inside} / end: END / halt") == [9]
   }
 
   exit = each("ret", "jump out", "bz r1,f", "bz r1,above", "bz r1,last")
-  expect passes(
+  expect counts(
     "call f / halt / f: SET / above: in r1 / top: bz r2,end / {exit}"
       + " / end: addi r5,r5,-1 / last: bnz r5,top / out: ret"
   ) == []
@@ -61,20 +61,20 @@ test "the only way out is past the decrement and the closing bnz" {
 
 test "the only way in is past the setup" {
   entry = "{each("jump", "bz r1,", "call")} {each("above", "top", "end")}"
-  expect passes("SET / above: in r1 / top: in r1 / end: END / {entry} / halt") == []
-  expect passes("SET / top: bz r1,end / call spin / spin: jump spin / end: END / halt") == []
+  expect counts("SET / above: in r1 / top: in r1 / end: END / {entry} / halt") == []
+  expect counts("SET / top: bz r1,end / call spin / spin: jump spin / end: END / halt") == []
 }
 
 test "code that nothing reaches is left aside" {
   dead = each("in r5", "halt", "ret", "jump out")
-  expect passes("SET / top: jump end / {dead} / end: END / out: halt / jump top / call end") == [9]
-  expect passes("SET / top: bz r1,end / call f / {dead} / end: END / out: halt / f: jump f") == [9]
+  expect counts("SET / top: jump end / {dead} / end: END / out: halt / jump top / call end") == [9]
+  expect counts("SET / top: bz r1,end / call f / {dead} / end: END / out: halt / f: jump f") == [9]
 }
 
 test "of two loops with one label, only the outer one counts" {
   inner = "addi r6,r6,-1 / bnz r6,inner"
-  expect passes("SET / top: addi r6,r0,4 / inner: {inner} / END / halt") == [4, 9]
-  expect passes("SET / addi r6,r0,4 / top: / inner: {inner} / END / halt") == [9]
+  expect counts("SET / top: addi r6,r0,4 / inner: {inner} / END / halt") == [4, 9]
+  expect counts("SET / addi r6,r0,4 / top: / inner: {inner} / END / halt") == [9]
 }
 
 test "the loops are just those that meet the five conditions" {
