@@ -5,6 +5,7 @@ import ./certificate { Exit, Fact, Margin, Power, Problem, Violation }
 import ./costs { Costs }
 import ./flow { BadFlow, Flow }
 import ./instructions { Instruction, Unit }
+import ./passes
 import ./payment
 import ./routes { Routes }
 import ./rules { AnyPath, Limits, Toll }
@@ -25,10 +26,12 @@ Breach is Shown {
   }
 }
 
-pub spec fn keeps_rules(code: [Instruction], costs: Costs) -> Bool {
+pub spec fn keeps_rules(code: [Instruction], costs: Costs, count_loops: Bool) -> Bool {
   every unit: Unit {
     every path: AnyPath {
-      rules.keeps_rules(code, unit, limits(costs, unit), path.choices)
+      if passes.is_covered(code, count_loops, path.choices) {
+        rules.keeps_rules(code, unit, limits(costs, unit), path.choices)
+      }
     }
   }
 }
@@ -43,9 +46,9 @@ pub fn limits(costs: Costs, unit: Unit) -> Limits {
 // If it's given the payer of each switch, this checks their tolls too.
 pub fn audit(code: [Instruction], costs: Costs, payers: [Unit?] = [], count_loops: Bool = false)
     fails BadFlow | Breach {
-  claim if succeeds { keeps_rules(code, costs) }
+  claim if succeeds { keeps_rules(code, costs, count_loops) }
   claim if succeeds {
-    every unit: Unit { payment.always_pays(code, costs, payers, unit) }
+    every unit: Unit { payment.always_pays(code, costs, payers, unit, count_loops) }
   }
 
   flow = Flow.of(code, count_loops)
@@ -64,7 +67,7 @@ pub fn audit(code: [Instruction], costs: Costs, payers: [Unit?] = [], count_loop
       fail Breach { unit, at: violation.at, problem: violation.problem }
     }
 
-    proof payment.tolls_are_enough(code, costs, payers, unit, tolls[index])
+    proof payment.tolls_are_enough(code, costs, payers, unit, tolls[index], count_loops)
   }
 }
 

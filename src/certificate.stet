@@ -3,20 +3,24 @@
 // it is and however deep its calls go. So the code that finds the facts needn't be trusted.
 part proofs/certificate
 
+import ./credit
 import ./instructions { Instruction, Unit }
 import ./loops { Loops }
+import ./passes
 import ./rules { AnyPath, Limits, State, Toll }
 import ./timing { Cycles, far }
 
 // The unit is `either` where that makes no difference: in a passive routine, or at its own sleep.
 pub type Power = awake | asleep | either
 
-// This is more than any wake time, toll or break-even time, unless the unit never breaks even. A
-// time that's at least this long may have been capped, so it stands for any longer one.
-const plenty = far / 2
+// This is more than any wake time, toll or break-even time, unless the unit never breaks even.
+const longest_wait = far / 4
+
+// A time this long covers a break-even time and a toll, so it doesn't matter if it was capped.
+const plenty = 2 * longest_wait
 
 // A margin is negative where a toll is more than the time that's left before it's due.
-pub type Margin = Int where -plenty <= it <= far
+pub type Margin = Int where -longest_wait <= it <= far
 
 // What's known about the return from the current routine.
 pub type Exit =
@@ -42,11 +46,19 @@ pub fn check(
   counting: Loops = Loops([]),
 ) -> Violation? {
   claim if result is none {
-    every path: AnyPath { rules.keeps_rules(code, unit, limits, path.choices) }
+    every path: AnyPath {
+      if credit.is_earned(code, counting, path.choices) {
+        rules.keeps_rules(code, unit, limits, path.choices)
+      }
+    }
   }
 
   claim if result is none {
-    every path: AnyPath { rules.pays_tolls(code, unit, limits, tolls, path.choices) }
+    every path: AnyPath {
+      if credit.is_earned(code, counting, path.choices) {
+        rules.pays_tolls(code, unit, limits, tolls, path.choices)
+      }
+    }
   }
 
   if facts.size != code.size or not starts_awake(facts) {
@@ -64,8 +76,10 @@ pub fn check(
   }
 
   prove every path: AnyPath {
-    rules.keeps_rules(code, unit, limits, path.choices)
-      and rules.pays_tolls(code, unit, limits, tolls, path.choices)
+    if credit.is_earned(code, counting, path.choices) {
+      rules.keeps_rules(code, unit, limits, path.choices)
+        and rules.pays_tolls(code, unit, limits, tolls, path.choices)
+    }
   } by {
     every_path_is_safe(code, unit, limits, facts, counting, path.choices)
   }
@@ -101,21 +115,21 @@ fn problem_at(
   instruction = code[at]
   below = fact_at(facts, at + 1)
   cycles: Cycles = instruction.cycles()
-  credit = counting.credit(unit, at)
+  repeats = counting.credit(unit, at)
   fits = match instruction {
     :compute(operation, _, _, _) if unit.is_in(operation.units) => {
       if fact.power is not :awake { return :used_asleep }
-      fact.margin == 0 and leads_to(fact, cycles + credit, below)
+      fact.margin == 0 and leads_to(fact, cycles + repeats, below)
     }
     :sleep(units) if unit.is_in(units) => {
       next = below else return :paths_disagree
-      if min(next.margin + credit, plenty) <= limits.break_even { return :short_sleep }
+      if min(next.margin + repeats, longest_wait) <= limits.break_even { return :short_sleep }
       next.power is not :awake and keeps_settled_exit(fact.exit, next.exit)
     }
     :wake(units, stall) if unit.is_in(units) => {
       if fact.power is not :asleep { return :needless_wake }
       next = below else return :paths_disagree
-      if next.power is :awake and next.margin + credit + stall < limits.wake_cycles {
+      if next.power is :awake and next.margin + repeats + stall < limits.wake_cycles {
         return :woken_late
       }
 
@@ -130,7 +144,7 @@ fn problem_at(
     :call(target) => call_fits(fact, cycles, fact_at(facts, target), below)
     :ret => return_fits(fact, cycles)
     :halt => fact.power is :awake or fact.margin == 0
-    else => leads_to(fact, cycles + credit, below)
+    else => leads_to(fact, cycles + repeats, below)
   }
 
   if fits { none } else { :paths_disagree }
@@ -151,8 +165,9 @@ fn keeps_power(from: Power, margin: Margin, cycles: Int, to: Fact) -> Bool {
   (to.power == from or to.power is :either) and is_at_most(margin, cycles, to.margin)
 }
 
+// `cycles` is negative where a pass is given back, which a time that was capped can't show.
 fn is_at_most(time: Margin, cycles: Int, rest: Margin) -> Bool {
-  time - rest <= cycles or rest >= plenty
+  time - rest <= cycles or (cycles < 0 and rest >= plenty)
 }
 
 fn keeps_settled_exit(exit: Exit, next: Exit) -> Bool {

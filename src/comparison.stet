@@ -14,7 +14,8 @@ pub fn Comparison.of(
   costs: Costs,
   trial: Trial,
 ) -> Comparison {
-  proved require gating.is_gated(gated, code, costs)
+  // What holds on every path also holds on those that make their passes.
+  proved require gating.is_gated(gated, code, costs, count_loops: true)
 
   // The new firmware never uses a unit too soon, does the same work and ends in the same way.
   claim result.after.ending is :halted | :out_of_steps | :fault(_, :stack_full)

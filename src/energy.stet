@@ -5,10 +5,13 @@ import ./costs { Costs }
 import ./datasheet
 import ./instructions { Instruction, Unit }
 import ./padding { is_added }
+import ./passes
 import ./rules { AnyPath, State }
 
-pub spec fn never_wastes(code: [Instruction], costs: Costs) -> Bool {
-  every path: AnyPath { is_repaid(code, costs, path.choices) }
+pub spec fn never_wastes(code: [Instruction], costs: Costs, count_loops: Bool) -> Bool {
+  every path: AnyPath {
+    if passes.is_covered(code, count_loops, path.choices) { is_repaid(code, costs, path.choices) }
+  }
 }
 
 // At a halt, the sleeps have saved at least what the switches and their stalls have cost. Anywhere

@@ -19,9 +19,14 @@ AlreadyGated is Shown {
 }
 
 // What the pass promises of its result, whatever the limit on stalls.
-pub spec fn is_gated(gated: [Instruction], code: [Instruction], costs: Costs) -> Bool {
-  audit.keeps_rules(gated, costs)
-    and energy.never_wastes(gated, costs)
+pub spec fn is_gated(
+  gated: [Instruction],
+  code: [Instruction],
+  costs: Costs,
+  count_loops: Bool,
+) -> Bool {
+  audit.keeps_rules(gated, costs, count_loops)
+    and energy.never_wastes(gated, costs, count_loops)
     and padding.pads(gated, code)
     and not code.any(it => padding.is_added(it))
     and instructions.is_whole(gated)
@@ -40,7 +45,7 @@ pub fn gate(
   count_loops: Bool = false,
 ) -> List<Instruction> fails AlreadyGated | BadFlow | TooLarge {
   claim if succeeds {
-    is_gated(result, code, costs) and stalls_at_most(result, max_stall)
+    is_gated(result, code, costs, count_loops) and stalls_at_most(result, max_stall)
   }
 
   claim if succeeds { rewrite.strip(result) is some(stripped) and stripped == code }
@@ -54,6 +59,6 @@ pub fn gate(
   audit.audit(gated, costs, payers, count_loops) catch e { panic("the pass broke a rule: {e}") }
   if rewrite.strip(gated) != code { panic("the pass changed the original instructions") }
   if gated.any(it => it is :wake(_, stall) and stall > max_stall) { panic("a stall is too long") }
-  proof payment.payers_prevent_waste(gated, costs, payers)
+  proof payment.payers_prevent_waste(gated, costs, payers, count_loops)
   gated
 }

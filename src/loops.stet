@@ -29,7 +29,14 @@ pub type Loops {
   pub readonly all: List<Loop>,  // Each comes before those around it.
 
   // Each loop's position in `all`, at the instruction that enters it and at its closing `bnz`.
-  positions: List<u32?>,
+  pub readonly positions: List<u32?>,
+} where is_indexed(all, positions)
+
+fn is_indexed(all: [Loop], positions: [u32?]) -> Bool {
+  positions.all(it => it is not some(position) or position < all.size)
+    and every position, counted in all {
+      positions.get(counted.end) is some(some(found)) and found == position
+    }
 }
 
 pub fn Loops.new(take all: List<Loop>) -> Loops {

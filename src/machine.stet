@@ -9,6 +9,7 @@ import ./energy { Tally }
 import ./execution { Core, Status, Values }
 import ./instructions { Instruction, Operation, Register, Unit, Units }
 import ./padding
+import ./passes
 import ./rules { AnyPath, State }
 
 const memory_words = 1 << 16
@@ -92,14 +93,19 @@ pub fn run<E>(code: [Instruction], costs: Costs, trial: Trial, output: fn(u32) f
     status == core.status and result.steps == core.steps and working_cycles(result) == core.cycles
   }
 
-  // Firmware that keeps the rules never finds a unit unready, and never loses its way.
-  claim if succeeds and audit.keeps_rules(code, costs) and result.ending is :fault(_, fault) {
+  // Firmware that keeps the rules never finds a unit unready, and never loses its way. It only has
+  // to keep them where counted loops make their passes, since every run does.
+  claim if succeeds
+      and audit.keeps_rules(code, costs, count_loops: true)
+      and result.ending is :fault(_, fault) {
     fault is :stack_full
   }
 
   // If it also never wastes energy, it takes no more than it would have with every unit awake,
   // apart from the sleeps that a stop cuts short.
-  claim if succeeds and audit.keeps_rules(code, costs) and energy.never_wastes(code, costs) {
+  claim if succeeds
+      and audit.keeps_rules(code, costs, count_loops: true)
+      and energy.never_wastes(code, costs, count_loops: true) {
     loss = result.energy(costs) - working_cycles(result) * costs.full_cycle()
     match result.ending {
       :halted => loss <= 0
@@ -121,8 +127,10 @@ pub fn run<E>(code: [Instruction], costs: Costs, trial: Trial, output: fn(u32) f
     invariant machine.run.ending is :out_of_steps and 0 <= machine.run.steps <= trial.steps
     invariant has_reached(code, machine, execution.after(code, trial.seed, machine.run.steps))
     invariant machine.costs == costs
-    invariant if audit.keeps_rules(code, costs) {
-      is_on_path(code, machine, path) and has_counted(code, machine, path)
+    invariant if audit.keeps_rules(code, costs, count_loops: true) {
+      is_on_path(code, machine, path)
+        and has_counted(code, machine, path)
+        and has_obeyed(code, machine, path)
     }
 
     invariant if not code.any(it => padding.is_added(it)) { has_never_switched(machine) }
@@ -131,7 +139,9 @@ pub fn run<E>(code: [Instruction], costs: Costs, trial: Trial, output: fn(u32) f
     spec before = machine
     outcome = machine.step(code, output)
     proof {
-      if audit.keeps_rules(code, costs) {
+      if audit.keeps_rules(code, costs, count_loops: true) {
+        passes.every_run_makes_its_passes(code, path)
+        a_step_obeys(code, before, machine, outcome, path)
         a_step_stays_on_a_path(code, before, machine, outcome, path)
         if outcome is none | some(:halted) {
           a_step_is_counted(code, before, machine, path, takes_branch(code, before))
@@ -149,9 +159,10 @@ pub fn run<E>(code: [Instruction], costs: Costs, trial: Trial, output: fn(u32) f
   // Waking everything counts the sleeps that are still going on.
   machine.wake(all_units)
   proof {
-    if audit.keeps_rules(code, costs)
-        and energy.never_wastes(code, costs)
+    if audit.keeps_rules(code, costs, count_loops: true)
+        and energy.never_wastes(code, costs, count_loops: true)
         and machine.run.ending is :halted | :out_of_steps {
+      passes.every_run_makes_its_passes(code, path)
       a_run_is_repaid(code, machine, path)
     }
   }

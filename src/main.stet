@@ -83,6 +83,12 @@ fn main() -> u8 {
     last cli.read<Command> returned asked and asked is :gate(_, given) and identical(options, given)
   }
 
+  claim before check(_, options) {
+    last cli.read<Command> returned asked
+      and asked is :check(_, given)
+      and identical(options, given)
+  }
+
   claim before run(_, options) {
     last cli.read<Command> returned asked and asked is :run(_, given) and identical(options, given)
   }
@@ -118,7 +124,7 @@ fn gate(path: Path, options: Gating) fails Failure {
         and (last read_costs(named) returned given
           and named == options.costs.path()
           and image.decode(bytes) returns saved
-          and gating.is_gated(saved, original, given)
+          and gating.is_gated(saved, original, given, options.count_loops)
           and gating.stalls_at_most(saved, options.max_stall)))
   }
 
@@ -180,7 +186,7 @@ fn check(path: Path, options: Checking) fails Failure {
       and from == path
       and (last read_costs(named) returned given
         and named == options.costs.path()
-        and audit.keeps_rules(checked, given))
+        and audit.keeps_rules(checked, given, options.count_loops))
   }
 
   code = read_image(path)

@@ -130,3 +130,55 @@ pub proof fn every_run_makes_its_passes(code: [Instruction], path: [Bool]) {
     }
   }
 }
+
+pub spec fn ends_idle_time(code: [Instruction], unit: Unit, at: Int) -> Bool {
+  code.get(at) is some(next) and (next is :halt or effects.has(next, :touches(unit)))
+}
+
+// A loop has passes left at its closing `bnz`. It has none when it's about to be entered, or when a
+// unit that it leaves idle is about to be used or switched, or the firmware is about to halt.
+pub spec fn may_have_left(
+  code: [Instruction],
+  counted: Loop,
+  unit: Unit,
+  at: Int,
+  left: Int,
+) -> Bool {
+  if at == counted.end {
+    return left > 0 and at >= counted.start and code.get(at) is some(:branch(_, _, _))
+  }
+
+  left == 0
+    or (at != counted.start - 1
+      and not (counted.leaves_idle(unit) and ends_idle_time(code, unit, at)))
+}
+
+pub proof fn passes_are_left_only_inside(
+  code: [Instruction],
+  counted: Loop,
+  unit: Unit,
+  path: [Bool],
+) {
+  require is_counted(code, counted), are_made(code, counted, path)
+
+  spec at = place_after(code, path).at
+  spec left = left_after(code, counted, path)
+  claim may_have_left(code, counted, unit, at, left)
+
+  prove every known: Survey {
+    if meets_conditions(code, known, counted) { may_have_left(code, counted, unit, at, left) }
+  } by {
+    a_path_is_tracked(code, known, counted, path)
+    value = value_after(code, counted.counter, path)
+    tracked_passes_may_be_left(code, known, counted, unit, place_after(code, path), left, value)
+  }
+}
+
+pub proof fn units_share_a_place(code: [Instruction], unit: Unit, limits: Limits, path: [Bool]) {
+  spec own = rules.state_after(code, unit, limits, path)
+  claim own.at == place_after(code, path).at and own.stack == place_after(code, path).stack
+
+  if path.size > 0 {
+    units_share_a_place(code, unit, limits, path[..path.size - 1])
+  }
+}

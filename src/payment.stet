@@ -7,6 +7,7 @@ import ./audit
 import ./costs { Costs }
 import ./energy
 import ./instructions { Instruction, Unit }
+import ./passes
 import ./rules { AnyPath, State, Toll }
 
 // Whether each switch has a payer, and switches only units that leak.
@@ -57,9 +58,17 @@ spec fn stall_at(code: [Instruction], at: Int) -> Int {
 
 // Wherever the unit is the payer, its sleep so far covers itself, two instructions and the stall.
 // A unit that doesn't leak is left to `is_assigned`.
-pub spec fn always_pays(code: [Instruction], costs: Costs, payers: [Unit?], unit: Unit) -> Bool {
+pub spec fn always_pays(
+  code: [Instruction],
+  costs: Costs,
+  payers: [Unit?],
+  unit: Unit,
+  count_loops: Bool,
+) -> Bool {
   costs.of(unit).leak == 0 or every path: AnyPath {
-    pays(code, costs, payers, unit, energy.state_after(code, costs, unit, path.choices))
+    if passes.is_covered(code, count_loops, path.choices) {
+      pays(code, costs, payers, unit, energy.state_after(code, costs, unit, path.choices))
+    }
   }
 }
 
@@ -79,28 +88,42 @@ pub proof fn tolls_are_enough(
   payers: [Unit?],
   unit: Unit,
   due: [Toll],
+  count_loops: Bool,
 ) {
   require covers_stalls(code, costs, payers, unit, due)
   require every path: AnyPath {
-    rules.pays_tolls(code, unit, audit.limits(costs, unit), due, path.choices)
+    if passes.is_covered(code, count_loops, path.choices) {
+      rules.pays_tolls(code, unit, audit.limits(costs, unit), due, path.choices)
+    }
   }
 
-  claim always_pays(code, costs, payers, unit)
+  claim always_pays(code, costs, payers, unit, count_loops)
 
   if costs.of(unit).leak > 0 {
     prove every path: AnyPath {
-      pays(code, costs, payers, unit, energy.state_after(code, costs, unit, path.choices))
+      if passes.is_covered(code, count_loops, path.choices) {
+        pays(code, costs, payers, unit, energy.state_after(code, costs, unit, path.choices))
+      }
     }
   }
 }
 
-pub proof fn payers_prevent_waste(code: [Instruction], costs: Costs, payers: [Unit?]) {
-  require audit.keeps_rules(code, costs), is_assigned(code, costs, payers)
-  require every unit: Unit { always_pays(code, costs, payers, unit) }
+pub proof fn payers_prevent_waste(
+  code: [Instruction],
+  costs: Costs,
+  payers: [Unit?],
+  count_loops: Bool,
+) {
+  require audit.keeps_rules(code, costs, count_loops), is_assigned(code, costs, payers)
+  require every unit: Unit { always_pays(code, costs, payers, unit, count_loops) }
 
-  claim energy.never_wastes(code, costs)
+  claim energy.never_wastes(code, costs, count_loops)
 
-  prove every path: AnyPath { energy.is_repaid(code, costs, path.choices) } by {
-    a_path_is_repaid(code, costs, payers, path.choices)
+  prove every path: AnyPath {
+    if passes.is_covered(code, count_loops, path.choices) {
+      energy.is_repaid(code, costs, path.choices)
+    }
+  } by {
+    a_path_is_repaid(code, costs, payers, count_loops, path.choices)
   }
 }

@@ -48,6 +48,8 @@ spec fn holds(
 
 spec fn describes(facts: [Fact?], limits: Limits, state: State) -> Bool {
   holds(facts, limits, state.at, state.stack, state.is_asleep, state.since)
+    and state.since >= 0
+    and due(limits, state.is_asleep) <= longest_wait
 }
 
 proof fn more_time_is_harmless(
@@ -75,30 +77,48 @@ proof fn more_time_is_harmless(
   }
 }
 
+proof fn plenty_is_enough(
+  facts: [Fact?],
+  limits: Limits,
+  at: Int,
+  stack: [Int],
+  is_asleep: Bool,
+  since: Int,
+  later: Int,
+) {
+  require holds(facts, limits, at, stack, is_asleep, since)
+  require due(limits, is_asleep) <= longest_wait, later >= plenty
+  claim holds(facts, limits, at, stack, is_asleep, later)
+
+  if facts[at] is some(fact) and fact.exit is :unchanged(cycles) {
+    plenty_is_enough(facts, limits, stack[0], stack[1..], is_asleep, since + cycles, later + cycles)
+  }
+}
+
 proof fn an_edge_keeps_the_facts(
   facts: [Fact?],
   limits: Limits,
   state: State,
   cycles: Int,
   to: Int,
+  later: Int,
 ) {
-  require describes(facts, limits, state), 0 <= cycles <= 1 << 61, 0 <= to < facts.size
+  require describes(facts, limits, state), -far <= cycles <= 1 << 61, 0 <= to < facts.size
   require facts[state.at] is some(fact) and leads_to(fact, cycles, facts[to])
-  claim holds(facts, limits, to, state.stack, state.is_asleep, state.since + cycles)
+  require later >= max(state.since + cycles, 0)
+  claim holds(facts, limits, to, state.stack, state.is_asleep, later)
 
   if facts[state.at] is some(here)
       and here.exit is :unchanged(from_here)
       and facts[to] is some(there)
       and there.exit is :unchanged(from_there) {
-    more_time_is_harmless(
-      facts,
-      limits,
-      state.stack[0],
-      state.stack[1..],
-      state.is_asleep,
-      state.since + from_here,
-      state.since + cycles + from_there,
-    )
+    (back, callers) = (state.stack[0], state.stack[1..])
+    (promised, actual) = (state.since + from_here, later + from_there)
+    if from_there >= plenty {
+      plenty_is_enough(facts, limits, back, callers, state.is_asleep, promised, actual)
+    } else {
+      more_time_is_harmless(facts, limits, back, callers, state.is_asleep, promised, actual)
+    }
   }
 }
 
@@ -123,7 +143,14 @@ proof fn a_call_keeps_the_facts(
 
   if facts[target] is some(entry) {
     if entry.exit is :unchanged(inside) {
-      an_edge_keeps_the_facts(facts, limits, state, cycles + inside, state.at + 1)
+      an_edge_keeps_the_facts(
+        facts,
+        limits,
+        state,
+        cycles + inside,
+        state.at + 1,
+        state.since + cycles + inside,
+      )
     }
   }
 }
@@ -160,6 +187,11 @@ proof fn a_return_keeps_the_facts(facts: [Fact?], limits: Limits, state: State, 
   }
 }
 
+// The facts go by a clock that's ahead by the cycles that loops still owe.
+spec fn with_credit(state: State, owed: Int) -> State {
+  State { ..state, since: state.since + owed }
+}
+
 proof fn a_step_keeps_the_facts(
   code: [Instruction],
   unit: Unit,
@@ -168,22 +200,74 @@ proof fn a_step_keeps_the_facts(
   counting: Loops,
   state: State,
   is_taken: Bool,
+  gained: Int,
 ) {
   require facts.size == code.size, describes(facts, limits, state)
   require problem_at(code, unit, limits, facts, counting, state.at) is none
-  claim describes(facts, limits, rules.step(code, unit, state, is_taken))
+
+  spec given = credit.given(code, counting, unit, state.at, is_taken)
+  spec next = with_credit(rules.step(code, unit, state, is_taken), gained)
+
+  require gained >= given, next.since >= 0
+
+  claim describes(facts, limits, next)
 
   cycles = code[state.at].cycles()
   match code[state.at] {
     :sleep(units) if unit.is_in(units) => {}
     :wake(units, _) if unit.is_in(units) => {}
     :halt => {}
-    :jump(target) => an_edge_keeps_the_facts(facts, limits, state, cycles, target)
-    :branch(_, _, target) if is_taken =>
-      an_edge_keeps_the_facts(facts, limits, state, cycles, target)
     :call(target) => a_call_keeps_the_facts(facts, limits, state, cycles, target)
     :ret => a_return_keeps_the_facts(facts, limits, state, cycles)
-    else => an_edge_keeps_the_facts(facts, limits, state, cycles, state.at + 1)
+    else => an_edge_keeps_the_facts(facts, limits, state, cycles + given, next.at, next.since)
+  }
+
+  if code[state.at] is :halt | :call(_) | :ret {
+    more_time_is_harmless(
+      facts,
+      limits,
+      next.at,
+      next.stack,
+      next.is_asleep,
+      next.since - gained,
+      next.since,
+    )
+  }
+}
+
+proof fn every_path_is_described(
+  code: [Instruction],
+  unit: Unit,
+  limits: Limits,
+  facts: [Fact?],
+  counting: Loops,
+  path: [Bool],
+) {
+  require is_checked(code, unit, limits, facts, counting), credit.is_earned(code, counting, path)
+
+  spec state = rules.state_after(code, unit, limits, path)
+  spec owed = credit.owed(code, counting, unit, path)
+  claim state.since >= 0 and describes(facts, limits, with_credit(state, owed))
+
+  if path.size > 0 {
+    earlier = path[..path.size - 1]
+    credit.it_was_earned_all_along(code, counting, path, path.size - 1)
+    credit.what_is_given_is_owed(code, counting, unit, path)
+    passes.units_share_a_place(code, unit, limits, earlier)
+    every_path_is_described(code, unit, limits, facts, counting, earlier)
+    was_owed = credit.owed(code, counting, unit, earlier)
+    before = with_credit(rules.state_after(code, unit, limits, earlier), was_owed)
+    credit.nothing_is_owed_when_it_matters(code, counting, unit, earlier)
+    a_step_keeps_the_facts(
+      code,
+      unit,
+      limits,
+      facts,
+      counting,
+      before,
+      path[path.size - 1],
+      owed - was_owed,
+    )
   }
 }
 
@@ -195,14 +279,14 @@ proof fn every_path_is_safe(
   counting: Loops,
   path: [Bool],
 ) {
-  require is_checked(code, unit, limits, facts, counting)
-  claim describes(facts, limits, rules.state_after(code, unit, limits, path))
+  require is_checked(code, unit, limits, facts, counting), credit.is_earned(code, counting, path)
+
+  spec state = rules.state_after(code, unit, limits, path)
+  claim facts.get(state.at) is some(some(_))
+  claim if passes.ends_idle_time(code, unit, state.at) { describes(facts, limits, state) }
   claim rules.keeps_rules(code, unit, limits, path)
 
-  if path.size > 0 {
-    earlier = path[..path.size - 1]
-    every_path_is_safe(code, unit, limits, facts, counting, earlier)
-    state = rules.state_after(code, unit, limits, earlier)
-    a_step_keeps_the_facts(code, unit, limits, facts, counting, state, path[path.size - 1])
-  }
+  every_path_is_described(code, unit, limits, facts, counting, path)
+  passes.units_share_a_place(code, unit, limits, path)
+  credit.nothing_is_owed_when_it_matters(code, counting, unit, path)
 }

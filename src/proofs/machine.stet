@@ -83,7 +83,8 @@ proof fn a_step_stays_on_a_path(
   ending: Ending?,
   path: [Bool],
 ) {
-  require audit.keeps_rules(code, before.costs),
+  require audit.keeps_rules(code, before.costs, count_loops: true),
+    passes.is_covered(code, true, path),
     is_on_path(code, before, path),
     after.costs == before.costs
   require every unit: Unit {
@@ -92,6 +93,57 @@ proof fn a_step_stays_on_a_path(
 
   claim if ending is none { is_on_path(code, after, path + [takes_branch(code, before)]) }
   claim if ending is some(:fault(_, fault)) { fault is :stack_full }
+}
+
+// Each branch so far has obeyed its register, and each register holds what the path says.
+spec fn has_obeyed(code: [Instruction], machine: Machine, path: [Bool]) -> Bool {
+  passes.is_possible(code, path) and machine.registers[0] == 0 and every register: Register {
+    may_hold(machine, register, passes.value_after(code, register, path))
+  }
+}
+
+spec fn may_hold(machine: Machine, register: Register, value: u32?) -> Bool {
+  value is none or value == machine.registers[register]
+}
+
+proof fn a_step_keeps_a_value(
+  code: [Instruction],
+  before: Machine,
+  after: Machine,
+  register: Register,
+  value: u32?,
+) {
+  require is_step(code, before, after, none),
+    before.registers[0] == 0,
+    may_hold(before, register, value)
+  claim 0 <= before.at < code.size and after.registers[0] == 0
+  claim may_hold(after, register, passes.value_step(code[before.at], register, value))
+}
+
+proof fn a_step_obeys(
+  code: [Instruction],
+  before: Machine,
+  after: Machine,
+  ending: Ending?,
+  path: [Bool],
+) {
+  require is_on_path(code, before, path), has_obeyed(code, before, path)
+  require is_step(code, before, after, ending)
+
+  spec longer = path + [takes_branch(code, before)]
+  claim passes.is_possible(code, longer)
+  claim if ending is none { has_obeyed(code, after, longer) }
+
+  passes.units_share_a_place(code, :multiplier, audit.limits(before.costs, :multiplier), path)
+  prove passes.place_after(code, path).at == before.at
+  if ending is none {
+    a_step_keeps_a_value(code, before, after, 0, none)
+    prove every register: Register {
+      may_hold(after, register, passes.value_after(code, register, longer))
+    } by {
+      a_step_keeps_a_value(code, before, after, register, passes.value_after(code, register, path))
+    }
+  }
 }
 
 spec fn can_use(machine: Machine, unit: Unit) -> Bool {

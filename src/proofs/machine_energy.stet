@@ -49,7 +49,9 @@ proof fn a_step_is_counted(
 }
 
 proof fn a_run_is_repaid(code: [Instruction], machine: Machine, path: [Bool]) {
-  require energy.never_wastes(code, machine.costs), has_counted(code, machine, path)
+  require energy.never_wastes(code, machine.costs, count_loops: true),
+    has_counted(code, machine, path)
+  require passes.is_covered(code, true, path)
   require every unit: Unit { machine.power[Int(unit)] is :awake(_) }
 
   spec costs = machine.costs

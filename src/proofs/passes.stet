@@ -148,3 +148,22 @@ proof fn a_run_makes_its_passes(code: [Instruction], known: Survey, counted: Loo
     a_path_is_tracked(code, known, counted, path[..path.size - 1])
   }
 }
+
+proof fn tracked_passes_may_be_left(
+  code: [Instruction],
+  known: Survey,
+  counted: Loop,
+  unit: Unit,
+  state: State,
+  left: Int,
+  value: u32?,
+) {
+  require meets_conditions(code, known, counted), is_tracked(known, counted, state, left, value)
+  claim may_have_left(code, counted, unit, state.at, left)
+
+  prove belongs(known, counted, state.at, code[state.at])
+
+  if left > 0 and not counted.setup < state.at <= counted.end {
+    a_step_in_a_call_stays_inside(code, known, counted, state, false)
+  }
+}

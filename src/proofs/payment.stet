@@ -64,10 +64,12 @@ proof fn a_unit_stays_solvent(
   costs: Costs,
   payers: [Unit?],
   unit: Unit,
+  count_loops: Bool,
   path: [Bool],
 ) {
-  require audit.keeps_rules(code, costs), is_assigned(code, costs, payers)
-  require always_pays(code, costs, payers, unit)
+  require passes.is_covered(code, count_loops, path)
+  require audit.keeps_rules(code, costs, count_loops), is_assigned(code, costs, payers)
+  require always_pays(code, costs, payers, unit, count_loops)
   claim is_solvent(
     costs,
     unit,
@@ -77,7 +79,7 @@ proof fn a_unit_stays_solvent(
 
   if path.size > 0 {
     earlier = AnyPath { choices: path[..path.size - 1] }.choices
-    a_unit_stays_solvent(code, costs, payers, unit, earlier)
+    a_unit_stays_solvent(code, costs, payers, unit, count_loops, earlier)
     state = energy.state_after(code, costs, unit, earlier)
     counted = energy.tally(code, costs, unit, earlier)
     charge = charged(code, costs, payers, unit, earlier)
@@ -105,9 +107,8 @@ proof fn units_share_a_place(code: [Instruction], costs: Costs, unit: Unit, path
   spec first = energy.state_after(code, costs, :multiplier, path)
   claim own.at == first.at and own.stack == first.stack
 
-  if path.size > 0 {
-    units_share_a_place(code, costs, unit, path[..path.size - 1])
-  }
+  passes.units_share_a_place(code, unit, audit.limits(costs, unit), path)
+  passes.units_share_a_place(code, :multiplier, audit.limits(costs, :multiplier), path)
 }
 
 proof fn each_cycle_is_charged_once(
@@ -130,9 +131,16 @@ proof fn each_cycle_is_charged_once(
   }
 }
 
-proof fn a_path_is_repaid(code: [Instruction], costs: Costs, payers: [Unit?], path: [Bool]) {
-  require audit.keeps_rules(code, costs), is_assigned(code, costs, payers)
-  require every unit: Unit { always_pays(code, costs, payers, unit) }
+proof fn a_path_is_repaid(
+  code: [Instruction],
+  costs: Costs,
+  payers: [Unit?],
+  count_loops: Bool,
+  path: [Bool],
+) {
+  require passes.is_covered(code, count_loops, path)
+  require audit.keeps_rules(code, costs, count_loops), is_assigned(code, costs, payers)
+  require every unit: Unit { always_pays(code, costs, payers, unit, count_loops) }
 
   claim energy.is_repaid(code, costs, path)
 
@@ -145,7 +153,7 @@ proof fn a_path_is_repaid(code: [Instruction], costs: Costs, payers: [Unit?], pa
       funds + costs.of(unit).wake_energy + costs.full_cycle() >= 0
     }
   } by {
-    a_unit_stays_solvent(code, costs, payers, unit, path)
+    a_unit_stays_solvent(code, costs, payers, unit, count_loops, path)
     units_share_a_place(code, costs, unit, path)
   }
 }
