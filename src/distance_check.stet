@@ -2,9 +2,11 @@
 // only compared with its neighbors, so the searches that find the bounds needn't be trusted.
 part proofs/distance_check
 
+import ./credit
 import ./datasheet
 import ./instructions { Instruction, Unit }
 import ./loops { Loops }
+import ./passes
 import ./rules { AnyPath, Limits, State }
 import ./timing { Cycles, far }
 
@@ -49,7 +51,11 @@ pub fn accepts(
   counting: Loops = Loops([]),
 ) -> Bool {
   claim if result {
-    every path: AnyPath { hides_no_use(code, unit, listed, path.choices) }
+    every path: AnyPath {
+      if credit.is_earned(code, counting, path.choices) {
+        hides_no_use(code, unit, listed, path.choices)
+      }
+    }
   }
 
   if not covers(bounds, code.size) or listed.size != code.size { return false }
@@ -57,7 +63,11 @@ pub fn accepts(
     if not fits(code, unit, listed, bounds, counting, at) { return false }
   }
 
-  prove every path: AnyPath { hides_no_use(code, unit, listed, path.choices) } by {
+  prove every path: AnyPath {
+    if credit.is_earned(code, counting, path.choices) {
+      hides_no_use(code, unit, listed, path.choices)
+    }
+  } by {
     no_path_has_a_hidden_use(code, unit, listed, bounds, counting, path.choices)
   }
 
@@ -122,9 +132,9 @@ fn is_below_both(distance: Cycles?, bounds: Bounds, at: Int, beyond: Cycles?) ->
   is_at_most(distance, run, beyond)
 }
 
-// Whether `time` <= `cycles` + `rest`, where none is longer than any time, and `far` may stand
-// for any longer one.
+// Whether `time` <= `cycles` + `rest`, where none is longer than any time. `cycles` is negative
+// where a pass is given back, which a time that was capped can't show.
 fn is_at_most(time: Cycles?, cycles: Int, rest: Cycles?) -> Bool {
   further = rest else return true
-  time is some(known) and (known - further <= cycles or further == far)
+  time is some(known) and (known - further <= cycles or (cycles < 0 and further == far))
 }

@@ -2,6 +2,7 @@
 //
 // A unit's routes end at the returns of a passive routine, since the pass leaves such a routine to
 // its callers. This carries the distances on from the callers into those routines.
+import ./credit
 import ./distance_check { Bounds }
 import ./flow { Call, Flow }
 import ./instructions { Instruction, Unit }
@@ -12,7 +13,9 @@ import ./timing { Cycles, Nearest, far, later }
 // Returns the fewest cycles from each address to the start of a use, or none if no use is ahead.
 pub fn distances(code: [Instruction], flow: Flow, unit: Unit) -> List<Cycles?> {
   claim every path: AnyPath {
-    distance_check.hides_no_use(code, unit, result, path.choices)
+    if credit.is_earned(code, flow.loops, path.choices) {
+      distance_check.hides_no_use(code, unit, result, path.choices)
+    }
   }
 
   (listed, bounds) = search(code, flow, unit)

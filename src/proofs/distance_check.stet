@@ -20,6 +20,8 @@ spec fn is_within(times: [Cycles?], at: Int, cycles: Int) -> Bool {
 
 // The bounds allow for a use this soon, here or in one of the callers on the stack.
 spec fn expects_use(bounds: Bounds, at: Int, stack: [Int], cycles: Int) -> Bool {
+  claim if result { cycles >= 0 }
+
   is_within(bounds.to_use, at, cycles)
     or (stack.size > 0
       and 0 <= at < bounds.to_return.size
@@ -112,14 +114,18 @@ proof fn a_use_is_expected_a_step_sooner(
   state: State,
   is_taken: Bool,
   cycles: Int,
+  sooner: Int,
 ) {
   require is_checked(code, unit, listed, bounds, counting), suits(bounds, state.at, state.stack)
 
   spec next = rules.step(code, unit, state, is_taken)
 
-  require expects_use(bounds, next.at, next.stack, cycles)
+  spec given = credit.given(code, counting, unit, state.at, is_taken)
 
-  claim expects_use(bounds, state.at, state.stack, cycles + cycles_at(code, state.at))
+  require expects_use(bounds, next.at, next.stack, cycles)
+  require sooner >= cycles + cycles_at(code, state.at) + given, cycles < far or sooner >= cycles
+
+  claim expects_use(bounds, state.at, state.stack, sooner)
 
   if state.stack.size > 0 and bounds.to_return[state.at] is some(run) {
     // This is the time that the step's bounds leave for after this routine's return.
@@ -129,13 +135,7 @@ proof fn a_use_is_expected_a_step_sooner(
       else => cycles - run_from(bounds, next.at)
     }
 
-    a_later_use_is_expected_too(
-      bounds,
-      state.stack[0],
-      state.stack[1..],
-      left,
-      cycles + cycles_at(code, state.at) - run,
-    )
+    a_later_use_is_expected_too(bounds, state.stack[0], state.stack[1..], left, sooner - run)
   }
 }
 
@@ -160,6 +160,21 @@ proof fn a_later_use_is_expected_too(
   }
 }
 
+// The bounds allow for the rest of the path, less what loops still owe. If the rest is too long to
+// count, they only have to allow for some time, and no step adds more than three times `far`.
+spec fn allowance(
+  code: [Instruction],
+  unit: Unit,
+  counting: Loops,
+  path: [Bool],
+  done: Int,
+) -> Int {
+  if not 0 <= done <= path.size { return 0 }
+  left = duration(code, unit, path) - duration(code, unit, path[..done])
+  if left >= far { return 3 * far * (path.size - done) }
+  left - credit.owed(code, counting, unit, path[..done])
+}
+
 proof fn a_use_is_expected_all_along(
   code: [Instruction],
   unit: Unit,
@@ -170,17 +185,22 @@ proof fn a_use_is_expected_all_along(
   done: Int,
 ) {
   require is_checked(code, unit, listed, bounds, counting), 0 <= done <= path.size
+  require credit.is_earned(code, counting, path)
   require code.get(state_after(code, unit, path).at) is some(last) and datasheet.needs(last, unit)
 
   spec state = state_after(code, unit, path[..done])
   spec left = duration(code, unit, path) - duration(code, unit, path[..done])
-  claim expects_use(bounds, state.at, state.stack, left) and is_within(listed, state.at, left)
+  spec allowed = allowance(code, unit, counting, path, done)
+  claim expects_use(bounds, state.at, state.stack, allowed) and is_within(listed, state.at, left)
 
   decreases path.size - done
 
   every_path_suits(code, unit, listed, bounds, counting, path[..done])
+  passes.units_share_a_place(code, unit, Limits { wake_cycles: 0, break_even: 0 }, path[..done])
   if done < path.size {
     a_use_is_expected_all_along(code, unit, listed, bounds, counting, path, done + 1)
+    credit.it_was_earned_all_along(code, counting, path, done + 1)
+    credit.what_is_given_is_owed(code, counting, unit, path[..done + 1])
     a_use_is_expected_a_step_sooner(
       code,
       unit,
@@ -189,11 +209,14 @@ proof fn a_use_is_expected_all_along(
       counting,
       state,
       path[done],
-      left - cycles_at(code, state.at),
+      allowance(code, unit, counting, path, done + 1),
+      allowed,
     )
+  } else {
+    credit.nothing_is_owed_when_it_matters(code, counting, unit, path)
   }
 
-  an_expected_use_is_listed(code, unit, listed, bounds, counting, state, left)
+  an_expected_use_is_listed(code, unit, listed, bounds, counting, state, allowed)
 }
 
 proof fn an_expected_use_is_listed(
@@ -222,7 +245,7 @@ proof fn no_path_has_a_hidden_use(
   counting: Loops,
   path: [Bool],
 ) {
-  require is_checked(code, unit, listed, bounds, counting)
+  require is_checked(code, unit, listed, bounds, counting), credit.is_earned(code, counting, path)
   claim hides_no_use(code, unit, listed, path)
 
   if code.get(state_after(code, unit, path).at) is some(last) and datasheet.needs(last, unit) {
