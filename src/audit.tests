@@ -119,3 +119,25 @@ test "loops too long to count pay for any sleep, unless the unit doesn't leak" {
   source = "addi r1,r0,9 / sleep checksum / top: addi r1,r1,-1 / bnz r1,top / idle: jump idle"
   expect counted_verdict(source) == (1, :short_sleep)
 }
+
+fn is_accepted(code: [Instruction], table: Costs, count_loops: Bool) -> Bool {
+  audit(code, table, [], count_loops) catch Breach(_) { return false }
+  true
+}
+
+test "counting loops only adds to what's accepted, wherever the switches are" {
+  set_time_limit(120s)
+  var both = 0, only_counted = 0
+  for seed in 0..2000 {
+    code = samples.with_stray_switches(samples.looping_program(u32(seed), :wild), u32(seed))
+    table = samples.random_costs(u32(seed))
+    if is_accepted(code, table, false) {
+      expect is_accepted(code, table, true)
+      both += 1
+    } else if is_accepted(code, table, true) {
+      only_counted += 1
+    }
+  }
+
+  expect both > 0 and only_counted > 0
+}

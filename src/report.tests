@@ -224,3 +224,17 @@ test "with counted loops, no path is shorter than is listed, and in tame code on
     }
   }
 }
+
+test "counting loops never shortens or drops a distance, wherever the switches are" (
+  seed: u32,
+  unit: Unit,
+) {
+  code = samples.with_stray_switches(samples.looping_program(seed, :wild), seed)
+  counted = listed(code, unit, count_loops: true)
+  for at, ordinary in listed(code, unit) {
+    expect match (ordinary, counted[at]) {
+      (some(once), some(in_full)) => once <= in_full
+      else => ordinary == counted[at]
+    }
+  }
+}

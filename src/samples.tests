@@ -197,6 +197,20 @@ fn LoopWriter.add_simple(edit self) {
   @lines.push(line)
 }
 
+// Puts a sleep above one instruction and a wake above another. A jump may lead to either side of
+// each.
+pub fn with_stray_switches(code: [Instruction], seed: u32) -> List<Instruction> {
+  var rng = random.stream(seed, 2), padded: List<Instruction> = copy code
+  units = Unit.all[rng.below(4)].bit
+  for switch in [Instruction.sleep(units), Instruction.wake(units, 30)] {
+    at = rng.below(padded.size)
+    padded = padded.map(it => it.retargeted(to => if to < at + rng.below(2) { to } else { to + 1 }))
+    padded.insert(at, switch)
+  }
+
+  padded
+}
+
 fn pick(edit rng: random.Rng, choices: [Text]) -> Text { choices[rng.below(choices.size)] }
 
 // An address with one particular stack, and the positions of the moves that can follow it.
