@@ -53,9 +53,9 @@ pub fn find(code: [Instruction], known: Survey) -> List<Loop> {
   found
 }
 
-// Whether each instruction above `end` is among its target's sources.
-spec fn has_sources(code: [Instruction], known: Survey, sources: [Sources?], end: Int) -> Bool {
-  sources.size == code.size and every at in 0..min(end, code.size) {
+// Whether each instruction that's reached is among its target's sources.
+spec fn has_sources(code: [Instruction], known: Survey, sources: [Sources?]) -> Bool {
+  sources.size == code.size and every at in 0..code.size {
     if known.reaches(at) and code[at].target() is some(target) {
       target < sources.size
         and sources[target] is some(from)
@@ -65,12 +65,10 @@ spec fn has_sources(code: [Instruction], known: Survey, sources: [Sources?], end
 }
 
 fn find_sources(code: [Instruction], known: Survey) -> List<Sources?> {
-  claim has_sources(code, known, result, code.size)
+  claim has_sources(code, known, result)
 
   var sources = List<Sources?>.filled(code.size, none)
   for at, instruction in code {
-    invariant has_sources(code, known, sources, at)
-
     if not known.is_reached[at] { continue }
     target = instruction.target() else continue
     from = if instruction is :call(_) { any_caller } else { at }
@@ -106,8 +104,6 @@ fn effects_of_all(code: [Instruction], known: Survey, start: Size, end: Size) ->
 
   var all: Effects = 0
   for at in start..end {
-    invariant has_effects(code, known, start, at, all)
-
     if known.is_reached[at] { all |= known.effects_of(code[at]) }
   }
 
@@ -115,7 +111,7 @@ fn effects_of_all(code: [Instruction], known: Survey, start: Size, end: Size) ->
 }
 
 fn qualifies(code: [Instruction], known: Survey, sources: [Sources?], candidate: Loop) -> Bool {
-  proved require known.is_complete(code), has_sources(code, known, sources, code.size)
+  proved require known.is_complete(code), has_sources(code, known, sources)
   proved require has_effects(code, known, candidate.start, candidate.end, candidate.effects)
   claim if result { passes.meets_conditions(code, known, candidate) }
 

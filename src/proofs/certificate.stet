@@ -251,13 +251,11 @@ proof fn every_path_is_described(
 
   if path.size > 0 {
     earlier = path[..path.size - 1]
-    credit.it_was_earned_all_along(code, counting, path, path.size - 1)
     credit.what_is_given_is_owed(code, counting, unit, path)
     passes.units_share_a_place(code, unit, limits, earlier)
     every_path_is_described(code, unit, limits, facts, counting, earlier)
     was_owed = credit.owed(code, counting, unit, earlier)
     before = with_credit(rules.state_after(code, unit, limits, earlier), was_owed)
-    credit.nothing_is_owed_when_it_matters(code, counting, unit, earlier)
     a_step_keeps_the_facts(
       code,
       unit,

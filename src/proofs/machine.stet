@@ -135,9 +135,7 @@ proof fn a_step_obeys(
   claim if ending is none { has_obeyed(code, after, longer) }
 
   passes.units_share_a_place(code, :multiplier, audit.limits(before.costs, :multiplier), path)
-  prove passes.place_after(code, path).at == before.at
   if ending is none {
-    a_step_keeps_a_value(code, before, after, 0, none)
     prove every register: Register {
       may_hold(after, register, passes.value_after(code, register, longer))
     } by {

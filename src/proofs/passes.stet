@@ -62,12 +62,14 @@ proof fn a_step_in_a_call_stays_inside(
 
   at = state.at
   prove known.allows_for(at, code[at]) and not intrudes(counted, at, code[at])
-  less_is_harmless(counted, known.ahead[at], effects.of(code[at]))
   prove at != counted.setup
+
+  // Whichever way the step goes, there's no more ahead than there was.
   if at + 1 < code.size {
     less_is_harmless(counted, known.ahead[at], known.ahead[at + 1])
   }
 
+  // That includes a deeper call.
   if code[at].target() is some(to) { less_is_harmless(counted, known.ahead[at], known.ahead[to]) }
 }
 
@@ -162,8 +164,4 @@ proof fn tracked_passes_may_be_left(
   claim may_have_left(code, counted, unit, state.at, left)
 
   prove belongs(known, counted, state.at, code[state.at])
-
-  if left > 0 and not counted.setup < state.at <= counted.end {
-    a_step_in_a_call_stays_inside(code, known, counted, state, false)
-  }
 }
