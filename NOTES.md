@@ -33,12 +33,13 @@
 - A distance of more than 2^60 cycles is listed as 2^60, which is 1152921504606846976.
 - `gate` adds only sleeps and wakes, and no jumps. So all the jumps to one label have a unit in the same state, and so do all the calls of a routine that uses it. A unit may stay awake for good in an idle loop that a branch leads straight into.
 - A wake stalls only right after an instruction or a call that's long enough for the sleep through it to pay for the stall. A shared wake stalls for the longest that any of its units needs.
-- The search for a unit's sleeps revises at most 2^24 distances exactly. After that it takes them to be 0, so the unit may stay awake where a sleep would have paid. Random images of nearly a million instructions need under a twentieth of that.
+- The search for a unit's sleeps revises at most 2^24 distances exactly. After that it takes them to be 0, so the unit may stay awake where a sleep would have paid. Random images of nearly a million instructions need under a twentieth of that. With `--count-loops`, it may revise as many again of the distances to a use, as loops become ordinary. After that the unit may wake sooner, or stall for longer, than it had to.
 - A unit whose leak is 0 is never put to sleep.
 - Code that nothing reaches is kept, with nothing inserted. Its lines list only the units that they use themselves, at 0.
 - `gate` refuses an image that already has a sleep or a wake, or whose result wouldn't fit the address space.
 - `gate`, `check`, `list --distances` and `list --count-loops` refuse an image in which a path runs past the last instruction or returns without a call.
 - `check` is stricter than the processor. It refuses a wake of a unit that may be awake, and paths that meet with a unit in different states, unless they meet at its sleep or in a routine that leaves it alone. A sleep of a unit that's already asleep has to outlast the break-even time by itself.
+- `check` says "On every path" with `--count-loops` too, where it means those of rule 11.
 - `check` covers rules 1 and 2 alone. It accepts a stall or a repeated sleep that costs more than it saves, which `gate` never writes.
 - The estimate is for one run, with sensor readings that are random and depend only on `--seed`. A run that's stopped just after a sleep can show a loss. If the return stack overflows, the report says so and covers the run until then.
 - `--steps` and the reported number of instructions leave out sleeps and wakes.

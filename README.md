@@ -33,18 +33,46 @@ A table that doesn't end with a newline is refused, since it may have been cut o
 
 The exit code is 1 if an input is refused, 2 for a wrong command line or a file that can't be read, and 3 if a command's output or the help can't be written. A closed pipe ends it quietly with 141. Gating nearly 4 MiB of generated firmware takes about 2 seconds and 450 MB on four cores, and adds 3% to its size.
 
+## Loops that run a fixed number of times
+
+A loop usually counts for one pass. With `--count-loops`, which `gate`, `check` and `list` take, a *counted loop* counts for all of them:
+
+    tmp/doze gate tmp/watch.img -c examples/costs.txt -o tmp/gated.img --count-loops
+    tmp/doze check tmp/gated.img -c examples/costs.txt --count-loops
+    tmp/doze list tmp/gated.img --count-loops    # with `passes N` at each closing `bnz`
+
+The watch's multiplier then sleeps right through this loop, and the saving rises to 25.68%:
+
+            addi r6, r0, 8          ; the setup
+    gather: call read_sensor
+            ...
+            addi r6, r6, -1
+            bnz r6, gather          ; the closing bnz
+
+A counted loop runs from a label down to a closing `bnz rC` back to that label. Leaving aside sleeps, wakes and code that nothing reaches, all of these hold:
+1. `addi rC, rC, -1` comes right before the closing `bnz`, and rC isn't r0.
+2. Above the label is its setup, `addi rC, r0, N`, with N from 1 to 32767. Between them there's no write to rC, jump, branch, call, `ret` or `halt`.
+3. Nothing else in the loop writes rC or halts, nor does anything that its calls can run, however deep.
+4. It has no `ret`. Its other jumps and branches stay inside it, and none leads to the closing `bnz`.
+5. No call, and no jump or branch from outside the loop, leads into it, or between the setup and the label.
+
+Counted loops may be nested, or in routines. For a unit that the loop and its calls neither use nor switch, entering it counts for N times its shortest pass. From inside, the current pass may be the last. For any other unit it's an ordinary loop, though loops inside it may still count.
+
+If a use comes too soon after a loop that a unit sleeps through, the wake goes below the closing `bnz` and stalls, within `--max-stall` and only if the loop pays for that. Otherwise the unit gets any sleep that fits inside each pass. `check --count-loops` finds the counts from the image alone, and accepts whatever `gate` writes for that table. Without the option, `check` may refuse an image that was gated with it. The largest images take up to twice as long with the option, and gating one with 330,000 loops takes about 950 MB.
+
 ## How sure it is
 
-The rules have their numbers from [NOTES.md](NOTES.md).
+The rules have their numbers from [NOTES.md](NOTES.md). All that follows holds with `--count-loops` too, but a path is then one on which counted loops make their N passes, whichever way the other branches go. src/passes.stet says this exactly.
 
 **Proved**
+- Each loop that's counted meets the five conditions. On any path whose branches obey their registers, whatever the sensor reads, its closing `bnz` falls through on the Nth run since it was entered, and on no other (rule 10). So what's said here of the simulator holds for an image that relies on the counts. This stops at the loops that are found, before they're printed.
 - Leaving the sleeps and wakes out of the new firmware gives the old instructions, all of them and in order, with each target leading to the same one (rule 3). The same holds between the image that `strip` reads and the one that it saves. src/padding.stet says this without the code that inserts or strips.
 - So long as each unit is ready when it's used, the new firmware computes what the old one did (rule 4). For any seed, and after any number of the old instructions, both have the same registers, memory and next output, and have ended in the same way if they've ended. src/execution.stet defines this, and the simulator is proved to follow it. The two share their arithmetic, which is only tested.
 - If `check` succeeds, then for the image and the table that it read, on every path, however long and however deep its calls, no instruction uses a unit that is asleep or still waking, and no wake or halt ends a sleep within its unit's break-even time. src/rules.stet says this exactly. In the simulator, the only fault that such code can have is a full return stack.
 - A sleep of up to 2^60 cycles is longer than the break-even time exactly when the leakage that it avoids is more than the energy of the switch and its two instructions.
 - Any code that fits the address space and has its targets inside it reads back from its image. Bytes are accepted only if they're such an image, with the right header, size, words and checksum, and no bytes can crash the decoder (rule 6). Damage that leaves all of those right can't be seen.
 - A table is accepted only if it ends with a newline and has all five rows, and then each cost that's read from it is the number that's written there (rule 9). src/table_text.stet says this without the parser. An accepted table that's cut off at any byte is either refused, or gives the same costs (rule 6).
-- `gate` and `run` hand those costs, `--steps` and `--seed` to the simulator unchanged, and `gate` hands the costs and `--max-stall` to the pass unchanged.
+- `gate` and `run` hand those costs, `--steps` and `--seed` to the simulator unchanged, and `gate` hands the costs, `--max-stall` and `--count-loops` to the pass unchanged.
 - A command changes a file only by replacing it with a whole image, through the library's `io.save` (rule 6).
 - The cycles and units that the code gives each instruction equal those in src/datasheet.stet, a separate copy of PROCESSOR.md's table, which the rules use.
 
@@ -54,10 +82,12 @@ The searches aren't proved, but a check of their answers is. If a check failed, 
 - `gate` audits its result for rules 1 and 2. It's proved that the bytes it saves read back as code that keeps those rules and rules 3 and 5, for the image and the table that it read.
 - That audit also checks that each sleep, wake and stall is paid for. It's proved that a run that halts then takes no more energy than before, on any path and as the simulator counts it (rule 5). One that's stopped, however late, has lost at most the cost of putting each unit to sleep once. `check` leaves this part out.
 - `list --distances` checks each unit's distances. It's proved that then every instruction on a path from reset to a use has one, and that it's no longer than the rest of that path (rules 7 and 8). This stops at the numbers, before they're printed.
+- With `--count-loops`, each command checks that it has missed nothing that can run, and nothing that a call can do. The proof of rule 10 rests on that.
 - `gate` also strips its result, and compares that with the original. And it checks that no stall is longer than `--max-stall`, which is then proved of the bytes that it saves.
 
 **Only tested**
 - That the placement and the distances pass those checks, and that they're good. A pass that added nothing, or a listing of zeros, would keep every rule. They're tested on cases worked by hand, on random firmware against a plain search of the paths, and on images that fill the address space.
+- That every loop that meets the five conditions is found, against a plain reading of them. That it counts for all its passes, that a unit sleeps through it or in each pass where that pays, and that `check --count-loops` accepts all that `check` does. Counting no loops would keep every rule.
 - That `gate` allows a stall of just `--max-stall`, and takes only seconds on the largest images, even those built to slow it down.
 - The exit codes, that an output never replaces an input, and that no report gets into an image.
 - That the cycles and units are the ones in PROCESSOR.md, by a test that reads its table, and that each opcode keeps its number.
@@ -71,10 +101,11 @@ The searches aren't proved, but a check of their answers is. If a check failed, 
 | In src/ | |
 |-|-|
 | instructions, encoding, image, assembly, costs | the processor and its files |
-| flow, routes, next_use, timing | routines, and distances along every path |
+| flow, routes, nesting, next_use, timing | routines, and distances along every path |
+| effects, survey, loop_search, loops | counted loops |
 | placement, rewrite, gating | the pass |
-| datasheet, table_text, rules, padding, execution, energy | what the claims mean, none of which runs |
+| datasheet, table_text, rules, padding, execution, energy, passes | what the claims mean, none of which runs |
 | certificate, payment, distance_check | the proved checks |
 | audit | the search for a certificate |
-| equivalence, proofs/ | the proof of rule 4, and other modules' lemmas |
+| equivalence, credit, proofs/ | the proof of rule 4, why passes may be counted ahead, and other modules' lemmas |
 | machine, comparison, report, main | the simulator and the commands |

@@ -1,4 +1,5 @@
-// How control moves through an image, whatever the data: any branch may go either way.
+// How control moves through an image, whatever the data: any branch may go either way, unless it
+// closes a loop that's counted.
 import graph { Graph }
 import ./timing { Cycles, Nearest, later }
 import ./effects { Effect }
