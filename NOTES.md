@@ -1,8 +1,7 @@
 # Notes
 
 ## Open questions about the spec
-- Should the watch's multiplier stop waking on each pass of `gather` even with `--max-stall 0`? It takes 6 cycles to wake, and is used 4 after that loop, so it can't sleep through without a stall. For now it keeps its sleep in each pass there, so that the saving doesn't fall.
-- Does a counted loop's call use a unit, if only another routine that shares its code does? For now it does, since routines that jump into each other count as one. The loop is still listed with its passes, but it's ordinary for that unit. If the code is shared with the routine that starts at reset, it's ordinary for every unit.
+- Should a unit sleep right through a kept stretch that doesn't use it, even if its wake would have gone inside? The ticket asks both for that sleep, and for such a wake to go before the stretch. For now the wake goes before, so the unit is awake for the whole stretch. The other way would be a stall just after it.
 
 ## Rules that must always hold
 1. No instruction uses a unit that is asleep or still waking, on any path.
@@ -16,6 +15,7 @@
 9. Each number in an accepted table is used exactly as it's written.
 10. Whatever the sensor reads, a run that leaves a loop listed with `passes N` has run its closing `bnz` exactly N times since entering it.
 11. With `--count-loops`, rules 1 to 9 hold on every path on which counted loops make their N passes, whichever way the other branches go. Without it, no loop is counted, and they hold on every path.
+12. `gate --keep` adds nothing between a stretch's first instruction and its last, and a jump, branch or call from one kept instruction to another still leads straight to it. So a kept stretch that calls nothing, or only kept routines, takes exactly as many cycles as before.
 
 ## Other rules
 - The processor, the image format and the table format are the invented ones in PROCESSOR.md. The processor has no interrupts and no indirect jumps, and its units keep no data.
@@ -27,12 +27,17 @@
 - Once `gate` has put a unit's sleep inside a counted loop, that loop and those around it are ordinary for the unit. So a wake above them can rely on only one pass.
 - `gate` puts no switch of a unit in a routine that never uses it, even in a counted loop that the unit can't sleep through.
 - A routine that never uses or switches a unit, even through its calls, counts for its shortest run, and returns only to its caller. One that does has to suit all its callers, so a distance through it is to whichever caller needs the unit soonest. That may be shorter than any real path, and is never longer.
-- Routines that jump into each other count as one.
+- Routines that jump into each other count as one. So a counted loop is ordinary for a unit if it calls a routine that shares code with one that uses the unit, and for every unit if the code is shared with the routine that starts at reset. It's still listed with its passes.
 - Inside a routine that never uses a unit, the listed distance is the shortest run through its return, plus the least distance just after any call of it. Each unit has its own nearest caller. A call that nothing reaches, or that never returns, doesn't count.
 - A unit isn't listed where every path halts or loops forever without a use. But a routine that uses or switches it, or the one that starts at reset, may show a shared routine's lower bound there.
 - A distance of more than 2^60 cycles is listed as 2^60, which is 1152921504606846976.
 - `gate` adds only sleeps and wakes, and no jumps. So all the jumps to one label have a unit in the same state, and so do all the calls of a routine that uses it. A unit may stay awake for good in an idle loop that a branch leads straight into.
 - A wake stalls only right after an instruction or a call that's long enough for the sleep through it to pay for the stall. A shared wake stalls for the longest that any of its units needs.
+- A unit that can't sleep through a counted loop within `--max-stall` keeps its sleep in each pass, as the watch's multiplier does in `gather` with `--max-stall 0`.
+- A unit is in one state all along a path through a kept stretch, unless a routine that it calls switches it. A sleep that would have gone inside goes as soon after as it can, and a wake as late before. Either is dropped if the sleep is then too short.
+- Kept code has no room for a switch before a jump or a call, or after a return. So if a unit is awake in it, the unit is also awake at every other jump to the same label, and at every other call of the same routine if that uses it. That can keep it awake through a second stretch that doesn't use it.
+- A switch may go just below the label of a stretch's first instruction, unless a kept jump, branch or call leads there, even one that nothing reaches.
+- FROM and TO are decimal digits alone, of any length. A TO that's too large for any image is refused like any other that's past the end.
 - The search for a unit's sleeps revises at most 2^24 distances exactly. After that it takes them to be 0, so the unit may stay awake where a sleep would have paid. Random images of nearly a million instructions need under a twentieth of that. With `--count-loops`, it may revise as many again of the distances to a use, as loops become ordinary. After that the unit may wake sooner, or stall for longer, than it had to.
 - A unit whose leak is 0 is never put to sleep.
 - Code that nothing reaches is kept, with nothing inserted. Its lines list only the units that they use themselves, at 0.
