@@ -1,0 +1,55 @@
+// The stretches of code whose timing is kept, and the gaps that they close to sleeps and wakes.
+import ./instructions { Instruction }
+import ./routes { Gap }
+
+// The addresses from `first` to `last`, and both of those.
+pub data Stretch { first: Size, last: Size } where first <= last
+
+pub data PastTheEnd { size: Size }
+
+PastTheEnd is Shown {
+  fn text(self) -> Text {
+    "--keep goes past the end of the image, which has {@size.with_noun("instruction", "instructions")}"
+  }
+}
+
+// Each list has an item for every address.
+pub type Kept {
+  is_kept: List<Bool>,
+  is_led_to: List<Bool>,  // by a jump, a branch or a call that's kept
+}
+
+pub fn Kept.of(code: [Instruction], stretches: [Stretch]) -> Kept fails PastTheEnd {
+  if stretches.any(it => it.last >= code.size) { fail PastTheEnd { size: code.size } }
+  is_kept = covered(stretches, code.size)
+  var is_led_to = List.filled(code.size, false)
+  for at, instruction in code {
+    if is_kept[at] and instruction.target() is some(target) { is_led_to[target] = true }
+  }
+
+  Kept { is_kept, is_led_to }
+}
+
+// Returns whether each address is in a stretch. It visits each once, however many overlap there.
+fn covered(stretches: [Stretch], size: Size) -> List<Bool> {
+  var ends = List.filled(size, 0)  // just past the longest stretch that starts at each address
+  for stretch in stretches {
+    ends[stretch.first] = max(ends[stretch.first], stretch.last + 1)
+  }
+
+  var is_covered = List<Bool>(), end = 0
+  for at in 0..size {
+    end = max(end, ends[at])
+    is_covered.push(at < end)
+  }
+
+  is_covered
+}
+
+// Whether a switch in this gap would be inside a stretch, or in the way of a jump within kept code.
+pub fn Kept.closes(self, gap: Gap) -> Bool {
+  match gap {
+    :above_label(at) => at > 0 and @is_kept[at - 1] and @is_kept[at]
+    :below_label(at) => @is_kept[at] and (@is_led_to[at] or @closes(:above_label(at)))
+  }
+}
