@@ -9,6 +9,7 @@ import ./padding
 import ./payment
 import ./placement
 import ./rewrite { Padded, TooLarge }
+import ./stretches { Kept, PastTheEnd, Stretch }
 
 pub data AlreadyGated { at: Size }
 
@@ -43,16 +44,19 @@ pub fn gate(
   costs: Costs,
   max_stall: u16,
   count_loops: Bool = false,
-) -> List<Instruction> fails AlreadyGated | BadFlow | TooLarge {
+  keep: [Stretch] = [],
+) -> List<Instruction> fails AlreadyGated | BadFlow | PastTheEnd | TooLarge {
   claim if succeeds {
     is_gated(result, code, costs, count_loops) and stalls_at_most(result, max_stall)
   }
 
   claim if succeeds { rewrite.strip(result) is some(stripped) and stripped == code }
 
+  kept = Kept.of(code, keep)
   if code.find_where(it => it.is_switch()) is some(at) { fail AlreadyGated { at } }
   flow = Flow.of(code, count_loops)
-  switches = parallel.map(Unit.all, unit => placement.place(code, flow, costs, unit, max_stall))
+  switches =
+    parallel.map(Unit.all, unit => placement.place(code, flow, costs, unit, max_stall, kept))
   Padded { code: gated, payers } = rewrite.insert(code, switches.flat_map(of_unit => of_unit))
 
   if not payment.is_assigned(gated, costs, payers) { panic("a switch has no unit to pay for it") }

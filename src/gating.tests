@@ -278,3 +278,108 @@ test "the placement passes its checks on many counted loops, even with slow wake
 
   expect stalling > 0
 }
+
+// Like `is_placed`, where each stretch to keep is between "[ " and " ]".
+fn is_placed_keeping(
+  source: Str,
+  max_stall: u16 = 65535,
+  count_loops: Bool = false,
+  table: Costs = multiplier_only(),
+) -> Bool {
+  marked = samples.shorthand(source.replace("[ ", "sleep none / ").replace(" ]", " / wake none"))
+  var keep = List<Stretch>(), first = 0, address = 0
+  for instruction in marked {
+    match instruction {
+      :sleep(0) => first = address
+      :wake(0, _) => keep.push(Stretch { first, last: address - 1 })
+      else => if not instruction.is_switch() { address += 1 }
+    }
+  }
+
+  expected = samples.shorthand(source.replace("[ ", "").replace(" ]", ""))
+  code = rewrite.strip(expected) else panic("it strips")
+  expect gate(code, table, max_stall, count_loops, keep) == expected
+  true
+}
+
+test "a sleep moves to just after a stretch, and a wake to just before it" {
+  expect is_placed_keeping("[ USE / delay 500 ] / OFF / delay 101 / halt")
+  expect is_placed_keeping("OFF / delay 101 / ON / [ delay 500 / delay 5 / USE ] / halt")
+  expect is_placed_keeping("OFF / delay 500 / ON, 3 / [ delay 2 / USE ] / halt")
+  expect is_placed_keeping("OFF / delay 500 / ON / delay 9 / [ USE ] / halt", max_stall: 0)
+  expect is_placed_keeping(
+    "[ USE / bz r1,out / in r1 ] / OFF / delay 500 / out: OFF / delay 500 / halt"
+  )
+}
+
+test "a sleep that a stretch leaves too short is dropped" {
+  expect is_placed_keeping("[ USE / delay 500 ] / delay 100 / halt")
+  expect is_placed_keeping("delay 100 / [ delay 500 / delay 5 / USE ] / halt")
+  expect is_placed_keeping("[ USE / delay 500 / delay 5 / USE / delay 500 / halt ]")
+}
+
+test "a unit sleeps right through a stretch that doesn't use it" {
+  expect is_placed_keeping("USE / OFF / [ delay 60 / delay 60 ] / ON / delay 5 / USE / halt")
+  expect is_placed_keeping("USE / OFF / [ in r1 / delay 500 ] / ON, 5 / USE / halt")
+  expect is_placed_keeping("OFF / [ top: delay 500 / out r1 / jump top ]")
+}
+
+test "a wake that would have gone inside a stretch goes before it, even if the use is after it" {
+  expect is_placed_keeping("OFF / delay 500 / ON / [ delay 500 / out r1 ] / USE / halt")
+}
+
+test "a switch goes below a stretch's first label, unless kept code leads there" {
+  expect is_placed_keeping("bz r1,rest / USE / halt / rest: OFF / [ delay 500 / halt ]")
+  expect is_placed_keeping("[ bz r1,rest ] / USE / halt / [ rest: delay 500 / halt ]")
+  expect is_placed_keeping("[ USE / call f ] / halt / f: OFF / delay 500 / ON, 5 / USE / ret")
+  expect is_placed_keeping("[ USE / call f ] / halt / [ f: delay 500 ] / USE / ret", max_stall: 0)
+  expect is_placed_keeping("[ USE / call f ] / halt / [ f: delay 500 / USE / ret ]")
+}
+
+test "a routine that a stretch calls is gated as usual" {
+  expect is_placed_keeping(
+    "OFF / [ call f / out r1 / call f ] / delay 500 / halt"
+      + " / f: delay 500 / ON / delay 5 / USE / OFF / ret"
+  )
+  expect is_placed_keeping(
+    "[ USE / call f / USE ] / halt / f: USE / OFF / delay 500 / ON / delay 3 / ret"
+  )
+
+  // One that never uses the unit gets no switch, as ever.
+  expect is_placed_keeping("[ USE / call f / USE ] / halt / f: delay 500 / ret")
+}
+
+test "a unit that's awake at a kept jump is awake at every jump to the same label" {
+  expect is_placed_keeping(
+    "bz r1,other / [ USE / jump rest ] / [ other: delay 500 / jump rest ] / halt"
+      + " / rest: OFF / delay 500 / halt"
+  )
+}
+
+test "a unit sleeps through a kept counted loop, or else gets no sleep in its passes" {
+  expect is_placed_keeping(
+    "USE / OFF / [ FOR 9 / delay 500 / delay 2 / NEXT ] / ON, 5 / USE / halt",
+    count_loops: true,
+  )
+  expect is_placed_keeping(
+    "OFF / delay 500 / ON / [ FOR 9 / delay 500 / delay 2 / NEXT ] / USE / halt",
+    max_stall: 4,
+    count_loops: true,
+  )
+  expect is_placed_keeping(
+    "USE / FOR 9 / OFF / delay 500 / ON / delay 2 / [ NEXT / USE ] / halt",
+    count_loops: true,
+  )
+}
+
+test "a wake still relies on one pass of a loop that has a sleep in it, and whose end is kept" {
+  var table = multiplier_only()
+  table.units[Int(Unit.multiplier)].wake_cycles = 12
+  expect is_placed_keeping(
+    "OFF / delay 500 / ON / delay 7 / addi r5,r0,3 / top: bz r1,end / OFF / delay 500 / ON / delay 9"
+      + " / end: addi r5,r5,-1 / [ bnz r5,top / USE ] / halt",
+    max_stall: 0,
+    count_loops: true,
+    table,
+  )
+}

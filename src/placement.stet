@@ -14,12 +14,16 @@
 // An idle loop is slept through in the same way. If its entry has to be awake, it's *opened*: its
 // nodes are planned like any others, so that a sleep can go in each pass. One that does get a sleep
 // no longer counts for all its passes, which brings the next use nearer to the code above it.
+//
+// A kept stretch has no gaps, so its nodes are tied together. If one has to be awake they all are,
+// which moves a wake to above the stretch, and a sleep to below it.
 import graph { Components, Graph }
 import ./costs { Costs }
 import ./flow { Flow }
 import ./instructions { Instruction, Unit }
 import ./rewrite { Action, Switch }
 import ./routes { Edge, Gap, Routes }
+import ./stretches { Kept }
 import ./timing { Cycles, Nearest, later }
 
 // Each wake that comes nearer revises all the code above it, which can take quadratic time. So
@@ -58,12 +62,14 @@ pub fn place(
   costs: Costs,
   unit: Unit,
   max_stall: u16,
+  kept: Kept,
   exact_revisions: Size = max_revisions,
 ) -> List<Switch> {
   // A unit that doesn't leak gains nothing, even from a sleep that never ends.
   if costs.of(unit).leak == 0 { return [] }
 
-  unit_routes = Routes.of(code, flow, unit)
+  var unit_routes = Routes.of(code, flow, unit)
+  unit_routes.close_gaps(gap => kept.closes(gap))
   ties = tied_groups(unit_routes)
   var planner = Planner(unit_routes, ties, code, costs, unit, max_stall, exact_revisions)
   planner.to_keep_awake.push(planner.routes.reset)
@@ -88,7 +94,7 @@ fn tied_groups(routes: Routes) -> Components {
   Graph
     .filled_by(routes.node_count, (edit tied, node) => {
       for index in routes.leaving(node) {
-        if routes.edges[index].link is :tied { tied.add(routes.edges[index].to) }
+        if routes.edges[index].link is :tied | :closed { tied.add(routes.edges[index].to) }
       }
     })
     .connected_components()

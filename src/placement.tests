@@ -8,13 +8,13 @@ test "a placement that runs out of exact revisions still keeps the rules and pay
   for seed in 0..1500 {
     table = random_costs(u32(seed))
     for code in [busy_program(u32(seed)), random_program(u32(seed), :wild)] {
-      flow = Flow.of(code)
-      switches = Unit.all.flat_map(unit => place(code, flow, table, unit, 65535, seed % 3))
+      (flow, kept) = (Flow.of(code), Kept.of(code, []))
+      switches = Unit.all.flat_map(unit => place(code, flow, table, unit, 65535, kept, seed % 3))
       padded = rewrite.insert(code, switches)
       audit.audit(padded.code, table, padded.payers)
       for unit in Unit.all { expect models.keeps_rules(padded.code, table, unit) }
 
-      exact = Unit.all.flat_map(unit => place(code, flow, table, unit, 65535))
+      exact = Unit.all.flat_map(unit => place(code, flow, table, unit, 65535, kept))
       if switches != exact { coarser += 1 }
     }
   }
@@ -26,9 +26,9 @@ test "a placement that runs out of exact revisions among counted loops passes it
   set_time_limit(120s)
   for seed in 0..1000 {
     (code, table) = (samples.looping_program(u32(seed), :tame), random_costs(u32(seed)))
-    flow = Flow.of(code, count_loops: true)
+    (flow, kept) = (Flow.of(code, count_loops: true), Kept.of(code, []))
     max_stall = u16(seed % 20)
-    switches = Unit.all.flat_map(unit => place(code, flow, table, unit, max_stall, seed % 3))
+    switches = Unit.all.flat_map(unit => place(code, flow, table, unit, max_stall, kept, seed % 3))
     padded = rewrite.insert(code, switches)
     expect audit.audit(padded.code, table, padded.payers, count_loops: true) succeeds
   }

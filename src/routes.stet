@@ -19,6 +19,7 @@ pub type Gap = above_label(u32) | below_label(u32)
 pub type Link =
   | gap(Gap)  // The unit may be switched along this edge.
   | tied      // There's no room for a switch, so the unit is the same at both ends.
+  | closed    // This is like `tied`, but there would be a gap if the code's timing weren't kept.
   | passive   // This edge is in a passive routine, leads into one, or ends an idle loop.
 
 // `cycles` pass before the edge's gap is reached.
@@ -124,6 +125,12 @@ fn from_entry(
 
 fn link_below(at: Size, may_switch: Bool) -> Link {
   if may_switch { :gap(:above_label(u32(at + 1))) } else { :passive }
+}
+
+pub fn Routes.close_gaps(edit self, is_closed: fn(Gap) -> Bool) {
+  for edit edge in @edges {
+    if edge.link is :gap(gap) and is_closed(gap) { edge.link = :closed }
+  }
 }
 
 // The node for the moment when the routine that holds this address has returned.
