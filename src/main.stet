@@ -14,6 +14,7 @@ import ./machine { Run, Trial }
 import ./padding
 import ./report
 import ./rewrite
+import ./stretches { Stretch }
 import ./table_text
 
 const default_steps: u32 = 10_000_000
@@ -32,6 +33,7 @@ data Gating {
   out: cli.File,               // where to write the new image
   max_stall: u16 = 65535,      // never stall for more than N cycles at a wake
   count_loops: Bool,           // count the passes of loops that run a fixed number of times
+  keep: List<Stretch>,         // keep the timing of the code at these addresses
   steps: u32 = default_steps,  // estimate from a run of at most N instructions
   seed: u64 = 1,               // choose the sensor's readings for that run
 }
@@ -57,7 +59,11 @@ data Running {
 }
 
 Command is cli.Cli
-Gating is cli.Cli { costs as "-c --costs", out as "-o --out" }
+
+Gating is cli.Cli {
+  costs as "-c --costs", out as "-o --out", keep as "--keep FROM-TO"
+}
+
 Writing is cli.Cli { out as "-o --out" }
 Listing is cli.Cli
 Checking is cli.Cli { costs as "-c --costs" }
@@ -129,9 +135,10 @@ fn gate(path: Path, options: Gating) fails Failure {
   }
 
   // The pass and the trial go by the options as they were given, and by the table.
-  claim before gating.gate(_, used, max_stall, count_loops) {
+  claim before gating.gate(_, used, max_stall, count_loops, keep) {
     max_stall == options.max_stall
       and count_loops == options.count_loops
+      and keep == options.keep
       and last read_costs returned given
       and used == given
   }
@@ -147,7 +154,7 @@ fn gate(path: Path, options: Gating) fails Failure {
 
   code = read_image(path)
   table = read_costs(options.costs.path())
-  gated = gating.gate(code, table, options.max_stall, options.count_loops) catch e {
+  gated = gating.gate(code, table, options.max_stall, options.count_loops, options.keep) catch e {
     fail refusal(path, "{e}")
   }
 

@@ -5,6 +5,24 @@ import ./routes { Gap }
 // The addresses from `first` to `last`, and both of those.
 pub data Stretch { first: Size, last: Size } where first <= last
 
+pub Stretch is Shown {
+  fn text(self) -> Text { "{@first}-{@last}" }
+}
+
+pub Stretch is FromText {
+  misfit = "must be FROM-TO, two whole numbers of which FROM isn't above TO"
+
+  // A number that's too large for a Size is still a whole number, and is past the end of any image.
+  // Two of those would be read as equal, so it's their digits that are compared.
+  fn read(text: Str) -> Stretch? {
+    (from, some(to)) = text.cut('-') else return none
+    (first, last) = (try from.parse_size_clamped(), try to.parse_size_clamped())
+    width = max(from.size, to.size)
+    if from.pad_start(width, '0') > to.pad_start(width, '0') { return none }
+    Stretch { first, last }
+  }
+}
+
 pub data PastTheEnd { size: Size }
 
 PastTheEnd is Shown {

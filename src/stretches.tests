@@ -36,3 +36,25 @@ test "a stretch may end at the last instruction, but not past it" {
   expect closed_gaps(plain, [(0, 1), (4, 5)]) fails PastTheEnd { size: 5 }
   expect Kept.of([], [Stretch { first: 0, last: 0 }]) fails PastTheEnd { size: 0 }
 }
+
+test "any two numbers are a stretch if they're in order" (first: u32, last: u32) {
+  zeros = each("", "000")
+  expected: Stretch? = if first <= last { Stretch { first, last } } else { none }
+  expect Stretch.read("{zeros}{first}-{last}") == expected
+  expect Stretch.read("{first}-{zeros}{last}") == expected
+}
+
+test "a stretch is two runs of digits and one dash" {
+  for text in [
+    "", "-", "4", "4-", "-4", "4--9", "1-4-9", "+4-9", "4-+9", "4 -9", "4-9.0", "0x4-9",
+  ] {
+    expect Stretch.read(text) is none
+  }
+}
+
+test "numbers of any length have to be in order" {
+  huge = "9".repeat(30)
+  expect Stretch.read("{huge}8-{huge}9") is some(stretch) and stretch.last > 1 << 20
+  expect Stretch.read("{huge}9-{huge}8") is none
+  expect Stretch.read("1{huge}-00{huge}") is none
+}
