@@ -114,8 +114,10 @@ fn expect_no_harm(
   table: Costs,
   max_stall: u16,
   count_loops: Bool = false,
+  keep: [Stretch] = [],
 ) -> Int {
-  gated = gate(code, table, max_stall, count_loops)
+  gated = gate(code, table, max_stall, count_loops, keep)
+  expect models.keeps_stretches(code, gated, keep)
   passes = if count_loops { moved_loops(code, gated) } else { Map<Int, Int>() }
   expect not gated.any(it => it is :wake(_, stall) and stall > max_stall)
   for unit in Unit.all { expect models.keeps_rules(gated, table, unit, passes) }
@@ -382,4 +384,59 @@ test "a wake still relies on one pass of a loop that has a sleep in it, and whos
     count_loops: true,
     table,
   )
+}
+
+test "a kept loop sends its bits as far apart as before" {
+  code = samples.shorthand("top: out r1 / delay 390 / delay 5 / USE / jump top")
+  whole: List<Stretch> = [Stretch { first: 0, last: 4 }]
+  for (keep, period) in [(List<Stretch>(), 402), (whole, 400)] {
+    gated = gate(code, round_costs(), 0, keep: keep)
+    sent_at = [6, 11].map(steps => {
+      machine.run(gated, round_costs(), Trial { steps: u32(steps), seed: 1 }, _ => {}).cycles
+    })
+
+    expect sent_at[1] - sent_at[0] == period
+  }
+}
+
+fn any_program(seed: u32) -> List<Instruction> {
+  shape = Shape.all[seed / 3 % 2]
+  match seed % 3 {
+    0 => random_program(seed, shape)
+    1 => samples.looping_program(seed, shape)
+    else => samples.busy_program(seed)
+  }
+}
+
+test "random stretches are kept, and the firmware keeps the rules and its output" {
+  set_time_limit(120s)
+  var changed = 0
+  for seed in 0..300 {
+    (code, table) = (any_program(u32(seed)), random_costs(u32(seed)))
+    keep = samples.random_stretches(u32(seed), code.size)
+    max_stall = stall_limits[seed / 6 % 3]
+    for count_loops in [false, true] {
+      if expect_no_harm(code, table, max_stall, count_loops, keep) > 0 { changed += 1 }
+    }
+  }
+
+  // A pass that did nothing would keep every stretch.
+  expect changed > 300
+}
+
+test "stretches change the image only if a switch would have gone inside one" {
+  set_time_limit(120s)
+  var same = 0, moved = 0
+  for seed in 0..2000 {
+    (code, table) = (any_program(u32(seed)), random_costs(u32(seed)))
+    keep = samples.random_stretches(u32(seed), code.size)
+    (max_stall, count_loops) = (stall_limits[seed / 6 % 3], seed / 18 % 2 == 0)
+    usual = gate(code, table, max_stall, count_loops)
+    gated = gate(code, table, max_stall, count_loops, keep)
+    expect models.keeps_stretches(code, gated, keep)
+    expect (gated == usual) == models.keeps_stretches(code, usual, keep)
+    if gated == usual { same += 1 } else { moved += 1 }
+  }
+
+  expect same > 300 and moved > 300
 }

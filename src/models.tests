@@ -2,6 +2,7 @@
 import ./costs { Costs }
 import ./instructions { Instruction, Register, Unit }
 import ./samples
+import ./stretches { Stretch }
 import ./timing { far }
 
 // Searches forward from every sleep and wake, along every path with up to four calls open.
@@ -65,6 +66,17 @@ pub fn slow_distances(
   }
 
   shortest
+}
+
+// Whether the kept instructions are still side by side, and still lead straight to each other.
+pub fn keeps_stretches(code: [Instruction], gated: [Instruction], keep: [Stretch]) -> Bool {
+  moved = List.filled_by(gated.size, at => at).filter(at => not gated[at].is_switch())
+  kept = Set.of(keep.flat_map(it => List.filled_by(it.last + 1 - it.first, n => it.first + n)))
+  kept.all(at => {
+    if kept.has(at + 1) and moved[at + 1] != moved[at] + 1 { return false }
+    target = code[at].target() else return true
+    not kept.has(target) or gated[moved[at]].target() == u32(moved[target])
+  })
 }
 
 // Tries the ticket's five conditions on every branch of some code that has no sleeps or wakes.

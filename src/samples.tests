@@ -3,6 +3,7 @@ import random
 import ./assembly
 import ./costs { Costs }
 import ./instructions { Instruction, Operation, Unit }
+import ./stretches { Stretch }
 
 // A full cycle costs 100, so the multiplier breaks even at (800 + 2 * 100) / 10 = 100 cycles.
 pub const round_table = """
@@ -288,6 +289,15 @@ pub fn random_costs(seed: u32) -> Costs {
   }
 
   table
+}
+
+// Returns a few stretches, mostly short, which may overlap or touch.
+pub fn random_stretches(seed: u32, size: Size) -> List<Stretch> {
+  var rng = random.stream(seed, 3)
+  List.filled_by(1 + rng.below(4), _ => {
+    first = rng.below(size)
+    Stretch { first, last: first + rng.below(min(size - first, 2 << rng.below(5))) }
+  })
 }
 
 // Writes a table in one of the many layouts that the format allows.
