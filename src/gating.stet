@@ -1,6 +1,7 @@
 // The whole pass. Placement only proposes: an image that breaks a rule is never returned.
 import parallel
 import ./audit
+import ./cadence
 import ./costs { Costs }
 import ./energy
 import ./flow { BadFlow, Flow }
@@ -50,6 +51,7 @@ pub fn gate(
     is_gated(result, code, costs, count_loops) and stalls_at_most(result, max_stall)
   }
 
+  claim if succeeds { cadence.is_intact(result, keep) }
   claim if succeeds { rewrite.strip(result) is some(stripped) and stripped == code }
 
   kept = Kept.of(code, keep)
@@ -63,6 +65,7 @@ pub fn gate(
   audit.audit(gated, costs, payers, count_loops) catch e { panic("the pass broke a rule: {e}") }
   if rewrite.strip(gated) != code { panic("the pass changed the original instructions") }
   if gated.any(it => it is :wake(_, stall) and stall > max_stall) { panic("a stall is too long") }
+  if not stretches.are_intact(keep, gated) { panic("the pass added to a kept stretch") }
   proof payment.payers_prevent_waste(gated, costs, payers, count_loops)
   gated
 }

@@ -4,6 +4,7 @@ import io
 import system
 import ./assembly
 import ./audit
+import ./cadence
 import ./comparison { Comparison }
 import ./costs { Costs }
 import ./flow { Flow }
@@ -131,7 +132,8 @@ fn gate(path: Path, options: Gating) fails Failure {
           and named == options.costs.path()
           and image.decode(bytes) returns saved
           and gating.is_gated(saved, original, given, options.count_loops)
-          and gating.stalls_at_most(saved, options.max_stall)))
+          and gating.stalls_at_most(saved, options.max_stall)
+          and cadence.is_intact(saved, options.keep)))
   }
 
   // The pass and the trial go by the options as they were given, and by the table.

@@ -1,5 +1,7 @@
 // The stretches of code whose timing is kept, and the gaps that they close to sleeps and wakes.
+import ./cadence
 import ./instructions { Instruction }
+import ./padding { old_address }
 import ./routes { Gap }
 
 // The addresses from `first` to `last`, and both of those.
@@ -50,13 +52,27 @@ pub fn Kept.of(code: [Instruction], stretches: [Stretch]) -> Kept fails PastTheE
 
 // Returns whether each address is in a stretch. It visits each once, however many overlap there.
 fn covered(stretches: [Stretch], size: Size) -> List<Bool> {
+  claim result.size == size
+  claim every at in 0..size { result[at] == cadence.is_kept(stretches, at) }
+
   var ends = List.filled(size, 0)  // just past the longest stretch that starts at each address
-  for stretch in stretches {
+  for done, stretch in stretches {
+    invariant ends.size == size
+    invariant every each in stretches[..done] { each.first < size and each.last < ends[each.first] }
+    invariant every at in 0..size {
+      ends[at] == 0 or any each in stretches { each.first == at and each.last + 1 == ends[at] }
+    }
+
     ends[stretch.first] = max(ends[stretch.first], stretch.last + 1)
   }
 
   var is_covered = List<Bool>(), end = 0
   for at in 0..size {
+    invariant is_covered.size == at
+    invariant every above in 0..at { is_covered[above] == cadence.is_kept(stretches, above) }
+    invariant every above in 0..at { ends[above] <= end }
+    invariant end == 0 or any each in stretches { each.first < at and each.last + 1 == end }
+
     end = max(end, ends[at])
     is_covered.push(at < end)
   }
@@ -69,5 +85,31 @@ pub fn Kept.closes(self, gap: Gap) -> Bool {
   match gap {
     :above_label(at) => at > 0 and @is_kept[at - 1] and @is_kept[at]
     :below_label(at) => @is_kept[at] and (@is_led_to[at] or @closes(:above_label(at)))
+  }
+}
+
+// Checks the finished code. It goes by the instructions, and not by the gaps that were closed.
+pub fn are_intact(stretches: [Stretch], gated: [Instruction]) -> Bool {
+  claim if result { cadence.is_intact(gated, stretches) }
+
+  var addresses = List<Size>(), count: Size = 0  // in the original
+  for done, instruction in gated {
+    invariant addresses.size == done and count == old_address(gated, done)
+    invariant every at in 0..done { addresses[at] == old_address(gated, at) <= count }
+
+    addresses.push(count)
+    if not instruction.is_switch() { count += 1 }
+  }
+
+  is_kept = covered(stretches, count + 1)
+  every at in 0..gated.size {
+    address = addresses[at]
+    if not is_kept[address] {
+      true
+    } else if gated[at].target() is some(to) {
+      not (gated[to].is_switch() and is_kept[addresses[to]])
+    } else {
+      not (gated[at].is_switch() and address > 0 and is_kept[address - 1])
+    }
   }
 }

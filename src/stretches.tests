@@ -1,3 +1,4 @@
+import ./models
 import ./samples { program }
 
 fn closed_gaps(source: Str, ends: [(Size, Size)]) -> List<Gap> {
@@ -57,4 +58,17 @@ test "numbers of any length have to be in order" {
   expect Stretch.read("{huge}8-{huge}9") is some(stretch) and stretch.last > 1 << 20
   expect Stretch.read("{huge}9-{huge}8") is none
   expect Stretch.read("1{huge}-00{huge}") is none
+}
+
+test "the check of the finished code agrees with a plain one, wherever switches are put" {
+  var refused = 0
+  for seed in 0..1000 {
+    code = samples.busy_program(u32(seed))
+    gated = samples.with_stray_switches(code, u32(seed))
+    keep = samples.random_stretches(u32(seed), code.size)
+    expect are_intact(keep, gated) == models.keeps_stretches(code, gated, keep)
+    if not are_intact(keep, gated) { refused += 1 }
+  }
+
+  expect 100 < refused < 900
 }
