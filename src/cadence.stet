@@ -1,6 +1,10 @@
 // What it means for gated code to keep the timing of its stretches. None of this runs.
+part proofs/cadence
+
+import ./datasheet
 import ./instructions { Instruction }
-import ./padding { is_added, old_address }
+import ./padding { is_added, old_address, pads }
+import ./rules { State }
 import ./stretches { Stretch }
 
 // Stretches that overlap or touch are one, so it only matters which addresses are in any of them.
@@ -26,4 +30,53 @@ pub spec fn is_intact_at(gated: [Instruction], keep: [Stretch], at: Int) -> Bool
 // If the next of the original's instructions from here is kept, no switch comes before it.
 pub spec fn is_straight(gated: [Instruction], keep: [Stretch], at: Int) -> Bool {
   not (0 <= at < gated.size and is_added(gated[at]) and is_kept(keep, old_address(gated, at)))
+}
+
+// This is rule 12. From any kept instruction, and whichever way the branches go, both programs take
+// the same cycles for as long as the original runs only kept code, at any depth of calls.
+pub proof fn kept_code_takes_as_long(
+  gated: [Instruction],
+  original: [Instruction],
+  keep: [Stretch],
+  start: Int,
+  path: [Bool],
+) {
+  require pads(gated, original), is_intact(gated, keep)
+  require 0 <= start < gated.size, not is_added(gated[start])
+  require stays_kept(original, keep, old_address(gated, start), path)
+
+  spec old_start = old_address(gated, start)
+  claim cycles_along(gated, start, path) == cycles_along(original, old_start, path)
+  claim old_address(gated, place_after(gated, start, path).at)
+    == place_after(original, old_start, path).at
+
+  they_keep_in_step(gated, original, keep, start, path)
+}
+
+// A path has one item for each instruction that has run, which says whether a branch is taken.
+pub spec fn stays_kept(code: [Instruction], keep: [Stretch], start: Int, path: [Bool]) -> Bool {
+  if path.size == 0 { return true }
+  earlier = path[..path.size - 1]
+  stays_kept(code, keep, start, earlier) and is_kept(keep, place_after(code, start, earlier).at)
+}
+
+pub spec fn cycles_along(code: [Instruction], start: Int, path: [Bool]) -> Int {
+  if path.size == 0 { return 0 }
+  earlier = path[..path.size - 1]
+  cycles_along(code, start, earlier) + cycles_at(code, place_after(code, start, earlier).at)
+}
+
+pub spec fn cycles_at(code: [Instruction], at: Int) -> Int {
+  if code.get(at) is some(instruction) { datasheet.cycles(instruction) } else { 0 }
+}
+
+// A path goes no further than the return from the routine that it starts in. Every unit sees the
+// same address and stack, so any one will do.
+pub spec fn place_after(code: [Instruction], start: Int, path: [Bool]) -> State {
+  if path.size == 0 {
+    return State { at: start, stack: [], is_asleep: false, since: 0 }
+  }
+
+  earlier = place_after(code, start, path[..path.size - 1])
+  rules.step(code, :multiplier, earlier, path[path.size - 1])
 }
