@@ -88,6 +88,24 @@ for make in [routines, deep_calls, tangle]:
         doze("strip", "out.img", "-o", "stripped.img")
         assert Path("stripped.img").read_bytes() == Path("in.img").read_bytes()
 
+# Many stretches, whether they're apart or all overlap. The long ones leave out just the last routine.
+lines = routines()
+assemble(lines)
+size = len(lines) - 1  # The first line is only a label.
+apart = [(first, first + 20) for first in range(0, size - 20, 50)]
+overlapping = [(first, size - 96) for first in range(20_000)]
+for stretches in [apart, overlapping]:
+    start = time.monotonic()
+    keep = [f"--keep={first}-{last}" for first, last in stretches]
+    report = doze("gate", "in.img", "-c", "cheap", "-o", "out.img", "--count-loops", *keep).stdout
+    print(f"{len(keep)} stretches: {time.monotonic() - start:.1f} s. {report.splitlines()[0]}")
+    assert stretches is overlapping or not report.startswith("Added 0 sleeps")
+    doze("check", "out.img", "-c", "cheap", "--count-loops")
+    listed = [line.split()[0] for line in doze("list", "out.img").stdout.splitlines() if ";" in line]
+    moved = [at for at, name in enumerate(listed) if name not in ["sleep", "wake"]]
+    assert len(moved) == size
+    assert all(moved[last] - moved[first] == last - first for first, last in stretches)
+
 # The listing carries a distance down through nested routines that never use the unit.
 depth = 349_000
 nested = ["call f0", "mul r1, r1, r1", "halt"]

@@ -39,3 +39,11 @@ cmp before after
 "$PROGRAM" gate watch.img -c "$costs" -o gated.img --max-stall 0 > before
 "$PROGRAM" gate watch.img -c "$costs" -o counted.img --max-stall 0 --count-loops > after
 cmp before after
+
+# With `send_packet` kept, its eight instructions are still side by side.
+"$PROGRAM" gate watch.img -c "$costs" -o kept.img --keep 41-48 > report
+grep -E 'which saves .* \(25\.[0-9]+%\)' report
+"$PROGRAM" check kept.img -c "$costs"
+"$PROGRAM" list watch.img | tail -n 8 | sed 's/ *;.*//' > before
+"$PROGRAM" list kept.img | tail -n 8 | sed 's/ *;.*//' > after
+cmp before after
