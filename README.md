@@ -60,6 +60,18 @@ Counted loops may be nested, or in routines. For a unit that the loop and its ca
 
 If a use comes too soon after a loop that a unit sleeps through, the wake goes below the closing `bnz` and stalls, within `--max-stall` and only if the loop pays for that. Otherwise the unit gets any sleep that fits inside each pass. `check --count-loops` finds the counts from the image alone, and accepts whatever `gate` writes for that table. Without the option, `check` may refuse an image that was gated with it. The largest images take up to twice as long with the option, and gating one with 330,000 loops takes about 950 MB.
 
+## Code that keeps time
+
+A sleep or a wake takes cycles, which upsets code that keeps time by counting them. `gate --keep FROM-TO` adds nothing to the *stretch* from FROM to TO, including both. They're decimal addresses in the input image, as `list` shows them. This keeps the watch's `send_packet`:
+
+    tmp/doze gate tmp/watch.img -c examples/costs.txt -o tmp/gated.img --keep 41-48
+
+- The option may be repeated, and stretches that overlap or touch are one. It works with `--max-stall` and `--count-loops`.
+- A jump, branch or call from one kept instruction to another still leads straight to it. So a stretch that calls nothing, or only kept routines, takes exactly as many cycles as before. Any other routine that it calls is gated as usual.
+- Units still sleep around a stretch, and right through one that doesn't use them. A sleep that would have gone inside goes as soon after it as it can. A wake goes as late before it as it can, even if it's for a use just after the stretch.
+
+A value that isn't two whole numbers joined by `-`, or whose FROM is above its TO, is a wrong command line. A stretch that ends past the image's last instruction is refused.
+
 ## How sure it is
 
 The rules have their numbers from [NOTES.md](NOTES.md). All that follows holds with `--count-loops` too, but a path is then one on which counted loops make their N passes, whichever way the other branches go. src/passes.stet says this exactly.
@@ -72,7 +84,7 @@ The rules have their numbers from [NOTES.md](NOTES.md). All that follows holds w
 - A sleep of up to 2^60 cycles is longer than the break-even time exactly when the leakage that it avoids is more than the energy of the switch and its two instructions.
 - Any code that fits the address space and has its targets inside it reads back from its image. Bytes are accepted only if they're such an image, with the right header, size, words and checksum, and no bytes can crash the decoder (rule 6). Damage that leaves all of those right can't be seen.
 - A table is accepted only if it ends with a newline and has all five rows, and then each cost that's read from it is the number that's written there (rule 9). src/table_text.stet says this without the parser. An accepted table that's cut off at any byte is either refused, or gives the same costs (rule 6).
-- `gate` and `run` hand those costs, `--steps` and `--seed` to the simulator unchanged, and `gate` hands the costs, `--max-stall` and `--count-loops` to the pass unchanged.
+- `gate` and `run` hand those costs, `--steps` and `--seed` to the simulator unchanged, and `gate` hands the costs, `--max-stall`, `--count-loops` and the stretches to the pass unchanged.
 - A command changes a file only by replacing it with a whole image, through the library's `io.save` (rule 6).
 - The cycles and units that the code gives each instruction equal those in src/datasheet.stet, a separate copy of PROCESSOR.md's table, which the rules use.
 
@@ -83,11 +95,13 @@ The searches aren't proved, but a check of their answers is. If a check failed, 
 - That audit also checks that each sleep, wake and stall is paid for. It's proved that a run that halts then takes no more energy than before, on any path and as the simulator counts it (rule 5). One that's stopped, however late, has lost at most the cost of putting each unit to sleep once. `check` leaves this part out.
 - `list --distances` checks each unit's distances. It's proved that then every instruction on a path from reset to a use has one, and that it's no longer than the rest of that path (rules 7 and 8). This stops at the numbers, before they're printed.
 - With `--count-loops`, each command checks that it has missed nothing that can run, and nothing that a call can do. The proof of rule 10 rests on that.
+- `gate` checks that no switch is inside a kept stretch, or in the way of a jump, branch or call between kept instructions, which is then proved of the bytes that it saves. It's proved that then, from any kept instruction and on any path, the new code takes exactly the old code's cycles until it leaves kept code or returns from the routine that it started in (rule 12). src/cadence.stet says this exactly. Reading the stretches from the text of `--keep` is only tested.
 - `gate` also strips its result, and compares that with the original. And it checks that no stall is longer than `--max-stall`, which is then proved of the bytes that it saves.
 
 **Only tested**
 - That the placement and the distances pass those checks, and that they're good. A pass that added nothing, or a listing of zeros, would keep every rule. They're tested on cases worked by hand, on random firmware against a plain search of the paths, and on images that fill the address space.
 - That every loop that meets the five conditions is found, against a plain reading of them. That it counts for all its passes, that a unit sleeps through it or in each pass where that pays, and that `check --count-loops` accepts all that `check` does. Counting no loops would keep every rule.
+- That units still sleep around and through kept stretches, on cases worked by hand, and that stretches change random firmware's image only if a switch would have gone inside one. Adding nothing would keep every stretch.
 - That `gate` allows a stall of just `--max-stall`, and takes only seconds on the largest images, even those built to slow it down.
 - The exit codes, that an output never replaces an input, and that no report gets into an image.
 - That the cycles and units are the ones in PROCESSOR.md, by a test that reads its table, and that each opcode keeps its number.
@@ -103,8 +117,8 @@ The searches aren't proved, but a check of their answers is. If a check failed, 
 | instructions, encoding, image, assembly, costs | the processor and its files |
 | flow, routes, nesting, next_use, timing | routines, and distances along every path |
 | effects, survey, loop_search, loops | counted loops |
-| placement, rewrite, gating | the pass |
-| datasheet, table_text, rules, padding, execution, energy, passes | what the claims mean, none of which runs |
+| stretches, placement, rewrite, gating | the pass |
+| datasheet, table_text, rules, padding, execution, energy, passes, cadence | what the claims mean, none of which runs |
 | certificate, payment, distance_check | the proved checks |
 | audit | the search for a certificate |
 | equivalence, credit, proofs/ | the proof of rule 4, why passes may be counted ahead, and other modules' lemmas |
