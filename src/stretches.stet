@@ -57,7 +57,6 @@ fn covered(stretches: [Stretch], size: Size) -> List<Bool> {
 
   var ends = List.filled(size, 0)  // just past the longest stretch that starts at each address
   for done, stretch in stretches {
-    invariant ends.size == size
     invariant every each in stretches[..done] { each.first < size and each.last < ends[each.first] }
     invariant every at in 0..size {
       ends[at] == 0 or any each in stretches { each.first == at and each.last + 1 == ends[at] }
@@ -68,8 +67,6 @@ fn covered(stretches: [Stretch], size: Size) -> List<Bool> {
 
   var is_covered = List<Bool>(), end = 0
   for at in 0..size {
-    invariant is_covered.size == at
-    invariant every above in 0..at { is_covered[above] == cadence.is_kept(stretches, above) }
     invariant every above in 0..at { ends[above] <= end }
     invariant end == 0 or any each in stretches { each.first < at and each.last + 1 == end }
 

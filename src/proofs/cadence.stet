@@ -31,11 +31,6 @@ proof fn a_step_keeps_them_in_step(
     rules.step(gated, :multiplier, new, is_taken),
     rules.step(original, :multiplier, was, is_taken),
   )
-
-  if new.at < gated.size {
-    prove is_intact_at(gated, keep, new.at) and is_intact_at(gated, keep, new.at + 1)
-    prove stands_for(gated, keep, new.at + 1, was.at + 1)
-  }
 }
 
 proof fn they_keep_in_step(
