@@ -67,48 +67,55 @@ A sleep or a wake takes cycles, which upsets code that keeps time by counting th
     tmp/doze gate tmp/watch.img -c examples/costs.txt -o tmp/gated.img --keep 41-48
 
 - The option may be repeated, and stretches that overlap or touch are one. It works with `--max-stall` and `--count-loops`.
-- A jump, branch or call from one kept instruction to another still leads straight to it. So a stretch that calls nothing, or only kept routines, takes exactly as many cycles as before. Any other routine that it calls is gated as usual.
+- A jump, branch or call from one kept instruction to another still leads straight to it. So a stretch that calls nothing, or only kept routines, takes exactly as many cycles as before, as long as it stays in kept code.
+- Any other code that it calls or branches to is gated as usual, without a warning. If a timed loop branches out of its stretch and comes back, keep that code too.
 - Units still sleep around a stretch, and right through one that doesn't use them. A sleep that would have gone inside goes as soon after it as it can. A wake goes as late before it as it can, even if it's for a use just after the stretch.
 
 A value that isn't two whole numbers joined by `-`, or whose FROM is above its TO, is a wrong command line. A stretch that ends past the image's last instruction is refused.
 
 ## How sure it is
 
-The rules have their numbers from [NOTES.md](NOTES.md). All that follows holds with `--count-loops` too, but a path is then one on which counted loops make their N passes, whichever way the other branches go. src/passes.stet says this exactly.
+The rules have their numbers from [NOTES.md](NOTES.md). A *path* is any way through the firmware, however long, with each branch going either way. With `--count-loops`, it's only those on which counted loops make their N passes.
 
 **Proved**
-- Each loop that's counted meets the five conditions. On any path whose branches obey their registers, whatever the sensor reads, its closing `bnz` falls through on the Nth run since it was entered, and on no other (rule 10). So what's said here of the simulator holds for an image that relies on the counts. This stops at the loops that are found, before they're printed.
-- Leaving the sleeps and wakes out of the new firmware gives the old instructions, all of them and in order, with each target leading to the same one (rule 3). The same holds between the image that `strip` reads and the one that it saves. src/padding.stet says this without the code that inserts or strips.
-- So long as each unit is ready when it's used, the new firmware computes what the old one did (rule 4). For any seed, and after any number of the old instructions, both have the same registers, memory and next output, and have ended in the same way if they've ended. src/execution.stet defines this, and the simulator is proved to follow it. The two share their arithmetic, which is only tested.
-- If `check` succeeds, then for the image and the table that it read, on every path, however long and however deep its calls, no instruction uses a unit that is asleep or still waking, and no wake or halt ends a sleep within its unit's break-even time. src/rules.stet says this exactly. In the simulator, the only fault that such code can have is a full return stack.
-- A sleep of up to 2^60 cycles is longer than the break-even time exactly when the leakage that it avoids is more than the energy of the switch and its two instructions.
-- Any code that fits the address space and has its targets inside it reads back from its image. Bytes are accepted only if they're such an image, with the right header, size, words and checksum, and no bytes can crash the decoder (rule 6). Damage that leaves all of those right can't be seen.
-- A table is accepted only if it ends with a newline and has all five rows, and then each cost that's read from it is the number that's written there (rule 9). src/table_text.stet says this without the parser. An accepted table that's cut off at any byte is either refused, or gives the same costs (rule 6).
-- `gate` and `run` hand those costs, `--steps` and `--seed` to the simulator unchanged, and `gate` hands the costs, `--max-stall`, `--count-loops` and the stretches to the pass unchanged.
-- A command changes a file only by replacing it with a whole image, through the library's `io.save` (rule 6).
-- The cycles and units that the code gives each instruction equal those in src/datasheet.stet, a separate copy of PROCESSOR.md's table, which the rules use.
+- Leaving the sleeps and wakes out of the new firmware gives all the old instructions, in order, with each jump, branch and call leading to the same one (rule 3). That's just what `strip` saves.
+- The new firmware computes what the old one did, so long as each unit is ready when it's used (rule 4). For any seed, and after any number of the old instructions, both have the same registers, memory and next output. If one has ended, the other has ended in the same way. The simulator is proved to run them like that, but the arithmetic of each operation is only tested.
+- If `check` succeeds, then on every path no instruction uses a unit that is asleep or still waking, and no wake or halt ends a sleep within its break-even time (rules 1 and 2). In the simulator, the only fault that such code can have is a full return stack.
+- The break-even time is right. A sleep of up to 2^60 cycles is longer than it exactly when the leakage avoided is more than the cost of the switch and its two instructions.
+- Each loop that's counted meets the five conditions. Whatever the sensor reads, a run leaves it only after exactly N passes (rule 10). So `--count-loops` leaves out no path that a real run can take.
+- An image reads back as the code that was saved. A file is accepted only if its header, size, instructions and checksum are all right, and no file can crash the decoder (rule 6). Damage that leaves all of those right can't be seen.
+- A table is accepted only if it ends with a newline and has all five rows, and each cost is read as it's written (rule 9). A good table that's cut off at any byte is either refused, or gives the same costs (rule 6).
+- `gate` and `run` give the simulator the table's costs, `--steps` and `--seed` unchanged. `gate` does the same for the pass, with the costs, `--max-stall`, `--count-loops` and the stretches.
+- A command changes a file only by replacing it with a whole image (rule 6).
+- The code gives each instruction the same cycles and units as a separate copy of PROCESSOR.md's table, which the rules use.
 
 **Checked on every call**
 
-The searches aren't proved, but a check of their answers is. If a check failed, the command would crash, and save or list nothing.
-- `gate` audits its result for rules 1 and 2. It's proved that the bytes it saves read back as code that keeps those rules and rules 3 and 5, for the image and the table that it read.
-- That audit also checks that each sleep, wake and stall is paid for. It's proved that a run that halts then takes no more energy than before, on any path and as the simulator counts it (rule 5). One that's stopped, however late, has lost at most the cost of putting each unit to sleep once. `check` leaves this part out.
-- `list --distances` checks each unit's distances. It's proved that then every instruction on a path from reset to a use has one, and that it's no longer than the rest of that path (rules 7 and 8). This stops at the numbers, before they're printed.
-- With `--count-loops`, each command checks that it has missed nothing that can run, and nothing that a call can do. The proof of rule 10 rests on that.
-- `gate` checks that no switch is inside a kept stretch, or in the way of a jump, branch or call between kept instructions, which is then proved of the bytes that it saves. It's proved that then, from any kept instruction and on any path, the new code takes exactly the old code's cycles until it leaves kept code or returns from the routine that it started in (rule 12). src/cadence.stet says this exactly. Reading the stretches from the text of `--keep` is only tested.
-- `gate` also strips its result, and compares that with the original. And it checks that no stall is longer than `--max-stall`, which is then proved of the bytes that it saves.
+The searches for sleeps, wakes and distances aren't proved. Each command checks their answers, and it's proved that an answer that passes keeps the rules below. If a check failed, the command would crash, and save or list nothing.
+- The image that `gate` saves keeps rules 1 and 2, for the table that it read. Stripping it gives back the original, and no stall is longer than `--max-stall`.
+- With that image, a run that halts takes no more energy than before, on any path and in the simulator (rule 5). One that's stopped, however late, has lost at most the cost of putting each unit to sleep once. `check` doesn't check this.
+- That image has no sleep or wake inside a kept stretch, or in the way of a jump, branch or call between kept instructions. So kept code takes exactly its old cycles, on any path, until it leaves kept code or returns from the routine that it started in (rule 12). That doesn't cover a stretch that branches out and comes back.
+- `list --distances` finds a distance for every instruction on a path from reset to a unit's use, and it's never longer than the rest of that path (rules 7 and 8).
+- With `--count-loops`, the search for loops has allowed for all the code that can run, and all that each call can do. Rule 10 rests on that.
 
 **Only tested**
-- That the placement and the distances pass those checks, and that they're good. A pass that added nothing, or a listing of zeros, would keep every rule. They're tested on cases worked by hand, on random firmware against a plain search of the paths, and on images that fill the address space.
-- That every loop that meets the five conditions is found, against a plain reading of them. That it counts for all its passes, that a unit sleeps through it or in each pass where that pays, and that `check --count-loops` accepts all that `check` does. Counting no loops would keep every rule.
-- That units still sleep around and through kept stretches, on cases worked by hand, and that stretches change random firmware's image only if a switch would have gone inside one. Adding nothing would keep every stretch.
+
+Adding no sleeps, listing only zeros or counting no loops would keep every rule. So it's only tested that the answers are good, and that they pass their checks:
+- The placement and the distances, on cases worked by hand, on random firmware against a plain search of the paths, and on images that fill the address space.
+- That every loop that meets the five conditions is found, and counts for all its passes. That a unit sleeps through it or in each pass where that pays, and that `check --count-loops` accepts all that `check` does.
+- That units still sleep around and through kept stretches, and that stretches change an image only if a sleep or a wake would have gone inside one.
 - That `gate` allows a stall of just `--max-stall`, and takes only seconds on the largest images, even those built to slow it down.
+
+These are only tested too:
+- Reading the command line, including the stretches in `--keep`, and that `list` counts loops only when it's asked to.
+- The assembler, and all that's printed. So the distances and the passes are proved as numbers, but not as the listing shows them.
 - The exit codes, that an output never replaces an input, and that no report gets into an image.
 - That the cycles and units are the ones in PROCESSOR.md, by a test that reads its table, and that each opcode keeps its number.
 - The simulator's arithmetic, against a plain model of every operation. Also that it passes on the value of each `out`, and the exact cycle at which it reports a unit that isn't ready.
-- The text of the listing and of the estimate, and the assembler.
-- That a good table is accepted, and the message for a bad one. That the placement and the reports go by the whole of each number in it (rule 9).
+- That a good table is accepted, and the message for a bad one. That the placement and the reports use the whole of each number in it (rule 9).
 - That a kill, a power cut or a failing disk leaves the old image or the new one, for `asm`, `gate` and `strip`.
+
+For the exact terms, see these files in src/: rules.stet (rules 1 and 2), padding.stet (3), execution.stet (4), energy.stet (5), image.stet (6), distance_check.stet (7 and 8), table_text.stet (9), passes.stet (10 and 11) and cadence.stet (12).
 
 ## The code
 
