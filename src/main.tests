@@ -841,3 +841,30 @@ test "--keep works with --max-stall and --count-loops" with scenarios {
     }
   })
 }
+
+test "gate --keep keeps the arm that a kept loop branches out to" with scenarios {
+  with_tool(() => {
+    make_image(
+      "addi r2, r0, 8 / bit: out r1 / bz r1, zero / delay 394 / back: addi r2, r2, -1 / bnz r2, bit"
+        + " / halt / zero: delay 388 / crc r4, r4, r1 / jump back"
+    )
+    write_file("costs.txt", watch_table)
+    summary = """
+      Added 1 sleep and 0 wakes: 4 bytes, or 10.00% more code.
+      In a trial run, the firmware halted after 58 instructions.
+
+      unit          break-even  sleeps  asleep      saved
+      multiplier     68 cycles       1  99.97%    7.92 nJ
+      divider       112 cycles       1  99.97%    5.64 nJ
+      vector        113 cycles       1  99.97%   18.61 nJ
+      checksum      136 cycles       0   0.00%       0 fJ
+      added cycles                              -41.20 pJ
+
+      Time:    1 cycle more (0.03%), with 0 stalled
+      Energy:  131.92 nJ before and 99.79 nJ after, which saves 32.13 nJ (24.35%)
+
+      """
+    expect run_command("gate a.img -c costs.txt -o g.img --keep 1-5")
+      == CommandResult { stdout: summary }
+  })
+}
