@@ -12,6 +12,52 @@ pub spec fn is_kept(keep: [Stretch], address: Int) -> Bool {
   any stretch in keep { stretch.first <= address <= stretch.last }
 }
 
+// What gate promises: the stretches and all their detours are intact together.
+pub spec fn keeps_timing(gated: [Instruction], original: [Instruction], given: [Stretch]) -> Bool {
+  any keep: List<Stretch> {
+    includes_detours(original, given, keep) and is_intact(gated, keep)
+  }
+}
+
+pub spec fn includes_detours(code: [Instruction], given: [Stretch], keep: [Stretch]) -> Bool {
+  (every address: Int {
+    if is_kept(given, address) { is_kept(keep, address) }
+  })
+    and every way: Way {
+      if is_detour(code, given, way.addresses) {
+        every address in way.addresses { is_kept(keep, address) }
+      }
+    }
+}
+
+// A claim about every list only covers those that fit in memory, and this has no such limit.
+pub spec data Way { addresses: List<Int> }
+
+// A detour starts at a kept jump or branch, takes it, and first comes back to kept code below a
+// stretch's first instruction.
+pub spec fn is_detour(code: [Instruction], given: [Stretch], way: [Int]) -> Bool {
+  last = way.size - 1
+  last >= 2
+    and is_kept(given, way[0])
+    and (code.get(way[0]) is some(:jump(to) | :branch(_, _, to)) and to == way[1])
+    and (every step in 1..last {
+      not is_kept(given, way[step]) and may_follow(code, way[step], way[step + 1])
+    })
+    and is_kept(given, way[last])
+    and is_kept(given, way[last] - 1)
+}
+
+// This steps over a call, and never follows a `ret`.
+pub spec fn may_follow(code: [Instruction], at: Int, next: Int) -> Bool {
+  instruction = code.get(at) else return false
+  match instruction {
+    :jump(to) => next == to
+    :branch(_, _, to) => next == to or next == at + 1
+    :ret | :halt => false
+    else => next == at + 1
+  }
+}
+
 // No switch is between two kept instructions, or in the way of a jump from one to another.
 pub spec fn is_intact(gated: [Instruction], keep: [Stretch]) -> Bool {
   every at in 0..gated.size { is_intact_at(gated, keep, at) }

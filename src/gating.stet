@@ -51,7 +51,7 @@ pub fn gate(
     is_gated(result, code, costs, count_loops) and stalls_at_most(result, max_stall)
   }
 
-  claim if succeeds { cadence.is_intact(result, keep) }
+  claim if succeeds { cadence.keeps_timing(result, code, keep) }
   claim if succeeds { rewrite.strip(result) is some(stripped) and stripped == code }
 
   kept = Kept.of(code, keep)

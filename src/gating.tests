@@ -117,7 +117,7 @@ fn expect_no_harm(
   keep: [Stretch] = [],
 ) -> Int {
   gated = gate(code, table, max_stall, count_loops, keep)
-  expect models.keeps_stretches(code, gated, keep)
+  expect models.keeps_stretches(code, gated, models.with_detours(code, keep))
   passes = if count_loops { moved_loops(code, gated) } else { Map<Int, Int>() }
   expect not gated.any(it => it is :wake(_, stall) and stall > max_stall)
   for unit in Unit.all { expect models.keeps_rules(gated, table, unit, passes) }

@@ -133,7 +133,7 @@ fn gate(path: Path, options: Gating) fails Failure {
           and image.decode(bytes) returns saved
           and gating.is_gated(saved, original, given, options.count_loops)
           and gating.stalls_at_most(saved, options.max_stall)
-          and cadence.is_intact(saved, options.keep)))
+          and cadence.keeps_timing(saved, original, options.keep)))
   }
 
   // The pass and the trial go by the options as they were given, and by the table.

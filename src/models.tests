@@ -71,12 +71,45 @@ pub fn slow_distances(
 // Whether the kept instructions are still side by side, and still lead straight to each other.
 pub fn keeps_stretches(code: [Instruction], gated: [Instruction], keep: [Stretch]) -> Bool {
   moved = List.filled_by(gated.size, at => at).filter(at => not gated[at].is_switch())
-  kept = Set.of(keep.flat_map(it => List.filled_by(it.last + 1 - it.first, n => it.first + n)))
+  kept = addresses(keep)
   kept.all(at => {
     if kept.has(at + 1) and moved[at + 1] != moved[at] + 1 { return false }
     target = code[at].target() else return true
     not kept.has(target) or gated[moved[at]].target() == u32(moved[target])
   })
+}
+
+// Adds a stretch for each instruction on a detour, by searching onward from every one in turn.
+pub fn with_detours(code: [Instruction], given: [Stretch]) -> List<Stretch> {
+  kept = addresses(given)
+  departures = kept.filter_map(at => if code[at] is :jump(to) | :branch(_, _, to) {
+    some(Int(to))
+  } else {
+    none
+  })
+
+  on_detours = until_kept(code, kept, departures)
+    .filter(at => until_kept(code, kept, [at]).any(end => kept.has(end) and kept.has(end - 1)))
+
+  given + on_detours.map(at => Stretch { first: at, last: at })
+}
+
+fn addresses(keep: [Stretch]) -> Set<Int> {
+  Set.of(keep.flat_map(it => List.filled_by(it.last + 1 - it.first, n => it.first + n)))
+}
+
+// All that's on the paths from these addresses, as far as the first kept instruction on each.
+fn until_kept(code: [Instruction], kept: Set<Int>, starts: [Int]) -> List<Int> {
+  var seen = Set<Int>(), pending: List<Int> = copy starts
+  while pending.pop() is some(at) {
+    if at == code.size or seen.has(at) { continue }
+    seen.add(at)
+    if kept.has(at) { continue }
+    if code[at] is :jump(to) | :branch(_, _, to) { pending.push(to) }
+    if code[at] is not :jump(_) | :ret | :halt { pending.push(at + 1) }
+  }
+
+  seen.keys()
 }
 
 // Tries the ticket's five conditions on every branch of some code that has no sleeps or wakes.
