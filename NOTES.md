@@ -15,7 +15,7 @@
 9. Each number in an accepted table is used exactly as it's written.
 10. Whatever the sensor reads, a run that leaves a loop listed with `passes N` has run its closing `bnz` exactly N times since entering it.
 11. With `--count-loops`, rules 1 to 9 hold on every path on which counted loops make their N passes, whichever way the other branches go. Without it, no loop is counted, and they hold on every path.
-12. `gate --keep` adds nothing between a stretch's first instruction and its last, and a jump, branch or call from one kept instruction to another still leads straight to it. So a kept stretch that calls nothing, or only kept routines, takes exactly as many cycles as before.
+12. `gate --keep` adds nothing between a stretch's first instruction and its last, and a jump, branch or call from one kept instruction to another still leads straight to it. The code on a detour, which README.md defines, is kept too. So a kept stretch that calls nothing, or only kept routines, takes exactly as many cycles as before, detours included.
 
 ## Other rules
 - The processor, the image format and the table format are the invented ones in PROCESSOR.md. The processor has no interrupts and no indirect jumps, and its units keep no data.
@@ -37,6 +37,7 @@
 - A unit is in one state all along a path through a kept stretch, unless a routine that it calls switches it. A sleep that would have gone inside goes as soon after as it can, and a wake as late before. Either is dropped if the sleep is then too short.
 - Kept code has no room for a switch before a jump or a call, or after a return. So if a unit is awake in it, the unit is also awake at every other jump to the same label, and at every other call of the same routine if that uses it. That can keep it awake through a second stretch that doesn't use it.
 - A switch may go just below the label of a stretch's first instruction, unless a kept jump, branch or call leads there, even one that nothing reaches.
+- Detours go by the instructions alone. One may start at a kept jump that nothing reaches, and it steps over a call even if that never returns.
 - FROM and TO are decimal digits alone, of any length. A TO that's too large for any image is refused like any other that's past the end.
 - The search for a unit's sleeps revises at most 2^24 distances exactly. After that it takes them to be 0, so the unit may stay awake where a sleep would have paid. Random images of nearly a million instructions need under a twentieth of that. With `--count-loops`, it may revise as many again of the distances to a use, as loops become ordinary. After that the unit may wake sooner, or stall for longer, than it had to.
 - A unit whose leak is 0 is never put to sleep.

@@ -67,8 +67,9 @@ A sleep or a wake takes cycles, which upsets code that keeps time by counting th
     tmp/doze gate tmp/watch.img -c examples/costs.txt -o tmp/gated.img --keep 41-48
 
 - The option may be repeated, and stretches that overlap or touch are one. It works with `--max-stall` and `--count-loops`.
-- A jump, branch or call from one kept instruction to another still leads straight to it. So a stretch that calls nothing, or only kept routines, takes exactly as many cycles as before, as long as it stays in kept code.
-- Any other code that it calls or branches to is gated as usual, without a warning. If a timed loop branches out of its stretch and comes back, keep that code too.
+- A *detour* is a path that leaves kept code by taking a jump or a branch, and first comes back to kept code below a stretch's first instruction. It steps over calls, and never follows a `ret`. All the code on a detour is kept, as if `--keep` named it. The first instructions are those of the stretches as given, once they're joined.
+- A jump, branch or call from one kept instruction to another still leads straight to it. So a stretch that calls nothing, or only kept routines, takes exactly as many cycles as before, detours included.
+- A path that comes back at a stretch's first instruction is a new visit, and not a detour. It's gated as usual, without a warning. So is one that runs off the end of a stretch, and any routine that isn't kept. If a timed loop branches out and comes back to its top, keep that code too, or start the stretch above the loop.
 - Units still sleep around a stretch, and right through one that doesn't use them. A sleep that would have gone inside goes as soon after it as it can. A wake goes as late before it as it can, even if it's for a use just after the stretch.
 
 A value that isn't two whole numbers joined by `-`, or whose FROM is above its TO, is a wrong command line. A stretch that ends past the image's last instruction is refused.
@@ -94,7 +95,7 @@ The rules have their numbers from [NOTES.md](NOTES.md). A *path* is any way thro
 The searches for sleeps, wakes and distances aren't proved. Each command checks their answers, and it's proved that an answer that passes keeps the rules below. If a check failed, the command would crash, and save or list nothing.
 - The image that `gate` saves keeps rules 1 and 2, for the table that it read. Stripping it gives back the original, and no stall is longer than `--max-stall`.
 - With that image, a run that halts takes no more energy than before, on any path and in the simulator (rule 5). One that's stopped, however late, has lost at most the cost of putting each unit to sleep once. `check` doesn't check this.
-- That image has no sleep or wake inside a kept stretch, or in the way of a jump, branch or call between kept instructions. So kept code takes exactly its old cycles, on any path, until it leaves kept code or returns from the routine that it started in (rule 12). That doesn't cover a stretch that branches out and comes back.
+- Every instruction on a detour is kept. The image has no sleep or wake inside kept code, or in the way of a jump, branch or call between kept instructions. So a stretch and its detours take exactly their old cycles, on any path, until it leaves them or returns from the routine that it started in (rule 12).
 - `list --distances` finds a distance for every instruction on a path from reset to a unit's use, and it's never longer than the rest of that path (rules 7 and 8).
 - With `--count-loops`, the search for loops has allowed for all the code that can run, and all that each call can do. Rule 10 rests on that.
 
@@ -103,6 +104,7 @@ The searches for sleeps, wakes and distances aren't proved. Each command checks 
 Adding no sleeps, listing only zeros or counting no loops would keep every rule. So it's only tested that the answers are good, and that they pass their checks:
 - The placement and the distances, on cases worked by hand, on random firmware against a plain search of the paths, and on images that fill the address space.
 - That every loop that meets the five conditions is found, and counts for all its passes. That a unit sleeps through it or in each pass where that pays, and that `check --count-loops` accepts all that `check` does.
+- That nothing is kept but the stretches and their detours.
 - That units still sleep around and through kept stretches, and that stretches change an image only if a sleep or a wake would have gone inside one.
 - That `gate` allows a stall of just `--max-stall`, and takes only seconds on the largest images, even those built to slow it down.
 
@@ -124,7 +126,7 @@ For the exact terms, see these files in src/: rules.stet (rules 1 and 2), paddin
 | instructions, encoding, image, assembly, costs | the processor and its files |
 | flow, routes, nesting, next_use, timing | routines, and distances along every path |
 | effects, survey, loop_search, loops | counted loops |
-| stretches, placement, rewrite, gating | the pass |
+| stretches, detours, placement, rewrite, gating | the pass |
 | datasheet, table_text, rules, padding, execution, energy, passes, cadence | what the claims mean, none of which runs |
 | certificate, payment, distance_check | the proved checks |
 | audit | the search for a certificate |

@@ -151,10 +151,8 @@ pub fn Flow.uses_ahead(self, code: [Instruction], unit: Unit) -> UsesAhead {
 pub fn Flow.continues(self, instruction: Instruction) -> Bool { continues(instruction, @to_return) }
 
 fn continues(instruction: Instruction, to_return: [Cycles?]) -> Bool {
-  if instruction is :call(target) { to_return[target] is not none } else { has_next(instruction) }
+  if instruction is :call(target) { to_return[target] is not none } else { instruction.has_next() }
 }
-
-fn has_next(instruction: Instruction) -> Bool { instruction is not :jump(_) | :ret | :halt }
 
 // Links each address to its target, and to the next address if `leads_on` says so.
 fn successors(code: [Instruction], leads_on: fn(Int) -> Bool) -> Graph {
@@ -171,7 +169,7 @@ fn successors(code: [Instruction], leads_on: fn(Int) -> Bool) -> Graph {
 // has a distance once both its routine and the code below it have one. So recursion is no trouble.
 // Entering a loop is much like a call.
 fn cycles_to_end(code: [Instruction], counting: Loops) -> List<Cycles?> {
-  predecessors = successors(code, at => has_next(code[at])).reversed()
+  predecessors = successors(code, at => code[at].has_next()).reversed()
   var best = List<Cycles?>.filled(code.size, none), queue = Nearest()
   for at, instruction in code {
     if instruction is :ret or counting.closed_by(at) is not none {

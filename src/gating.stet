@@ -65,7 +65,7 @@ pub fn gate(
   audit.audit(gated, costs, payers, count_loops) catch e { panic("the pass broke a rule: {e}") }
   if rewrite.strip(gated) != code { panic("the pass changed the original instructions") }
   if gated.any(it => it is :wake(_, stall) and stall > max_stall) { panic("a stall is too long") }
-  if not stretches.are_intact(keep, gated) { panic("the pass added to a kept stretch") }
+  if not stretches.are_intact(kept.stretches, gated) { panic("the pass added to a kept stretch") }
   proof payment.payers_prevent_waste(gated, costs, payers, count_loops)
   gated
 }

@@ -358,6 +358,13 @@ test "a unit that's awake at a kept jump is awake at every jump to the same labe
   )
 }
 
+test "a detour is kept, but a new visit is gated as usual" {
+  expect is_placed_keeping("[ top: USE / next: bz r1,arm / halt ] / arm: delay 500 / jump next")
+  expect is_placed_keeping(
+    "[ top: USE / bz r1,arm / halt ] / arm: OFF / delay 500 / ON, 3 / jump top"
+  )
+}
+
 test "a unit sleeps through a kept counted loop, or else gets no sleep in its passes" {
   expect is_placed_keeping(
     "USE / OFF / [ FOR 9 / delay 500 / delay 2 / NEXT ] / ON, 5 / USE / halt",
@@ -433,8 +440,9 @@ test "stretches change the image only if a switch would have gone inside one" {
     (max_stall, count_loops) = (stall_limits[seed / 6 % 3], seed / 18 % 2 == 0)
     usual = gate(code, table, max_stall, count_loops)
     gated = gate(code, table, max_stall, count_loops, keep)
-    expect models.keeps_stretches(code, gated, keep)
-    expect (gated == usual) == models.keeps_stretches(code, usual, keep)
+    whole = models.with_detours(code, keep)
+    expect models.keeps_stretches(code, gated, whole)
+    expect (gated == usual) == models.keeps_stretches(code, usual, whole)
     if gated == usual { same += 1 } else { moved += 1 }
   }
 

@@ -94,6 +94,9 @@ pub fn Instruction.written(self) -> Register? {
   }
 }
 
+// Whether the instruction below can run next, or once a call has returned.
+pub fn Instruction.has_next(self) -> Bool { self is not :jump(_) | :ret | :halt }
+
 pub fn Instruction.target(self) -> Address? {
   match self {
     :jump(target) | :branch(_, _, target) | :call(target) => target

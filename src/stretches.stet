@@ -1,5 +1,6 @@
 // The stretches of code whose timing is kept, and the gaps that they close to sleeps and wakes.
 import ./cadence
+import ./detours
 import ./instructions { Instruction }
 import ./padding { old_address }
 import ./routes { Gap }
@@ -33,25 +34,30 @@ PastTheEnd is Shown {
   }
 }
 
-// Each list has an item for every address.
 pub type Kept {
+  pub readonly stretches: List<Stretch>,  // those that were given, and their detours
+
+  // These have an item for every address.
   is_kept: List<Bool>,
   is_led_to: List<Bool>,  // by a jump, a branch or a call that's kept
 }
 
-pub fn Kept.of(code: [Instruction], stretches: [Stretch]) -> Kept fails PastTheEnd {
-  if stretches.any(it => it.last >= code.size) { fail PastTheEnd { size: code.size } }
+pub fn Kept.of(code: [Instruction], given: [Stretch]) -> Kept fails PastTheEnd {
+  claim if succeeds { cadence.includes_detours(code, given, result.stretches) }
+
+  if given.any(it => it.last >= code.size) { fail PastTheEnd { size: code.size } }
+  stretches = detours.added_to(given, code)
   is_kept = covered(stretches, code.size)
   var is_led_to = List.filled(code.size, false)
   for at, instruction in code {
     if is_kept[at] and instruction.target() is some(target) { is_led_to[target] = true }
   }
 
-  Kept { is_kept, is_led_to }
+  Kept { stretches, is_kept, is_led_to }
 }
 
 // Returns whether each address is in a stretch. It visits each once, however many overlap there.
-fn covered(stretches: [Stretch], size: Size) -> List<Bool> {
+pub fn covered(stretches: [Stretch], size: Size) -> List<Bool> {
   claim result.size == size
   claim every at in 0..size { result[at] == cadence.is_kept(stretches, at) }
 
