@@ -868,3 +868,66 @@ test "gate --keep keeps the arm that a kept loop branches out to" with scenarios
       == CommandResult { stdout: summary }
   })
 }
+
+// Returns the percentage of the energy that gate saves, with the watch's table.
+fn saving(source: Str, options: Str = "") -> F64 {
+  make_image(source)
+  write_file("costs.txt", watch_table)
+  summary = run_command("gate a.img -c costs.txt -o g.img --steps 10000 {options}").stdout
+  (_, some(last)) = summary.cut_last('(') else panic("the report ends with a percentage")
+  last.trim_suffix("%)\n").to_float() else panic("that's a number")
+}
+
+test "a check in a waiting routine doesn't cost the saving" with scenarios {
+  target = each("die", "done")
+  with_tool(() => {
+    expect saving(
+      "top: vdot r2, r2, r2 / call wait / jump top"
+        + " / wait: in r1 / bz r1, {target} / delay 100000 / done: ret / die: halt"
+    ) > 27.0
+  })
+}
+
+test "gate puts units to sleep inside a routine that never uses them" with scenarios {
+  with_tool(() => {
+    make_image(
+      "addi r1, r0, 1 / vdot r2, r1, r1 / call wait / vdot r3, r2, r2 / halt"
+        + " / wait: bz r1, die / bz r2, done / delay 100000 / done: ret / die: halt"
+    )
+    write_file("costs.txt", watch_table)
+    summary = """
+      Added 1 sleep and 1 wake: 8 bytes, or 20.00% more code.
+      In a trial run, the firmware halted after 9 instructions.
+
+      unit          break-even  sleeps  asleep       saved
+      multiplier     68 cycles       1  99.97%   249.91 nJ
+      divider       112 cycles       1  99.97%   179.88 nJ
+      vector        113 cycles       1  99.97%   599.40 nJ
+      checksum      136 cycles       1  99.97%    89.96 nJ
+      added cycles                              -659.20 pJ
+
+      Time:    16 cycles more (0.02%), with 14 stalled
+      Energy:  4.12 µJ before and 3.00 µJ after, which saves 1.12 µJ (27.14%)
+
+      """
+    expect run_command("gate a.img -c costs.txt -o g.img") == CommandResult { stdout: summary }
+    expect run_command("list g.img").stdout == """
+        addi r1, r0, 1               ; 0
+        vdot r2, r1, r1              ; 1
+        call L5                      ; 2
+        vdot r3, r2, r2              ; 3
+        halt                         ; 4
+      L5:
+        bz r1, L11                   ; 5
+        bz r2, L10                   ; 6
+        sleep multiplier+divider+vector+checksum ; 7
+        delay 100000                 ; 8
+        wake multiplier+divider+vector+checksum, 14 ; 9
+      L10:
+        ret                          ; 10
+      L11:
+        halt                         ; 11
+
+      """
+  })
+}
