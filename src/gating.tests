@@ -281,6 +281,34 @@ test "the placement passes its checks on many counted loops, even with slow wake
   expect stalling > 0
 }
 
+// Turns the call of each routine that starts with a check into a jump, and its return into a jump
+// back. Those take the same time, so it's as if the routine were written in place of the call.
+fn without_calls(code: [Instruction]) -> List<Instruction> {
+  var joined: List<Instruction> = copy code
+  for at, instruction in code {
+    :call(target) = instruction else continue
+    if code[target] is not :branch(_, _, _) { continue }
+    length = code[target..].find(:ret) else panic("each routine returns")
+    joined[at] = :jump(target)
+    joined[target + length] = :jump(u32(at + 1))
+  }
+
+  joined
+}
+
+fn switches(gated: [Instruction]) -> List<Instruction?> {
+  gated.map(it => if it.is_switch() { some(it) } else { none })
+}
+
+test "a unit that's awake at a call sleeps just as if the routine were written in its place" {
+  for seed in 0..1000 {
+    code = samples.waiting_program(u32(seed))
+    (max_stall, count_loops) = (stall_limits[seed % 3], seed % 2 == 0)
+    expect switches(gate(code, multiplier_only(), max_stall, count_loops))
+      == switches(gate(without_calls(code), multiplier_only(), max_stall, count_loops))
+  }
+}
+
 // Like `is_placed`, where each stretch to keep is between "[ " and " ]".
 fn is_placed_keeping(
   source: Str,

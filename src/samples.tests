@@ -198,6 +198,35 @@ fn LoopWriter.add_simple(edit self) {
   @lines.push(line)
 }
 
+// Returns a use, and then a chain of routines that only wait. Each has one call, and makes its own
+// soon after a check that may halt, so the multiplier can't sleep through any of those. They also
+// share a routine, which the first of them calls in the middle of a long wait.
+pub fn waiting_program(seed: u32) -> List<Instruction> {
+  var rng = random.new(seed), lines: List<Text> = ["top: USE / call wait_0"]
+  depth = 1 + rng.below(4)
+  for routine in 0..=depth {
+    if routine > 0 { lines.push("wait_{routine - 1}: bz r1, die_{routine}") }
+    if 0 < routine < depth { lines.push("call wait_{routine}") }
+    if routine == 1 { lines.push("delay 900 / call shared / delay 900 / delay 30") }
+    size = rng.below(6)
+    for position in 0..size {
+      lines.push("at_{routine}_{position}:")
+      lines.push(match rng.below(10) {
+        0..=4 => "delay {1 + rng.below(1 << rng.below(11))}"
+        5..=6 => "bz r2, at_{routine}_{rng.below(size + 1)}"
+        7 => "FOR {1 + rng.below(9)} / delay {1 + rng.below(200)} / in r2 / NEXT"
+        8 => "call shared"
+        else => if routine > 0 { "bz r1, die_{routine}" } else { "USE" }
+      })
+    }
+
+    lines.push("at_{routine}_{size}:")
+    lines.push(if routine > 0 { "ret / die_{routine}: halt" } else { "jump top" })
+  }
+
+  shorthand(lines.join(" / ") + " / shared: delay {1 + rng.below(300)} / ret")
+}
+
 // Puts a sleep above one instruction and a wake above another. A jump may lead to either side of
 // each.
 pub fn with_stray_switches(code: [Instruction], seed: u32) -> List<Instruction> {
