@@ -24,14 +24,15 @@
 - Any branch but a counted loop's closing `bnz` is taken to go either way, so an ordinary loop counts for its shortest pass. A unit stays awake in a loop that could leave for a use at any time, unless each pass has room for a sleep and a wake.
 - With `--count-loops`, entering a counted loop counts for N times its shortest pass, for each unit that the loop and its calls neither use nor switch. From inside, the current pass may be the last. README.md says which loops count.
 - A sleep or a wake just above a counted loop's label is part of the loop only if a jump or a branch in the loop leads to it, or to one above it.
-- Once `gate` has put a unit's sleep inside a counted loop, that loop and those around it are ordinary for the unit. So a wake above them can rely on only one pass.
-- `gate` puts no switch of a unit in a routine that never uses it, even in a counted loop that the unit can't sleep through.
+- Once `gate` has put a unit's sleep inside a counted loop, or in a routine that it calls, that loop and those around it are ordinary for the unit. So a wake above them can rely on only one pass.
+- `gate` switches a unit in a routine that never uses it only if the unit would otherwise be awake at every call of it, and kept code can't call it, however deep. It's then gated like a routine that uses the unit, so a sleep may start before the call, or go on past the return.
+- For nested calls, that's decided from the outside in. So a routine that's called from the middle of such a sleep has a caller with the unit asleep. Recursive calls don't count, and nor do those that nothing reaches.
 - A routine that never uses or switches a unit, even through its calls, counts for its shortest run, and returns only to its caller. One that does has to suit all its callers, so a distance through it is to whichever caller needs the unit soonest. That may be shorter than any real path, and is never longer.
 - Routines that jump into each other count as one. So a counted loop is ordinary for a unit if it calls a routine that shares code with one that uses the unit, and for every unit if the code is shared with the routine that starts at reset. It's still listed with its passes.
 - Inside a routine that never uses a unit, the listed distance is the shortest run through its return, plus the least distance just after any call of it. Each unit has its own nearest caller. A call that nothing reaches, or that never returns, doesn't count.
 - A unit isn't listed where every path halts or loops forever without a use. But a routine that uses or switches it, or the one that starts at reset, may show a shared routine's lower bound there.
 - A distance of more than 2^60 cycles is listed as 2^60, which is 1152921504606846976.
-- `gate` adds only sleeps and wakes, and no jumps. So all the jumps to one label have a unit in the same state, and so do all the calls of a routine that uses it. A unit may stay awake for good in an idle loop that a branch leads straight into.
+- `gate` adds only sleeps and wakes, and no jumps. So all the jumps to one label have a unit in the same state, and so do all the calls of a routine that uses or switches it. A unit may stay awake for good in an idle loop that a branch leads straight into.
 - A wake stalls only right after an instruction or a call that's long enough for the sleep through it to pay for the stall. A shared wake stalls for the longest that any of its units needs.
 - A unit that can't sleep through a counted loop within `--max-stall` keeps its sleep in each pass, as the watch's multiplier does in `gather` with `--max-stall 0`.
 - A unit is in one state all along a path through a kept stretch, unless a routine that it calls switches it. A sleep that would have gone inside goes as soon after as it can, and a wake as late before. Either is dropped if the sleep is then too short.

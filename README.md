@@ -21,6 +21,8 @@ That writes the new image, and estimates the saving by running both images in a 
     Time:    6,047,902 cycles more (0.75%), with 4,489,229 stalled
     Energy:  33.11 mJ before and 24.65 mJ after, which saves 8.45 mJ (25.53%)
 
+A unit can also sleep inside a routine that never uses it, such as one that checks for an error and then waits. That's done where the unit would otherwise be awake at every call of the routine.
+
 `--max-stall 0` rules out stalls, and `--steps` and `--seed` choose the trial run. The other commands are for looking at the result:
 
     tmp/doze list tmp/gated.img                              # as assembly text
@@ -70,6 +72,7 @@ A sleep or a wake takes cycles, which upsets code that keeps time by counting th
 - A *detour* is a path that leaves kept code by taking a jump or a branch, and first comes back to kept code below a stretch's first instruction. It steps over calls, and never follows a `ret`. All the code on a detour is kept, as if `--keep` named it. The first instructions are those of the stretches as given, once they're joined.
 - A jump, branch or call from one kept instruction to another still leads straight to it. So a stretch that calls nothing, or only kept routines, takes exactly as many cycles as before, detours included.
 - A path that comes back at a stretch's first instruction is a new visit, and not a detour. It's gated as usual, without a warning. So is one that runs off the end of a stretch, and any routine that isn't kept. If a timed loop branches out and comes back to its top, keep that code too, or start the stretch above the loop.
+- A routine that kept code can call, however deep, gets no sleep or wake for a unit that it never uses.
 - Units still sleep around a stretch, and right through one that doesn't use them. A sleep that would have gone inside goes as soon after it as it can. A wake goes as late before it as it can, even if it's for a use just after the stretch.
 
 A value that isn't two whole numbers joined by `-`, or whose FROM is above its TO, is a wrong command line. A stretch that ends past the image's last instruction is refused.
@@ -104,8 +107,9 @@ The searches for sleeps, wakes and distances aren't proved. Each command checks 
 Adding no sleeps, listing only zeros or counting no loops would keep every rule. So it's only tested that the answers are good, and that they pass their checks:
 - The placement and the distances, on cases worked by hand, on random firmware against a plain search of the paths, and on images that fill the address space.
 - That every loop that meets the five conditions is found, and counts for all its passes. That a unit sleeps through it or in each pass where that pays, and that `check --count-loops` accepts all that `check` does.
+- That a unit sleeps inside a routine that never uses it, just as if the routine were written in place of its call, and never in one that kept code can call.
 - That nothing is kept but the stretches and their detours.
-- That units still sleep around and through kept stretches, and that stretches change an image only if a sleep or a wake would have gone inside one.
+- That units still sleep around and through kept stretches, and that stretches change an image only if a sleep or a wake would have gone inside one, or in a routine that it calls and that never uses the unit.
 - That `gate` allows a stall of just `--max-stall`, and takes only seconds on the largest images, even those built to slow it down.
 
 These are only tested too:
@@ -126,7 +130,7 @@ For the exact terms, see these files in src/: rules.stet (rules 1 and 2), paddin
 | instructions, encoding, image, assembly, costs | the processor and its files |
 | flow, routes, nesting, next_use, timing | routines, and distances along every path |
 | effects, survey, loop_search, loops | counted loops |
-| stretches, detours, placement, rewrite, gating | the pass |
+| stretches, detours, waiting, placement, rewrite, gating | the pass |
 | datasheet, table_text, rules, padding, execution, energy, passes, cadence | what the claims mean, none of which runs |
 | certificate, payment, distance_check | the proved checks |
 | audit | the search for a certificate |

@@ -18,7 +18,7 @@ pub type Flow {
   // A routine is the code that's joined by anything but calls and returns, so two that jump into
   // each other are one. This is the number of each address's routine.
   pub readonly routine: List<u32>,
-  calls: Graph,  // from each routine to those that it calls
+  pub readonly calls: Graph,  // from each routine to those that it calls
 
   // There are none unless they were asked for.
   pub readonly loops: Loops,

@@ -81,6 +81,47 @@ test "the caller wakes the unit for a short routine, and a long one wakes it for
   expect is_placed("OFF / top: call f / jump top / f: delay 500 / ON / delay 5 / USE / OFF / ret")
 }
 
+const checking = "f: bz r1,stop / OFF / delay 500 / ON, 3 / ret / stop: halt"
+
+test "a unit sleeps inside a routine that never uses it, if it's awake at every call" {
+  expect is_placed("USE / call f / USE / call f / USE / halt / {checking}")
+  expect is_placed("USE / call g / USE / halt / g: call f / ret / {checking.replace("3", "1")}")
+  expect is_placed(
+    "USE / OFF / call f / USE / halt / f: delay 500 / ON / delay 3 / ret",
+    max_stall: 0,
+  )
+
+  // This only pays because it goes on past the return.
+  expect is_placed(
+    "USE / call f / delay 60 / ON / delay 5 / USE / halt / f: bz r1,stop / OFF / delay 60 / ret"
+      + " / stop: halt"
+  )
+}
+
+test "a routine gets no switch if any caller has the unit asleep, and nor does one that it calls" {
+  callers = "OFF / delay 500 / call g / delay 500 / ON, 5 / USE / call g / USE / halt"
+  expect is_placed("{callers} / g: call f / ret / f: bz r1,stop / delay 500 / ret / stop: halt")
+  expect is_placed(
+    "USE / call g / USE / call f / USE / halt"
+      + " / f: bz r1,stop / OFF / delay 500 / call g / delay 500 / ON, 3 / ret / stop: halt"
+      + " / g: bz r1,done / delay 500 / done: ret"
+  )
+}
+
+test "a unit sleeps inside a recursive routine" {
+  expect is_placed(
+    "USE / call f / USE / halt" + " / f: bz r1,done / OFF / delay 500 / ON / call f / done: ret"
+  )
+  expect is_placed(
+    "call f / delay 500 / halt"
+      + " / f: bz r1,stop / OFF / delay 500 / bz r2,done / ON / call f / done: ret / stop: halt"
+  )
+}
+
+test "a routine that gets no switch still returns only to its caller" {
+  expect is_placed("OFF / delay 500 / ON / call f / in r1 / USE / call f / USE / halt / f: ret")
+}
+
 test "code that nothing reaches is left alone, and doesn't keep a unit awake" {
   expect is_placed("OFF / top: jump top / USE / delay 500 / delay 5 / USE / jump top")
 }
@@ -224,6 +265,16 @@ test "a unit that can't sleep through a loop gets the sleep that fits in each pa
   expect is_placed_counting(
     "USE / FOR 3 / bz r1,end / OFF / delay 500 / ON / end: NEXT / delay 2 / USE / halt"
   )
+}
+
+test "a counted loop is ordinary once a routine that it calls has a sleep" {
+  var table = multiplier_only()
+  table.units[Int(Unit.multiplier)].wake_cycles = 20
+  expected = samples.shorthand(
+    "OFF / delay 500 / ON / delay 10 / FOR 9 / call f / NEXT / USE / halt"
+      + " / f: bz r1,done / OFF / delay 500 / ON / delay 15 / done: ret"
+  )
+  expect gate(rewrite.strip(expected) else panic("it strips"), table, 0, true) == expected
 }
 
 test "a wake above a loop relies on all its passes only if there's no sleep in it" {
@@ -375,8 +426,14 @@ test "a routine that a stretch calls is gated as usual" {
     "[ USE / call f / USE ] / halt / f: USE / OFF / delay 500 / ON / delay 3 / ret"
   )
 
-  // One that never uses the unit gets no switch, as ever.
+  // One that never uses the unit gets no switch, however deep it is.
   expect is_placed_keeping("[ USE / call f / USE ] / halt / f: delay 500 / ret")
+  expect is_placed_keeping(
+    "[ call g ] / halt / g: USE / call f / USE / ret / f: bz r1,done / delay 500 / done: ret"
+  )
+  expect is_placed_keeping(
+    "[ USE / bz r1,arm / back: USE / halt ] / arm: call f / jump back / f: delay 500 / ret"
+  )
 }
 
 test "a unit that's awake at a kept jump is awake at every jump to the same label" {
@@ -459,7 +516,31 @@ test "random stretches are kept, and the firmware keeps the rules and its output
   expect changed > 300
 }
 
-test "stretches change the image only if a switch would have gone inside one" {
+// Whether a unit is switched in a routine that never uses it, and that kept code can call.
+fn switches_below(code: [Instruction], gated: [Instruction], keep: [Stretch]) -> Bool {
+  flow = Flow.of(code)
+  var is_called = List.filled(flow.routine_count(), false)
+  for stretch in keep {
+    for at in stretch.first..=stretch.last {
+      if flow.is_reached[at] and code[at] is :call(to) { is_called[flow.routine[to]] = true }
+    }
+  }
+
+  is_timed = flow.calls.descendants(is_called)
+  Unit.all.any(unit => {
+    is_active = flow.active_routines(code, unit)
+    var address = 0
+    for instruction in gated {
+      routine = flow.routine[address]
+      if instruction.switches(unit) and is_timed[routine] and not is_active[routine] { return true }
+      if not instruction.is_switch() { address += 1 }
+    }
+
+    false
+  })
+}
+
+test "stretches change the image only if a switch would have gone inside one, or its calls" {
   set_time_limit(120s)
   var same = 0, moved = 0
   for seed in 0..2000 {
@@ -469,8 +550,9 @@ test "stretches change the image only if a switch would have gone inside one" {
     usual = gate(code, table, max_stall, count_loops)
     gated = gate(code, table, max_stall, count_loops, keep)
     whole = models.with_detours(code, keep)
-    expect models.keeps_stretches(code, gated, whole)
-    expect (gated == usual) == models.keeps_stretches(code, usual, whole)
+    expect models.keeps_stretches(code, gated, whole) and not switches_below(code, gated, whole)
+    expect (gated == usual)
+      == (models.keeps_stretches(code, usual, whole) and not switches_below(code, usual, whole))
     if gated == usual { same += 1 } else { moved += 1 }
   }
 

@@ -17,14 +17,18 @@
 //
 // A kept stretch has no gaps, so its nodes are tied together. If one has to be awake they all are,
 // which moves a wake to above the stretch, and a sleep to below it.
+//
+// A passive routine has no gaps either. If the unit turns out to be awake at all its calls, the
+// plan is made again with that routine active, and it stays so if it gets a switch.
 import graph { Components, Graph }
 import ./costs { Costs }
 import ./flow { Flow }
 import ./instructions { Instruction, Unit }
 import ./rewrite { Action, Switch }
-import ./routes { Edge, Gap, Routes }
+import ./routes { Edge, Gap, Role, Routes }
 import ./stretches { Kept }
 import ./timing { Cycles, Nearest, later }
+import ./waiting
 
 // Each wake that comes nearer revises all the code above it, which can take quadratic time. So
 // after this many revisions, any more go straight to 0. That's final, and can only cost a sleep.
@@ -56,6 +60,20 @@ type ShortTimes {
   exact_revisions: Size,  // how many more times an item of `left` may fall by just what it has to
 }
 
+// All that a plan goes by, apart from the routines' roles.
+type Job {
+  code: [Instruction],
+  flow: read Flow,
+  costs: Costs,
+  unit: Unit,
+  max_stall: u16,
+  kept: read Kept,
+  exact_revisions: Size,
+}
+
+// The lists are the planner's, with an item for each node.
+data Plan { switches: List<Switch>, is_awake: List<Bool>, sleep_left: List<Cycles?> }
+
 pub fn place(
   code: [Instruction],
   flow: Flow,
@@ -68,20 +86,48 @@ pub fn place(
   // A unit that doesn't leak gains nothing, even from a sleep that never ends.
   if costs.of(unit).leak == 0 { return [] }
 
-  var unit_routes = Routes.of(code, flow, unit)
-  unit_routes.close_gaps(gap => kept.closes(gap))
+  job = Job { code, flow, costs, unit, max_stall, kept, exact_revisions }
+  is_active = flow.active_routines(code, unit)
+  usual = job.plan(is_active.map(it => routes.role(it)))
+  on_trial = waiting.narrowed(waiting.candidates(code, flow, is_active, kept), code, flow, at => {
+    is_active[flow.routine[at]] and not usual.is_awake[at]
+  })
+
+  if not on_trial.has(:on_trial) { return usual.switches }
+
+  // That plan only shows the calls from active routines, and the trial shows the nested ones.
+  trial = job.plan(on_trial, usual.sleep_left)
+  passed = waiting.narrowed(on_trial, code, flow, at => not trial.is_awake[at])
+  widest = passed.map(it => routes.role(it is not :passive))
+  switches = job.plan(widest).switches
+
+  // An active routine has to suit all its callers, which is a loss if it has no switch.
+  needed = waiting.active_routines(flow, is_active, switches)
+  if needed == is_active { return usual.switches }
+  roles = needed.map(it => routes.role(it))
+  if roles == widest { switches } else { job.plan(roles).switches }
+}
+
+// No edge leads from a call into a routine that's on trial, so it takes an earlier plan's
+// `sleep_left` to show a halt in there.
+fn Job.plan(self, roles: [Role], sleep_left: [Cycles?] = []) -> Plan {
+  var unit_routes = Routes.with_roles(@code, @flow, @unit, roles)
+  unit_routes.close_gaps(gap => @kept.closes(gap))
   ties = tied_groups(unit_routes)
-  var planner = Planner(unit_routes, ties, code, costs, unit, max_stall, exact_revisions)
+  var planner = Planner(unit_routes, ties, @code, @costs, @unit, @max_stall, @exact_revisions)
   planner.to_keep_awake.push(planner.routes.reset)
-  for at, instruction in code {
-    if not flow.is_reached[at] { continue }
-    if instruction.needs(unit) { planner.to_keep_awake.push(u32(at)) }
+  for at, instruction in @code {
+    if not @flow.is_reached[at] { continue }
+    if instruction.needs(@unit) { planner.to_keep_awake.push(u32(at)) }
     if instruction is :halt { planner.sleeps.shorten(u32(at), 0) }
+    if instruction is :call(_) and sleep_left.get(at) is some(some(left)) {
+      planner.sleeps.shorten(u32(at), left)
+    }
   }
 
   for index in 0..planner.routes.edges.size { planner.time_wake(index) }
   planner.settle()
-  planner.switches()
+  Plan { switches: planner.switches(), is_awake: planner.is_awake, sleep_left: planner.sleeps.left }
 }
 
 // A stall at the end of an edge is worthwhile if sleeping along the edge more than pays for it.

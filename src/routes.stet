@@ -3,12 +3,15 @@
 // A call to a passive routine is a single edge, as long as that routine's shortest run. An active
 // routine is shared by its callers, so its returns lead to all of them.
 //
+// A routine that's on trial is a single edge to its callers too, so it makes no difference to them.
+// But it has gaps, starts with the unit awake, and looks ahead past its returns.
+//
 // A counted loop that leaves the unit idle is a single edge too, from a node for its entry to the
 // gap below its closing `bnz`. Its own edges hang from that node, as those of an ordinary loop.
 import graph { Network }
 import ./flow { Flow }
 import ./instructions { Instruction, Unit }
-import ./loops { Loop }
+import ./loops { Loop, Loops }
 import ./nesting { Nesting }
 import ./timing { Cycles, Nearest, far, later }
 
@@ -20,7 +23,10 @@ pub type Link =
   | gap(Gap)  // The unit may be switched along this edge.
   | tied      // There's no room for a switch, so the unit is the same at both ends.
   | closed    // This is like `tied`, but there would be a gap if the code's timing weren't kept.
-  | passive   // This edge is in a passive routine, leads into one, or ends an idle loop.
+  | passive   // This edge is in a passive routine, leads into one, or ends an idle loop or a trial.
+
+// What a routine is to the unit. One that calls an active routine has to be active too.
+pub type Role = active | passive | on_trial
 
 // `cycles` pass before the edge's gap is reached.
 pub data Edge { from: u32, to: u32, cycles: Cycles, link: Link }
@@ -38,7 +44,16 @@ pub type Routes {
 }
 
 pub fn Routes.of(code: [Instruction], flow: Flow, unit: Unit) -> Routes {
-  is_active = flow.active_routines(code, unit)
+  Routes.with_roles(code, flow, unit, flow.active_routines(code, unit).map(it => role(it)))
+}
+
+pub fn role(is_active: Bool) -> Role {
+  if is_active { :active } else { :passive }
+}
+
+pub fn Routes.with_roles(code: [Instruction], flow: Flow, unit: Unit, roles: [Role]) -> Routes {
+  is_active = roles.map(it => it is :active)
+  idle = idle_loops(code, flow, unit, is_active)
   reset = u32(code.size)
   var edges = List<Edge>(), node_count = code.size + 1 + flow.routine_count()
 
@@ -48,7 +63,8 @@ pub fn Routes.of(code: [Instruction], flow: Flow, unit: Unit) -> Routes {
     if not is_target or not flow.is_reached[at] { continue }
     arrival[at] = u32(node_count)
     node_count += 1
-    link: Link = if is_active[flow.routine[at]] { :gap(:below_label(u32(at))) } else { :passive }
+    has_gaps = roles[flow.routine[at]] is not :passive
+    link: Link = if has_gaps { :gap(:below_label(u32(at))) } else { :passive }
     edges.push(Edge { from: arrival[at], to: u32(at), cycles: 0, link })
   }
 
@@ -61,14 +77,18 @@ pub fn Routes.of(code: [Instruction], flow: Flow, unit: Unit) -> Routes {
       if arrival[at] != at { nested.add(around, arrival[at]) }
     }
 
-    in_active = is_active[flow.routine[at]]
+    has_gaps = roles[flow.routine[at]] is not :passive
     var from = u32(at), cycles: Cycles = instruction.cycles()
     if instruction.target() is some(target) {
-      link: Link = if is_active[flow.routine[target]] { :tied } else { :passive }
-      edges.push(Edge { from, to: arrival[target], cycles, link })
+      to = arrival[target]
+      edges.push(match roles[flow.routine[target]] {
+        :passive => Edge { from, to, cycles, link: :passive }
+        :on_trial if instruction is :call(_) => Edge { from: reset, to, cycles: far, link: :tied }
+        else => Edge { from, to, cycles, link: :tied }
+      })
     }
 
-    if instruction is :ret and in_active {
+    if instruction is :ret and has_gaps {
       edges.push(Edge { from, to: return_node(flow, at), cycles, link: :tied })
     }
 
@@ -82,20 +102,23 @@ pub fn Routes.of(code: [Instruction], flow: Flow, unit: Unit) -> Routes {
     }
 
     var to = arrival[at + 1]
-    if flow.loops.entered_by(at) is some(counted) and counted.leaves_idle(unit) {
+    if idle.entered_by(at) is some(counted) {
       to = u32(node_count)
       node_count += 1
-      edges.extend(from_entry(code, counted, to, arrival, in_active))
+      edges.extend(from_entry(code, counted, to, arrival, has_gaps))
       if entry is some(around) { nested.add(around, to) }
       entry = to
     }
 
-    ends_idle_loop = flow.loops.closed_by(at) is some(counted) and counted.leaves_idle(unit)
+    ends_idle_loop = idle.closed_by(at) is not none
     if ends_idle_loop {
       entry = nested.around(entry else panic("a loop is entered before it ends"))
     }
 
-    edges.push(Edge { from, to, cycles, link: link_below(at, in_active and not ends_idle_loop) })
+    edges.push(Edge { from, to, cycles, link: link_below(at, has_gaps and not ends_idle_loop) })
+    if instruction is :call(target) and roles[flow.routine[target]] is :on_trial {
+      edges.push(Edge { from: return_node(flow, target), to, cycles: 0, link: :passive })
+    }
   }
 
   ends = edges.map(edge => (Int(edge.from), Int(edge.to)))
@@ -104,22 +127,37 @@ pub fn Routes.of(code: [Instruction], flow: Flow, unit: Unit) -> Routes {
   Routes { edges, node_count, reset, is_active, nesting: nested, forward, backward }
 }
 
+// A loop that calls an active routine is ordinary, even if that routine never uses the unit.
+fn idle_loops(code: [Instruction], flow: Flow, unit: Unit, is_active: [Bool]) -> Loops {
+  var calls = List<Size>()
+  for at, instruction in code {
+    if flow.is_reached[at] and instruction is :call(target) and is_active[flow.routine[target]] {
+      calls.push(at)
+    }
+  }
+
+  Loops(flow.loops.all.filter(counted => {
+    next_call = calls.get(calls.partition_point(at => at < counted.start))
+    counted.leaves_idle(unit) and (next_call is not some(at) or at > counted.end)
+  }))
+}
+
 // The edges from an idle loop's entry, one into the loop and one right through it.
 fn from_entry(
   code: [Instruction],
   counted: Loop,
   entry: u32,
   arrival: [u32],
-  in_active: Bool,
+  has_gaps: Bool,
 ) -> [Edge; 2] {
   Loop { start, label, end, shortest_pass, .. } = counted
   repeats = counted.repeats(shortest_pass)
   first_pass = later(code[start..label].sum(it => Int(it.cycles())), shortest_pass)
   whole = later(first_pass, repeats)
-  inward: Link = if in_active { :tied } else { :passive }
+  inward: Link = if has_gaps { :tied } else { :passive }
   [
     Edge { from: entry, to: arrival[start], cycles: repeats, link: inward },
-    Edge { from: entry, to: arrival[end + 1], cycles: whole, link: link_below(end, in_active) },
+    Edge { from: entry, to: arrival[end + 1], cycles: whole, link: link_below(end, has_gaps) },
   ]
 }
 

@@ -200,13 +200,14 @@ fn LoopWriter.add_simple(edit self) {
 
 // Returns a use, and then a chain of routines that only wait. Each has one call, and makes its own
 // soon after a check that may halt, so the multiplier can't sleep through any of those. They also
-// share a routine, which the first of them calls in the middle of a long wait.
+// share a routine, which the first of them calls in the middle of a long wait. No label comes right
+// after a call in the chain, since a return has room for a switch there, and a jump back wouldn't.
 pub fn waiting_program(seed: u32) -> List<Instruction> {
-  var rng = random.new(seed), lines: List<Text> = ["top: USE / call wait_0"]
+  var rng = random.new(seed), lines: List<Text> = ["top: USE / call wait_0 / out r1"]
   depth = 1 + rng.below(4)
   for routine in 0..=depth {
     if routine > 0 { lines.push("wait_{routine - 1}: bz r1, die_{routine}") }
-    if 0 < routine < depth { lines.push("call wait_{routine}") }
+    if 0 < routine < depth { lines.push("call wait_{routine} / out r1") }
     if routine == 1 { lines.push("delay 900 / call shared / delay 900 / delay 30") }
     size = rng.below(6)
     for position in 0..size {

@@ -38,7 +38,7 @@ pub type Kept {
   pub readonly stretches: List<Stretch>,  // those that were given, and their detours
 
   // These have an item for every address.
-  is_kept: List<Bool>,
+  pub readonly is_kept: List<Bool>,
   is_led_to: List<Bool>,  // by a jump, a branch or a call that's kept
 }
 

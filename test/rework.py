@@ -10,7 +10,8 @@ USE = "mul r1, r1, r1"
 
 
 def doze(*arguments):
-    subprocess.run([os.environ["PROGRAM"], *arguments], check=True, timeout=90)
+    command = [os.environ["PROGRAM"], *arguments]
+    return subprocess.run(command, check=True, timeout=90, stdout=subprocess.PIPE, text=True).stdout
 
 
 def choice(count):
@@ -45,11 +46,22 @@ def ladder(count):
     return lines
 
 
+def nested_waits(count):
+    """Each routine may halt, so the unit is only known to be awake at its call once its caller has
+    been planned. The last one waits."""
+    lines = [f"top: {USE}", "call f0", "jump top"]
+    for n in range(2 * count):
+        lines += [f"f{n}: bz r1, stop{n}", f"call f{n + 1}", "ret", f"stop{n}: halt"]
+    return lines + [f"f{2 * count}: bz r1, done", "delay 16000000", "done: ret"]
+
+
 # The multiplier breaks even at about 2,000,000 cycles.
 Path("costs").write_text("core 0\nmultiplier 2000 0 4000000000\ndivider 0 0 0\nvector 0 0 0\nchecksum 0 0 0\n")
-for make in [handlers, cascade, ladder]:
+for make in [handlers, cascade, ladder, nested_waits]:
     Path("in.s").write_text("\n".join(make(100_000)))
     doze("asm", "in.s", "-o", "in.img")
     start = time.monotonic()
-    doze("gate", "in.img", "-c", "costs", "-o", "out.img", "--steps", "100")
+    report = doze("gate", "in.img", "-c", "costs", "-o", "out.img", "--steps", "100")
     print(f"{make.__name__}: {time.monotonic() - start:.1f} s")
+    if make is nested_waits:
+        assert report.startswith("Added 1 sleep and 1 wake")
