@@ -931,3 +931,43 @@ test "gate puts units to sleep inside a routine that never uses them" with scena
       """
   })
 }
+
+test "a unit sleeps through a stretch and stalls after it, within --max-stall" with scenarios {
+  with_tool(() => {
+    make_image("mul r1, r1, r1 / delay 100000 / out r1 / mul r1, r1, r1 / halt")
+    write_file("costs.txt", watch_table)
+    stalling = """
+      Added 2 sleeps and 1 wake: 12 bytes, or 60.00% more code.
+      In a trial run, the firmware halted after 5 instructions.
+
+      unit          break-even  sleeps   asleep       saved
+      multiplier     68 cycles       1   99.99%   249.91 nJ
+      divider       112 cycles       1  100.00%   179.91 nJ
+      vector        113 cycles       1  100.00%   599.48 nJ
+      checksum      136 cycles       1  100.00%    89.97 nJ
+      added cycles                               -370.80 pJ
+
+      Time:    9 cycles more (0.01%), with 6 stalled
+      Energy:  4.12 µJ before and 3.00 µJ after, which saves 1.12 µJ (27.16%)
+
+      """
+    awake = """
+      Added 1 sleep and 0 wakes: 4 bytes, or 20.00% more code.
+      In a trial run, the firmware halted after 5 instructions.
+
+      unit          break-even  sleeps   asleep      saved
+      multiplier     68 cycles       0    0.00%       0 fJ
+      divider       112 cycles       1  100.00%  179.89 nJ
+      vector        113 cycles       1  100.00%  599.44 nJ
+      checksum      136 cycles       1  100.00%   89.97 nJ
+      added cycles                               -41.20 pJ
+
+      Time:    1 cycle more (0.00%), with 0 stalled
+      Energy:  4.12 µJ before and 3.25 µJ after, which saves 869.25 nJ (21.10%)
+
+      """
+    command = "gate a.img -c costs.txt -o g.img --keep 1-2"
+    expect run_command(command) == CommandResult { stdout: stalling }
+    expect run_command("{command} --max-stall 5") == CommandResult { stdout: awake }
+  })
+}
