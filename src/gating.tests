@@ -409,6 +409,33 @@ test "a wake that would have gone inside a stretch goes before it, even if the u
   expect is_placed_keeping("OFF / delay 500 / ON / [ delay 500 / out r1 ] / USE / halt")
 }
 
+test "a wake stalls just after an idle stretch exactly if that's allowed and the stretch pays" {
+  var stalling = 0
+  for seed in 0..1500 {
+    (late_by, max_stall, count_loops) = (1 + seed % 4, u16(seed / 4 % 6), seed / 24 % 2 == 0)
+    code = samples.shorthand(
+      "delay 900 / delay 9 / {samples.idle_lines(u32(seed))}"
+        + " / after: delay {5 - late_by} / USE / halt / wait: delay 20 / ret"
+    )
+    after = code.size - 5
+    passes = if count_loops { models.slow_loops(code) } else { Map<Int, Int>() }
+    to_use = models.slow_distances(code, :multiplier, passes).get(1) else panic("it's reached")
+    shortest_run = to_use - 9 - (5 - late_by)
+
+    keep = [Stretch { first: 2, last: after - 1 }]
+    gated = gate(code, multiplier_only(), max_stall, count_loops, keep)
+    expect gated.size == code.size + 2 and gated[0] is :sleep(_)
+    if late_by <= max_stall and shortest_run > 10 * late_by {
+      expect gated[after + 1] == :wake(1, u16(late_by))
+      stalling += 1
+    } else {
+      expect gated[..4].any(it => it is :wake(_, 0))
+    }
+  }
+
+  expect 300 < stalling < 1200
+}
+
 test "a switch goes below a stretch's first label, unless kept code leads there" {
   expect is_placed_keeping("bz r1,rest / USE / halt / rest: OFF / [ delay 500 / halt ]")
   expect is_placed_keeping("[ bz r1,rest ] / USE / halt / [ rest: delay 500 / halt ]")

@@ -228,6 +228,25 @@ pub fn waiting_program(seed: u32) -> List<Instruction> {
   shorthand(lines.join(" / ") + " / shared: delay {1 + rng.below(300)} / ret")
 }
 
+// Returns lines that use no unit, for the code just above the label `after`. They may call `wait`.
+pub fn idle_lines(seed: u32) -> Text {
+  var rng = random.new(seed), lines = List<Text>()
+  size = 1 + rng.below(8)
+  for position in 0..size {
+    lines.push("at_{position}:")
+    lines.push(match rng.below(10) {
+      0..=3 => "delay {1 + rng.below(40)}"
+      4 => "bz r2, at_{rng.below(size)}"
+      5 => "bz r2, after"
+      6 => "FOR {1 + rng.below(9)} / delay {1 + rng.below(9)} / NEXT"
+      7 => "call wait"
+      else => if position == size - 1 and rng.chance(0.5) { "jump after" } else { "out r1" }
+    })
+  }
+
+  lines.join(" / ")
+}
+
 // Puts a sleep above one instruction and a wake above another. A jump may lead to either side of
 // each.
 pub fn with_stray_switches(code: [Instruction], seed: u32) -> List<Instruction> {
