@@ -40,7 +40,6 @@ type Planner {
   unit: Unit,
   max_stall: u16,
   ties: read Components,  // groups of nodes that have no gap between them
-  stalls: List<Stall>,    // for a wake on each edge
   is_awake: List<Bool>,
   to_keep_awake: List<u32> = [],
   sleeps: ShortTimes,  // the shortest that a sleep can last from each node
@@ -48,9 +47,6 @@ type Planner {
   newly_opened: List<u32> = [],
   uncounted: Set<u32> = Set(),  // the loops that were found to have a sleep in them
 }
-
-// `price` is the cycles of sleep that it takes to pay for the stall.
-data Stall { cycles: u16 = 0, price: Cycles = 0 }
 
 // A time for each node, which only falls, and is none while it's too long to matter.
 type ShortTimes {
@@ -125,15 +121,8 @@ fn Job.plan(self, roles: [Role], sleep_left: [Cycles?] = []) -> Plan {
     }
   }
 
-  for index in 0..planner.routes.edges.size { planner.time_wake(index) }
   planner.settle()
   Plan { switches: planner.switches(), is_awake: planner.is_awake, sleep_left: planner.sleeps.left }
-}
-
-// A stall at the end of an edge is worthwhile if sleeping along the edge more than pays for it.
-fn worthwhile_stall(edge: Edge, cycles: u16, costs: Costs, unit: Unit) -> Stall? {
-  price = costs.stall_price(unit, cycles)
-  if edge.link is :gap(_) and edge.cycles > price { Stall { cycles, price } } else { none }
 }
 
 fn tied_groups(routes: Routes) -> Components {
@@ -164,26 +153,7 @@ fn Planner.new(
     .distances(code, instruction => instruction.needs(unit))
     .map(cycles => if cycles <= wake_cycles { some(cycles) } else { none })
   uses = ShortTimes { longest: wake_cycles, left: to_use, exact_revisions }
-  stalls = List.filled(routes.edges.size, Stall {})
-  Planner { routes, costs, unit, max_stall, ties, stalls, is_awake, sleeps, uses }
-}
-
-// If a wake on this edge would be late, it has to stall, or else the unit has to be awake already.
-fn Planner.time_wake(edit self, index: Size) {
-  edge = @routes.edges[index]
-  to_use = @uses.left[edge.to] else return
-  late_by = @costs.of(@unit).wake_cycles - to_use
-  if late_by <= 0 or edge.link is :passive or @is_slept_through(edge.to) { return }
-  if late_by <= @max_stall and worthwhile_stall(edge, u16(late_by), @costs, @unit) is some(stall) {
-    @stalls[index] = stall
-    if @is_awake[edge.to] { @end_sleep(index) }
-  } else {
-    @to_keep_awake.push(edge.from)
-  }
-}
-
-fn Planner.is_slept_through(self, node: u32) -> Bool {
-  @routes.nesting.around(node) is some(entry) and not @is_awake[entry]
+  Planner { routes, costs, unit, max_stall, ties, is_awake, sleeps, uses }
 }
 
 // Waking comes first, so that the search doesn't spread distances that are about to fall again.
@@ -210,7 +180,7 @@ fn Planner.keep_awake(edit self, node: u32) {
   group = @ties.members(@ties.labels[node])
   for member in group { @is_awake[member] = true }
   for member in group {
-    if not @routes.nesting.inside(member).is_empty() { @open(member) }
+    if not @routes.nesting.inside(member).is_empty() { @newly_opened.push(member) }
     for index in @routes.entering(member) { @end_sleep(index) }
     for index in @routes.leaving(member) {
       edge = @routes.edges[index]
@@ -219,19 +189,24 @@ fn Planner.keep_awake(edit self, node: u32) {
   }
 }
 
-// The unit is awake at the end of this edge.
+// The unit is awake at the end of this edge. If a wake there would be late, it has to stall, and
+// sleeping along the edge has to more than pay for that. Or else the unit has to be awake already.
 fn Planner.end_sleep(edit self, index: Size) {
   edge = @routes.edges[index]
-  if not @is_awake[edge.from] {
-    @sleeps.shorten(edge.from, edge.cycles - @stalls[index].price)
+  if @is_awake[edge.from] { return }
+  stall: u16 = if edge.link is :passive { 0 } else { @stall_before(edge.to) }
+  price = @costs.stall_price(@unit, stall)
+  if stall == 0 or (stall <= @max_stall and edge.cycles > price) {
+    @sleeps.shorten(edge.from, edge.cycles - price)
+  } else {
+    @to_keep_awake.push(edge.from)
   }
 }
 
-fn Planner.open(edit self, entry: u32) {
-  @newly_opened.push(entry)
-  for node in @routes.nesting.inside(entry) {
-    for index in @routes.entering(node) { @time_wake(index) }
-  }
+// How long a wake has to stall, if it comes just before this node.
+fn Planner.stall_before(self, node: u32) -> u16 {
+  to_use = @uses.left[node] else return 0
+  u16(@costs.of(@unit).wake_cycles - to_use)
 }
 
 // A loop that switches the unit is an ordinary one, and so are those around it.
@@ -256,7 +231,7 @@ fn Planner.spread_use_back(edit self, node: u32, left: Cycles) {
   for index in @routes.entering(node) {
     edge = @routes.edges[index]
     @uses.shorten(edge.from, later(@cycles_of(edge), left))
-    @time_wake(index)
+    if @is_awake[node] { @end_sleep(index) }
   }
 }
 
@@ -286,11 +261,11 @@ fn ShortTimes.shorten(edit self, node: u32, left: Cycles) {
 
 fn Planner.switches(self) -> List<Switch> {
   var switches = List<Switch>()
-  for index, edge in @routes.edges {
+  for edge in @routes.edges {
     :gap(gap) = edge.link else continue
     if @is_awake[edge.from] == @is_awake[edge.to] { continue }
     if @is_awake[edge.to] and @sleeps_at_once(gap) { continue }
-    action: Action = if @is_awake[edge.to] { :wake(@stalls[index].cycles) } else { :sleep }
+    action: Action = if @is_awake[edge.to] { :wake(@stall_before(edge.to)) } else { :sleep }
     switches.push(Switch { gap, unit: @unit, action })
   }
 

@@ -23,7 +23,8 @@ pub type Link =
   | gap(Gap)  // The unit may be switched along this edge.
   | tied      // There's no room for a switch, so the unit is the same at both ends.
   | closed    // This is like `tied`, but there would be a gap if the code's timing weren't kept.
-  | passive   // This edge is in a passive routine, leads into one, or ends an idle loop or a trial.
+  | passive   // This edge is in a passive routine, leads into one, or ends an idle loop.
+  | ahead     // This looks past the return of a routine that's on trial.
 
 // What a routine is to the unit. One that calls an active routine has to be active too.
 pub type Role = active | passive | on_trial
@@ -117,7 +118,7 @@ pub fn Routes.with_roles(code: [Instruction], flow: Flow, unit: Unit, roles: [Ro
 
     edges.push(Edge { from, to, cycles, link: link_below(at, has_gaps and not ends_idle_loop) })
     if instruction is :call(target) and roles[flow.routine[target]] is :on_trial {
-      edges.push(Edge { from: return_node(flow, target), to, cycles: 0, link: :passive })
+      edges.push(Edge { from: return_node(flow, target), to, cycles: 0, link: :ahead })
     }
   }
 
