@@ -1,7 +1,7 @@
 # Notes
 
 ## Open questions about the spec
-- Should a unit sleep right through a kept stretch that doesn't use it, even if its wake would have gone inside? The ticket asks both for that sleep, and for such a wake to go before the stretch. For now the wake goes before, so the unit is awake for the whole stretch. The other way would be a stall just after it.
+None.
 
 ## Rules that must always hold
 1. No instruction uses a unit that is asleep or still waking, on any path.
@@ -33,14 +33,16 @@
 - A unit isn't listed where every path halts or loops forever without a use. But a routine that uses or switches it, or the one that starts at reset, may show a shared routine's lower bound there.
 - A distance of more than 2^60 cycles is listed as 2^60, which is 1152921504606846976.
 - `gate` adds only sleeps and wakes, and no jumps. So all the jumps to one label have a unit in the same state, and so do all the calls of a routine that uses or switches it. A unit may stay awake for good in an idle loop that a branch leads straight into.
-- A wake stalls only right after an instruction or a call that's long enough for the sleep through it to pay for the stall. A shared wake stalls for the longest that any of its units needs.
+- A wake stalls only right after an instruction, a call, a counted loop or a kept stretch that's long enough for the sleep through it to pay for the stall. A shared wake stalls for the longest that any of its units needs.
 - A unit that can't sleep through a counted loop within `--max-stall` keeps its sleep in each pass, as the watch's multiplier does in `gather` with `--max-stall 0`.
-- A unit is in one state all along a path through a kept stretch, unless a routine that it calls switches it. A sleep that would have gone inside goes as soon after as it can, and a wake as late before. Either is dropped if the sleep is then too short.
+- A unit is in one state all along a path through a kept stretch, unless a routine that it calls switches it. A sleep that would have gone inside goes as soon after as it can, and a wake as late before, unless it can stall after. Either is dropped if the sleep is then too short.
+- A stall after a stretch is paid for by the shortest run to that way out, from any way in and by any detour. If one way out can't have the stall that it needs, the wake goes before the stretch. A stretch that calls a routine that uses the unit counts as using it.
+- If a stretch ends by a jump, a branch or a return, the stall goes where that leads. Other paths to that place then stall too, so each of their sleeps has to be long enough, or the wake goes before the stretch.
 - Kept code has no room for a switch before a jump or a call, or after a return. So if a unit is awake in it, the unit is also awake at every other jump to the same label, and at every other call of the same routine if that uses it. That can keep it awake through a second stretch that doesn't use it.
 - A switch may go just below the label of a stretch's first instruction, unless a kept jump, branch or call leads there, even one that nothing reaches.
 - Detours go by the instructions alone. One may start at a kept jump that nothing reaches, and it steps over a call even if that never returns.
 - FROM and TO are decimal digits alone, of any length. A TO that's too large for any image is refused like any other that's past the end.
-- The search for a unit's sleeps revises at most 2^24 distances exactly. After that it takes them to be 0, so the unit may stay awake where a sleep would have paid. Random images of nearly a million instructions need under a twentieth of that. With `--count-loops`, it may revise as many again of the distances to a use, as loops become ordinary. After that the unit may wake sooner, or stall for longer, than it had to.
+- Each search for a unit's sleeps revises at most 2^24 distances exactly. After that it takes them to be as short as can be, so the unit may stay awake where a sleep would have paid. Random images of nearly a million instructions need under a twentieth of that. With `--count-loops`, it may revise as many again of the distances to a use, as loops become ordinary. After that the unit may wake sooner, or stall for longer, than it had to.
 - A unit whose leak is 0 is never put to sleep.
 - Code that nothing reaches is kept, with nothing inserted. Its lines list only the units that they use themselves, at 0.
 - `gate` refuses an image that already has a sleep or a wake, or whose result wouldn't fit the address space.

@@ -73,7 +73,8 @@ A sleep or a wake takes cycles, which upsets code that keeps time by counting th
 - A jump, branch or call from one kept instruction to another still leads straight to it. So a stretch that calls nothing, or only kept routines, takes exactly as many cycles as before, detours included.
 - A path that comes back at a stretch's first instruction is a new visit, and not a detour. It's gated as usual, without a warning. So is one that runs off the end of a stretch, and any routine that isn't kept. If a timed loop branches out and comes back to its top, keep that code too, or start the stretch above the loop.
 - A routine that kept code can call, however deep, gets no sleep or wake for a unit that it never uses.
-- Units still sleep around a stretch, and right through one that doesn't use them. A sleep that would have gone inside goes as soon after it as it can. A wake goes as late before it as it can, even if it's for a use just after the stretch.
+- Units still sleep around a stretch, and right through one that doesn't use them. A sleep that would have gone inside goes as soon after it as it can. A wake goes as late before it as it can.
+- If a use comes too soon after a stretch that doesn't use the unit, the wake goes just after the stretch and stalls, within `--max-stall` and only if the shortest run through the stretch pays for that. Otherwise it goes before the stretch.
 
 A value that isn't two whole numbers joined by `-`, or whose FROM is above its TO, is a wrong command line. A stretch that ends past the image's last instruction is refused.
 
@@ -109,7 +110,7 @@ Adding no sleeps, listing only zeros or counting no loops would keep every rule.
 - That every loop that meets the five conditions is found, and counts for all its passes. That a unit sleeps through it or in each pass where that pays, and that `check --count-loops` accepts all that `check` does.
 - That a unit sleeps inside a routine that never uses it, just as if the routine were written in place of its call, and never in one that kept code can call.
 - That nothing is kept but the stretches and their detours.
-- That units still sleep around and through kept stretches, and that stretches change an image only if a sleep or a wake would have gone inside one, or in a routine that it calls and that never uses the unit.
+- That units still sleep around and through kept stretches, and stall after one just where that pays. That apart from those stalls, stretches change an image only if a sleep or a wake would have gone inside one, or in a routine that it calls and that never uses the unit.
 - That `gate` allows a stall of just `--max-stall`, and takes only seconds on the largest images, even those built to slow it down.
 
 These are only tested too:
@@ -130,7 +131,7 @@ For the exact terms, see these files in src/: rules.stet (rules 1 and 2), paddin
 | instructions, encoding, image, assembly, costs | the processor and its files |
 | flow, routes, nesting, next_use, timing | routines, and distances along every path |
 | effects, survey, loop_search, loops | counted loops |
-| stretches, detours, waiting, placement, rewrite, gating | the pass |
+| stretches, detours, runs, waiting, placement, rewrite, gating | the pass |
 | datasheet, table_text, rules, padding, execution, energy, passes, cadence | what the claims mean, none of which runs |
 | certificate, payment, distance_check | the proved checks |
 | audit | the search for a certificate |

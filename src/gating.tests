@@ -405,8 +405,56 @@ test "a unit sleeps right through a stretch that doesn't use it" {
   expect is_placed_keeping("OFF / [ top: delay 500 / out r1 / jump top ]")
 }
 
-test "a wake that would have gone inside a stretch goes before it, even if the use is after it" {
-  expect is_placed_keeping("OFF / delay 500 / ON / [ delay 500 / out r1 ] / USE / halt")
+test "a wake stalls after a stretch if the shortest run pays, and otherwise goes before it" {
+  expect is_placed_keeping("OFF / delay 500 / [ delay 50 / out r1 ] / ON, 5 / USE / halt")
+  expect is_placed_keeping("OFF / delay 500 / ON / [ delay 49 / out r1 ] / USE / halt")
+  expect is_placed_keeping(
+    "OFF / delay 500 / ON / [ delay 500 / out r1 ] / USE / halt",
+    max_stall: 4,
+  )
+
+  // The sleep as a whole still has to outlast the break-even time, besides paying for the stall.
+  expect is_placed_keeping("USE / OFF / [ delay 150 / out r1 ] / ON, 5 / USE / halt")
+  expect is_placed_keeping("USE / [ delay 149 / out r1 ] / USE / halt")
+
+  // With nothing kept, this loop would have the unit awake.
+  expect is_placed_keeping("OFF / delay 500 / [ top: delay 60 / bz r1,top ] / ON, 5 / USE / halt")
+}
+
+test "a run through a stretch may start in its middle, or take a detour" {
+  expect is_placed_keeping(
+    "OFF / delay 500 / ON / bz r1,middle / [ delay 500 / middle: delay 9 ] / USE / halt"
+  )
+  source = "[ bz r1,arm / delay 500 / back: out r1 ]"
+  expect is_placed_keeping(
+    "OFF / delay 500 / {source} / ON, 5 / USE / halt / arm: delay 46 / jump back"
+  )
+  expect is_placed_keeping(
+    "OFF / delay 500 / ON / {source} / USE / halt / arm: delay 45 / jump back"
+  )
+}
+
+test "a run through a stretch may start at a counted loop's label, or in its last pass" {
+  ending = "addi r5,r5,-1 / bnz r5,top / out r1 ] / ON, 5 / USE / halt"
+  for start in ["addi r5,r0,9 / [ top: delay 3", "addi r5,r0,9 / top: in r1 / [ delay 47"] {
+    expect is_placed_keeping("OFF / delay 500 / {start} / {ending}", count_loops: true)
+  }
+}
+
+test "a wake stalls wherever a stretch's jump or return leads" {
+  expect is_placed_keeping("OFF / [ delay 500 / jump on ] / halt / on: ON, 5 / USE / halt")
+  expect is_placed_keeping("call f / ON, 5 / USE / halt / f: USE / OFF / [ delay 500 / ret ]")
+}
+
+test "a wake stalls at a label that other paths share only if they can all pay" {
+  expect is_placed_keeping(
+    "OFF / delay 150 / in r1 / top: ON, 5 / USE / OFF / [ delay 500 / jump top ]"
+  )
+  expect is_placed_keeping("OFF / delay 120 / ON / delay 5 / top: USE / [ delay 500 / jump top ]")
+}
+
+test "a stretch that calls a routine that uses the unit doesn't pay for a stall" {
+  expect is_placed_keeping("[ call f / delay 500 / out r1 ] / USE / halt / f: USE / ret")
 }
 
 test "a wake stalls just after an idle stretch exactly if that's allowed and the stretch pays" {
@@ -567,6 +615,7 @@ fn switches_below(code: [Instruction], gated: [Instruction], keep: [Stretch]) ->
   })
 }
 
+// A stretch can also pay for a stall where the unit was awake before, but none of these does.
 test "stretches change the image only if a switch would have gone inside one, or its calls" {
   set_time_limit(120s)
   var same = 0, moved = 0

@@ -834,7 +834,8 @@ test "--keep works with --max-stall and --count-loops" with scenarios {
       ("--keep 0-3 --count-loops", "1 sleep and 1 wake"),
       ("--keep 0-4 --count-loops", "1 sleep and 0 wakes"),
       ("--keep 0-3 --count-loops --max-stall 4", "1 sleep and 0 wakes"),
-      ("--keep 0-3", "1 sleep and 0 wakes"),
+      ("--keep 0-3", "1 sleep and 1 wake"),
+      ("--keep 0-3 --max-stall 4", "1 sleep and 0 wakes"),
     ] {
       expect run_command("gate a.img -c costs -o g.img {options}").stdout
         .starts_with("Added {added}:")

@@ -16,7 +16,8 @@
 // no longer counts for all its passes, which brings the next use nearer to the code above it.
 //
 // A kept stretch has no gaps, so its nodes are tied together. If one has to be awake they all are,
-// which moves a wake to above the stretch, and a sleep to below it.
+// which moves a wake to above the stretch, and a sleep to below it. But if the stretch doesn't use
+// the unit, the whole run through it can pay for a stall just after it.
 //
 // A passive routine has no gaps either. If the unit turns out to be awake at all its calls, the
 // plan is made again with that routine active, and it stays so if it gets a switch.
@@ -26,12 +27,14 @@ import ./flow { Flow }
 import ./instructions { Instruction, Unit }
 import ./rewrite { Action, Switch }
 import ./routes { Edge, Gap, Role, Routes }
+import ./runs
 import ./stretches { Kept }
-import ./timing { Cycles, Nearest, later }
+import ./timing { Cycles, Nearest }
 import ./waiting
 
 // Each wake that comes nearer revises all the code above it, which can take quadratic time. So
-// after this many revisions, any more go straight to 0. That's final, and can only cost a sleep.
+// after this many revisions, any more go straight to 0, or to the lowest time if they're below 0.
+// That's final, and can only cost a sleep.
 const max_revisions = 1 << 24
 
 type Planner {
@@ -40,6 +43,7 @@ type Planner {
   unit: Unit,
   max_stall: u16,
   ties: read Components,  // groups of nodes that have no gap between them
+  runs: [Cycles?],        // how long each node must have been in an idle stretch
   is_awake: List<Bool>,
   to_keep_awake: List<u32> = [],
   sleeps: ShortTimes,  // the shortest that a sleep can last from each node
@@ -48,11 +52,13 @@ type Planner {
   uncounted: Set<u32> = Set(),  // the loops that were found to have a sleep in them
 }
 
-// A time for each node, which only falls, and is none while it's too long to matter.
+// A time for each node, which only falls, and is none while it's too long to matter. The length of
+// a sleep leaves out what pays for its stall, so near the end of a stretch it can be below 0.
 type ShortTimes {
+  lowest: Int = 0,
   longest: Cycles,
-  left: List<Cycles?>,
-  shortened: Nearest = Nearest(),
+  left: List<Int?>,
+  shortened: Nearest = Nearest(),  // by how far each time is above the lowest
   exact_revisions: Size,  // how many more times an item of `left` may fall by just what it has to
 }
 
@@ -68,7 +74,7 @@ type Job {
 }
 
 // The lists are the planner's, with an item for each node.
-data Plan { switches: List<Switch>, is_awake: List<Bool>, sleep_left: List<Cycles?> }
+data Plan { switches: List<Switch>, is_awake: List<Bool>, sleep_left: List<Int?> }
 
 pub fn place(
   code: [Instruction],
@@ -106,12 +112,35 @@ pub fn place(
 
 // No edge leads from a call into a routine that's on trial, so it takes an earlier plan's
 // `sleep_left` to show a halt in there.
-fn Job.plan(self, roles: [Role], sleep_left: [Cycles?] = []) -> Plan {
-  var unit_routes = Routes.with_roles(@code, @flow, @unit, roles)
-  unit_routes.close_gaps(gap => @kept.closes(gap))
-  ties = tied_groups(unit_routes)
-  var planner = Planner(unit_routes, ties, @code, @costs, @unit, @max_stall, @exact_revisions)
-  planner.to_keep_awake.push(planner.routes.reset)
+fn Job.plan(self, roles: [Role], sleep_left: [Int?] = []) -> Plan {
+  var graph = Routes.with_roles(@code, @flow, @unit, roles)
+  graph.close_gaps(gap => @kept.closes(gap))
+  ties = tied_groups(graph)
+  idle_runs = runs.shortest(@code, @flow, @unit, @kept, graph)
+  first = @attempt(graph, ties, idle_runs, sleep_left)
+
+  // Other paths may join a stretch on its way to a stall. If one of them couldn't pay, the stall
+  // was given up, but only after it had cost all their sleeps. So try again without it.
+  is_given_up = any node, left in first.sleep_left { first.is_awake[node] and (left else 0) < 0 }
+  if not is_given_up { return first }
+  slept = List<Cycles?>.filled_by(idle_runs.size, node => if first.is_awake[node] {
+    none
+  } else {
+    idle_runs[node]
+  })
+
+  @attempt(graph, ties, slept, sleep_left)
+}
+
+fn Job.attempt(
+  self,
+  graph: Routes,
+  ties: Components,
+  idle_runs: [Cycles?],
+  sleep_left: [Int?],
+) -> Plan {
+  var planner = Planner(self, graph, ties, idle_runs)
+  planner.to_keep_awake.push(graph.reset)
   for at, instruction in @code {
     if not @flow.is_reached[at] { continue }
     if instruction.needs(@unit) { planner.to_keep_awake.push(u32(at)) }
@@ -135,35 +164,32 @@ fn tied_groups(routes: Routes) -> Components {
     .connected_components()
 }
 
-fn Planner.new(
-  routes: Routes,
-  ties: Components,
-  code: [Instruction],
-  costs: Costs,
-  unit: Unit,
-  max_stall: u16,
-  exact_revisions: Size,
-) -> Planner {
-  is_awake = List.filled(routes.node_count, false)
-  left = List<Cycles?>.filled(routes.node_count, none)
-  sleeps = ShortTimes { longest: costs.break_even(unit), left, exact_revisions }
-
+fn Planner.new(job: Job, routes: Routes, ties: Components, runs: [Cycles?]) -> Planner {
+  Job { costs, unit, max_stall, exact_revisions, .. } = job
   wake_cycles = costs.of(unit).wake_cycles
+  sleeps = ShortTimes {
+    lowest: -costs.stall_price(unit, wake_cycles),
+    longest: costs.break_even(unit),
+    left: List.filled(routes.node_count, none),
+    exact_revisions,
+  }
+
   to_use = routes
-    .distances(code, instruction => instruction.needs(unit))
-    .map(cycles => if cycles <= wake_cycles { some(cycles) } else { none })
+    .distances(job.code, instruction => instruction.needs(unit))
+    .map(cycles => if cycles <= wake_cycles { some(Int(cycles)) } else { none })
   uses = ShortTimes { longest: wake_cycles, left: to_use, exact_revisions }
-  Planner { routes, costs, unit, max_stall, ties, is_awake, sleeps, uses }
+  is_awake = List.filled(routes.node_count, false)
+  Planner { routes, costs, unit, max_stall, ties, runs, is_awake, sleeps, uses }
 }
 
 // Waking comes first, so that the search doesn't spread distances that are about to fall again.
 fn Planner.settle(edit self) {
   loop {
     while @to_keep_awake.pop() is some(node) { @keep_awake(node) }
-    if @uses.shortened.pop() is some((node, left)) {
-      if @uses.left[node] == left { @spread_use_back(u32(node), left) }
-    } else if @sleeps.shortened.pop() is some((node, left)) {
-      if not @is_awake[node] and @sleeps.left[node] == left { @spread_back(u32(node), left) }
+    if @uses.next_shortened() is some((node, left)) {
+      @spread_use_back(node, left)
+    } else if @sleeps.next_shortened() is some((node, left)) {
+      if not @is_awake[node] { @spread_back(node, left) }
     } else if @newly_opened.is_empty() {
       return
     } else {
@@ -190,13 +216,15 @@ fn Planner.keep_awake(edit self, node: u32) {
 }
 
 // The unit is awake at the end of this edge. If a wake there would be late, it has to stall, and
-// sleeping along the edge has to more than pay for that. Or else the unit has to be awake already.
+// sleeping along the edge, or through the stretch that it leaves, has to more than pay for that. Or
+// else the unit has to be awake already.
 fn Planner.end_sleep(edit self, index: Size) {
   edge = @routes.edges[index]
   if @is_awake[edge.from] { return }
   stall: u16 = if edge.link is :passive { 0 } else { @stall_before(edge.to) }
   price = @costs.stall_price(@unit, stall)
-  if stall == 0 or (stall <= @max_stall and edge.cycles > price) {
+  run = if @runs.get(edge.from) is some(some(cycles)) { cycles } else { 0 }
+  if stall == 0 or (stall <= @max_stall and run + edge.cycles > price) {
     @sleeps.shorten(edge.from, edge.cycles - price)
   } else {
     @to_keep_awake.push(edge.from)
@@ -215,7 +243,7 @@ fn Planner.uncount(edit self, entry: u32) {
   @uncounted.add(entry)
   for index in @routes.leaving(entry) {
     edge = @routes.edges[index]
-    if @uses.left[edge.to] is some(left) { @uses.shorten(entry, later(@cycles_of(edge), left)) }
+    if @uses.left[edge.to] is some(left) { @uses.shorten(entry, @cycles_of(edge) + left) }
   }
 
   if @routes.nesting.around(entry) is some(outer) { @uncount(outer) }
@@ -227,36 +255,50 @@ fn Planner.cycles_of(self, edge: Edge) -> Cycles {
 }
 
 // A use has come nearer to this node, so the wakes before it have less time.
-fn Planner.spread_use_back(edit self, node: u32, left: Cycles) {
+fn Planner.spread_use_back(edit self, node: u32, left: Int) {
   for index in @routes.entering(node) {
     edge = @routes.edges[index]
-    @uses.shorten(edge.from, later(@cycles_of(edge), left))
+    @uses.shorten(edge.from, @cycles_of(edge) + left)
     if @is_awake[node] { @end_sleep(index) }
   }
 }
 
 // A sleep at this node could end too soon. So one can't start here, and those before it are
 // shorter.
-fn Planner.spread_back(edit self, node: u32, left: Cycles) {
+fn Planner.spread_back(edit self, node: u32, left: Int) {
   for index in @routes.entering(node) {
     edge = @routes.edges[index]
     if not @is_awake[edge.from] {
-      @sleeps.shorten(edge.from, later(edge.cycles, left))
+      @sleeps.shorten(edge.from, edge.cycles + left)
     } else if edge.link is :gap(_) {
       @to_keep_awake.push(node)
     }
   }
 }
 
-fn ShortTimes.shorten(edit self, node: u32, left: Cycles) {
+fn ShortTimes.shorten(edit self, node: u32, left: Int) {
   if left > @longest or (@left[node] is some(known) and known <= left) { return }
   var bound = left
   if @left[node] is not none {
-    if @exact_revisions > 0 { @exact_revisions -= 1 } else { bound = 0 }
+    if @exact_revisions > 0 {
+      @exact_revisions -= 1
+    } else {
+      bound = if left < 0 { @lowest } else { 0 }
+    }
   }
 
   @left[node] = bound
-  @shortened.push(node, bound)
+  @shortened.push(node, bound - @lowest)
+}
+
+// Returns the node with the shortest time of those that have yet to be spread.
+fn ShortTimes.next_shortened(edit self) -> (u32, Int)? {
+  while @shortened.pop() is some((node, above_lowest)) {
+    left = @lowest + above_lowest
+    if @left[node] == left { return (u32(node), left) }
+  }
+
+  none
 }
 
 fn Planner.switches(self) -> List<Switch> {
