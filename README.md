@@ -111,7 +111,7 @@ Adding no sleeps, listing only zeros or counting no loops would keep every rule.
 - That a unit sleeps inside a routine that never uses it, just as if the routine were written in place of its call, and never in one that kept code can call.
 - That nothing is kept but the stretches and their detours.
 - That units still sleep around and through kept stretches, and stall after one just where that pays. That apart from those stalls, stretches change an image only if a sleep or a wake would have gone inside one, or in a routine that it calls and that never uses the unit.
-- That `gate` allows a stall of just `--max-stall`, and takes only seconds on the largest images, even those built to slow it down.
+- That `gate` allows a stall of just `--max-stall`, and takes only seconds on the largest images, even those built to slow it down. So do `check` and `list` with `--count-loops`, wherever the branches lead.
 
 These are only tested too:
 - Reading the command line, including the stretches in `--keep`, and that `list` counts loops only when it's asked to.

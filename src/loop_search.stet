@@ -27,12 +27,12 @@ pub fn find(code: [Instruction], known: Survey) -> List<Loop> {
     :branch(:nonzero, counter, label) = instruction else continue
     (some(setup), some(decrement)) = last_two_writes[counter] else continue
 
-    // Only the first `bnz` below a decrement can close its loop. So however the loops nest, each
-    // address is looked at only a few times for each register.
+    // Only the first `bnz` below a decrement can close its loop, and only the code below the setup
+    // is looked at. So each address is looked at only a few times for each register.
     last_two_writes[counter] = (none, decrement)
     :add_constant(_, _, constant) = code[setup] else continue
     count = Passes.of(constant) else continue
-    if label > end { continue }
+    if not setup < label <= end { continue }
 
     start = first_target(sources, setup + 1, label)
     inside = effects_of_all(code, known, start, end)
