@@ -11,7 +11,7 @@ USE = "mul r1, r1, r1"
 
 def doze(*arguments):
     command = [os.environ["PROGRAM"], *arguments]
-    return subprocess.run(command, check=True, timeout=90, stdout=subprocess.PIPE, text=True).stdout
+    return subprocess.run(command, check=True, timeout=40, stdout=subprocess.PIPE, text=True).stdout
 
 
 def choice(count):
@@ -28,13 +28,17 @@ def handlers(count):
     return lines + ["jump idle"]
 
 
-def cascade(count):
-    """Each sleep only becomes too short once the one before it has been given up."""
-    lines = [f"bz r2, use{n}" for n in range(count)] + choice(count)
+def cases_in_turn(count):
+    lines = []
     for n in range(count):
         rest = f"jump case{n - 1}" if n > 0 else "jump use0"
         lines += [f"use{n}: {USE}", "delay 900000", f"case{n}: delay 900000", rest]
     return lines
+
+
+def cascade(count):
+    """Each sleep only becomes too short once the one before it has been given up."""
+    return [f"bz r2, use{n}" for n in range(count)] + choice(count) + cases_in_turn(count)
 
 
 def ladder(count):
@@ -44,6 +48,19 @@ def ladder(count):
     for n in range(count):
         lines += [f"use{n}: {USE}", "delay 1999999", f"jump case{n}"]
     return lines
+
+
+def hub(count):
+    """A cascade below a tree of branches, to whose root a great many others lead up."""
+    cases = 1 << (count.bit_length() - 1)
+    lines = ["jump start", "hub: delay 1000000", "jump t1", "start:"]
+    lines += [f"bz r2, use{n}" for n in range(cases)] + ["delay 16000000"]
+    lines += ["bz r3, hub"] * 390_000 + ["halt"]
+    for n in range(1, cases):
+        lines += [f"t{n}: bz r1, t{2 * n + 1}", f"jump t{2 * n}"]
+    for n in range(cases):
+        lines += [f"t{cases + n}: delay {3 * (cases - n)}", f"jump case{n}"]
+    return lines + cases_in_turn(cases)
 
 
 def nested_waits(count):
@@ -57,7 +74,7 @@ def nested_waits(count):
 
 # The multiplier breaks even at about 2,000,000 cycles.
 Path("costs").write_text("core 0\nmultiplier 2000 0 4000000000\ndivider 0 0 0\nvector 0 0 0\nchecksum 0 0 0\n")
-for make in [handlers, cascade, ladder, nested_waits]:
+for make in [handlers, cascade, ladder, hub, nested_waits]:
     Path("in.s").write_text("\n".join(make(100_000)))
     doze("asm", "in.s", "-o", "in.img")
     start = time.monotonic()
