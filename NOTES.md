@@ -42,7 +42,7 @@ None.
 - A switch may go just below the label of a stretch's first instruction, unless a kept jump, branch or call leads there, even one that nothing reaches.
 - Detours go by the instructions alone. One may start at a kept jump that nothing reaches, and it steps over a call even if that never returns.
 - FROM and TO are decimal digits alone, of any length. A TO that's too large for any image is refused like any other that's past the end.
-- Each search for a unit's sleeps revises at most 2^24 distances exactly. After that it takes them to be as short as can be, so the unit may stay awake where a sleep would have paid. Random images of nearly a million instructions need under a twentieth of that. With `--count-loops`, it may revise as many again of the distances to a use, as loops become ordinary. After that the unit may wake sooner, or stall for longer, than it had to.
+- Each search for a unit's sleeps revises at most 2^24 distances exactly, and one at a label counts for each way into it. After that it takes them to be as short as can be, so the unit may stay awake where a sleep would have paid. Random images of nearly a million instructions need up to about a twentieth of that. With `--count-loops`, it may revise as many again of the distances to a use, as loops become ordinary. After that the unit may wake sooner, or stall for longer, than it had to.
 - A unit whose leak is 0 is never put to sleep.
 - Code that nothing reaches is kept, with nothing inserted. Its lines list only the units that they use themselves, at 0.
 - `gate` refuses an image that already has a sleep or a wake, or whose result wouldn't fit the address space.

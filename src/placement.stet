@@ -55,6 +55,7 @@ type Planner {
 // A time for each node, which only falls, and is none while it's too long to matter. The length of
 // a sleep leaves out what pays for its stall, so near the end of a stretch it can be below 0.
 type ShortTimes {
+  routes: read Routes,
   lowest: Int = 0,
   longest: Cycles,
   left: List<Int?>,
@@ -168,6 +169,7 @@ fn Planner.new(job: Job, routes: Routes, ties: Components, runs: [Cycles?]) -> P
   Job { costs, unit, max_stall, exact_revisions, .. } = job
   wake_cycles = costs.of(unit).wake_cycles
   sleeps = ShortTimes {
+    routes,
     lowest: -costs.stall_price(unit, wake_cycles),
     longest: costs.break_even(unit),
     left: List.filled(routes.node_count, none),
@@ -177,7 +179,7 @@ fn Planner.new(job: Job, routes: Routes, ties: Components, runs: [Cycles?]) -> P
   to_use = routes
     .distances(job.code, instruction => instruction.needs(unit))
     .map(cycles => if cycles <= wake_cycles { some(Int(cycles)) } else { none })
-  uses = ShortTimes { longest: wake_cycles, left: to_use, exact_revisions }
+  uses = ShortTimes { routes, longest: wake_cycles, left: to_use, exact_revisions }
   is_awake = List.filled(routes.node_count, false)
   Planner { routes, costs, unit, max_stall, ties, runs, is_awake, sleeps, uses }
 }
@@ -280,11 +282,12 @@ fn ShortTimes.shorten(edit self, node: u32, left: Int) {
   if left > @longest or (@left[node] is some(known) and known <= left) { return }
   var bound = left
   if @left[node] is not none {
-    if @exact_revisions > 0 {
-      @exact_revisions -= 1
-    } else {
+    if @exact_revisions == 0 {
       bound = if left < 0 { @lowest } else { 0 }
     }
+
+    // It will be spread along each edge that leads here, so it counts once for each.
+    @exact_revisions -= min(@exact_revisions, @routes.entering(node).size)
   }
 
   @left[node] = bound
