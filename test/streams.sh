@@ -37,3 +37,17 @@ for command in 'asm watch.s' 'strip watch.img' 'gate watch.img -c costs --steps 
     cmp report diverted
   done
 done
+
+# A report that goes to standard error can be lost there too.
+for command in 'run -c costs' 'gate -c costs -o /dev/stdout'; do
+  code=0
+  "$PROGRAM" $command watch.img --steps 1000 > output 2> /dev/full || code=$?
+  echo "$command 2> /dev/full: exit code $code"
+  test $code = 3
+  test -s output
+done
+
+# Saving the image replaces the file that standard output goes to, so the report can't go there.
+"$PROGRAM" gate watch.img -c costs --steps 1000 -o both.img > both.img 2> diverted
+cmp saved.img both.img
+cmp report diverted
