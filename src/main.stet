@@ -77,10 +77,11 @@ type Failure = refused(Text) | unreadable(Text) | unwritable(Text)
 claim never uses files except [files.read, io.save]
 claim before io.save(_, bytes, _) { last image.encode returned encoded and bytes == encoded }
 
-// The only way to print is the call that fails if its output is lost. cli has its own way to print
-// the help, so it's never asked to.
+// The only ways to print are the calls that fail if their output is lost. cli has its own way to
+// print the help, so it's never asked to.
 claim never uses Console except [io.with_stdout, cli.read, cli.report]
 claim never uses Stdout except [io.with_stdout, cli.read, cli.report]
+claim never uses Stderr except [print_to_stderr]
 claim before cli.read(prints_help: prints_help) { not prints_help }
 claim before cli.report(stop) { stop.reason is not :help }
 
@@ -242,7 +243,7 @@ fn run(path: Path, options: Running) fails Failure {
   }
 
   if outcome.ending is :fault(_, _) { fail refusal(path, "the firmware {outcome.ending}") }
-  io.print_error(report.of_run(outcome, table))
+  print_to_stderr("{report.of_run(outcome, table)}\n")
 }
 
 fn read_costs(path: Path) -> Costs fails Failure {
@@ -284,10 +285,16 @@ fn print(text: Str) fails Failure {
   io.with_stdout(add => add(text)) catch e { fail lost_output(e) }
 }
 
+fn print_to_stderr(text: Str) fails Failure {
+  claim if succeeds { Stderr.write returned :done }
+
+  io.print_error(text.trim_suffix("\n"))
+}
+
 // If the image went to standard output, any text after it would damage it.
 fn print_apart_from(out: Path, text: Str) fails Failure {
   is_taken = io.is_same_file(out, "/dev/stdout") catch e { fail lost_output(e) }
-  if is_taken { io.print_error(text.trim_suffix("\n")) } else { print(text) }
+  if is_taken { print_to_stderr(text) } else { print(text) }
 }
 
 fn lost_output(cause: io.Error) -> Failure {
