@@ -33,7 +33,7 @@ A unit can also sleep inside a routine that never uses it, such as one that chec
 
 A table that doesn't end with a newline is refused, since it may have been cut off. It has no checksum, so a changed digit can't be seen: a number that's wrong but in range is believed.
 
-The exit code is 1 if an input is refused, 2 for a wrong command line or a file that can't be read, and 3 if a command's output or the help can't be written. A closed pipe ends it quietly with 141. Gating nearly 4 MiB of generated firmware takes about 2 seconds and 450 MB on four cores, and adds 3% to its size.
+The exit code is 1 if an input is refused, 2 for a wrong command line or a file that can't be read, and 3 if a command's output or the help can't be written. That includes a report on standard error. A closed pipe on standard output ends it quietly with 141. Gating nearly 4 MiB of generated firmware takes about 2 seconds and 450 MB on four cores, and adds 3% to its size.
 
 ## Loops that run a fixed number of times
 

@@ -161,14 +161,18 @@ fn gate(path: Path, options: Gating) fails Failure {
     fail refusal(path, "{e}")
   }
 
+  // If the image goes to standard output, any text after it would damage it, or be lost with the
+  // file that it replaces. That can only be seen before the save.
+  is_stdout = io.is_same_file(options.out.path(), "/dev/stdout") catch e {
+    fail :unwritable(e.unquoted())
+  }
+
   write_image(options.out.path(), gated, inputs: [path, options.costs.path()])
 
   trial = Trial { steps: options.steps, seed: options.seed }
   Comparison { before, after } = Comparison.of(code, gated, table, trial)
-  print_apart_from(
-    options.out.path(),
-    report.of_growth(code, gated) + report.of_saving(before, after, table),
-  )
+  summary = report.of_growth(code, gated) + report.of_saving(before, after, table)
+  if is_stdout { print_to_stderr(summary) } else { print(summary) }
 }
 
 fn assemble(source: Path, out: Path) fails Failure {
@@ -288,13 +292,9 @@ fn print(text: Str) fails Failure {
 fn print_to_stderr(text: Str) fails Failure {
   claim if succeeds { Stderr.write returned :done }
 
-  io.print_error(text.trim_suffix("\n"))
-}
-
-// If the image went to standard output, any text after it would damage it.
-fn print_apart_from(out: Path, text: Str) fails Failure {
-  is_taken = io.is_same_file(out, "/dev/stdout") catch e { fail lost_output(e) }
-  if is_taken { print_to_stderr(text) } else { print(text) }
+  if Stderr.write(text) is :failed(reason) {
+    fail lost_output(io.Error { path: "standard error", reason })
+  }
 }
 
 fn lost_output(cause: io.Error) -> Failure {

@@ -41,7 +41,7 @@ done
 # A report that goes to standard error can be lost there too.
 for command in 'run -c costs' 'gate -c costs -o /dev/stdout'; do
   code=0
-  "$PROGRAM" $command watch.img --steps 1000 > output 2> /dev/full || code=$?
+  "$PROGRAM" $command watch.img --steps 3000 > output 2> /dev/full || code=$?
   echo "$command 2> /dev/full: exit code $code"
   test $code = 3
   test -s output
