@@ -29,7 +29,7 @@ import ./rewrite { Action, Switch }
 import ./routes { Edge, Gap, Role, Routes }
 import ./runs
 import ./stretches { Kept }
-import ./timing { Cycles, Nearest }
+import ./timing { Cycles, Nearest, far }
 import ./waiting
 
 // Each wake that comes nearer revises all the code above it, which can take quadratic time. So
@@ -52,13 +52,15 @@ type Planner {
   uncounted: Set<u32> = Set(),  // the loops that were found to have a sleep in them
 }
 
-// A time for each node, which only falls, and is none while it's too long to matter. The length of
-// a sleep leaves out what pays for its stall, so near the end of a stretch it can be below 0.
+// The length of a sleep leaves out what pays for its stall, so late in a stretch it can be below 0.
+type Time = Int where -far <= it <= far
+
+// A time for each node, which only falls, and is none while it's too long to matter.
 type ShortTimes {
   routes: read Routes,
-  lowest: Int = 0,
+  lowest: Time = 0,
   longest: Cycles,
-  left: List<Int?>,
+  left: List<Time?>,
   shortened: Nearest = Nearest(),  // by how far each time is above the lowest
   exact_revisions: Size,  // how many more times an item of `left` may fall by just what it has to
 }
@@ -75,7 +77,7 @@ type Job {
 }
 
 // The lists are the planner's, with an item for each node.
-data Plan { switches: List<Switch>, is_awake: List<Bool>, sleep_left: List<Int?> }
+data Plan { switches: List<Switch>, is_awake: List<Bool>, sleep_left: List<Time?> }
 
 pub fn place(
   code: [Instruction],
@@ -113,24 +115,22 @@ pub fn place(
 
 // No edge leads from a call into a routine that's on trial, so it takes an earlier plan's
 // `sleep_left` to show a halt in there.
-fn Job.plan(self, roles: [Role], sleep_left: [Int?] = []) -> Plan {
+fn Job.plan(self, roles: [Role], sleep_left: [Time?] = []) -> Plan {
   var graph = Routes.with_roles(@code, @flow, @unit, roles)
   graph.close_gaps(gap => @kept.closes(gap))
   ties = tied_groups(graph)
-  idle_runs = runs.shortest(@code, @flow, @unit, @kept, graph)
+  var idle_runs = runs.shortest(@code, @flow, @unit, @kept, graph)
   first = @attempt(graph, ties, idle_runs, sleep_left)
 
   // Other paths may join a stretch on its way to a stall. If one of them couldn't pay, the stall
   // was given up, but only after it had cost all their sleeps. So try again without it.
   is_given_up = any node, left in first.sleep_left { first.is_awake[node] and (left else 0) < 0 }
   if not is_given_up { return first }
-  slept = List<Cycles?>.filled_by(idle_runs.size, node => if first.is_awake[node] {
-    none
-  } else {
-    idle_runs[node]
-  })
+  for node, is_awake in first.is_awake {
+    if is_awake { idle_runs[node] = none }
+  }
 
-  @attempt(graph, ties, slept, sleep_left)
+  @attempt(graph, ties, idle_runs, sleep_left)
 }
 
 fn Job.attempt(
@@ -138,7 +138,7 @@ fn Job.attempt(
   graph: Routes,
   ties: Components,
   idle_runs: [Cycles?],
-  sleep_left: [Int?],
+  sleep_left: [Time?],
 ) -> Plan {
   var planner = Planner(self, graph, ties, idle_runs)
   planner.to_keep_awake.push(graph.reset)
@@ -178,7 +178,7 @@ fn Planner.new(job: Job, routes: Routes, ties: Components, runs: [Cycles?]) -> P
 
   to_use = routes
     .distances(job.code, instruction => instruction.needs(unit))
-    .map(cycles => if cycles <= wake_cycles { some(Int(cycles)) } else { none })
+    .map(cycles => if cycles <= wake_cycles { some(Time(cycles)) } else { none })
   uses = ShortTimes { routes, longest: wake_cycles, left: to_use, exact_revisions }
   is_awake = List.filled(routes.node_count, false)
   Planner { routes, costs, unit, max_stall, ties, runs, is_awake, sleeps, uses }

@@ -33,3 +33,14 @@ test "a placement that runs out of exact revisions among counted loops passes it
     expect audit.audit(padded.code, table, padded.payers, count_loops: true) succeeds
   }
 }
+
+test "a placement that runs out of exact revisions among kept stretches passes its audit" {
+  set_time_limit(120s)
+  for seed in 0..2000 {
+    (code, table) = (busy_program(u32(seed)), random_costs(u32(seed)))
+    (flow, kept) = (Flow.of(code), Kept.of(code, samples.random_stretches(u32(seed), code.size)))
+    switches = Unit.all.flat_map(unit => place(code, flow, table, unit, 65535, kept, seed % 3))
+    padded = rewrite.insert(code, switches)
+    expect audit.audit(padded.code, table, padded.payers) succeeds
+  }
+}

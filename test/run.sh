@@ -7,7 +7,7 @@ costs=$examples/costs.txt
 "$PROGRAM" asm "$examples/watch.s" -o watch.img
 "$PROGRAM" gate watch.img -c "$costs" -o gated.img > report
 grep -F 'Added 7 sleeps and 4 wakes' report
-grep -E 'which saves .* \(25\.[0-9]+%\)' report
+grep -E 'which saves .* \(25\.53%\)' report
 "$PROGRAM" check gated.img -c "$costs"
 
 "$PROGRAM" strip gated.img -o stripped.img
@@ -39,10 +39,11 @@ cmp before after
 "$PROGRAM" gate watch.img -c "$costs" -o gated.img --max-stall 0 > before
 "$PROGRAM" gate watch.img -c "$costs" -o counted.img --max-stall 0 --count-loops > after
 cmp before after
+grep -E 'which saves .* \(22\.13%\)' after
 
 # With `send_packet` kept, its eight instructions are still side by side.
 "$PROGRAM" gate watch.img -c "$costs" -o kept.img --keep 41-48 > report
-grep -E 'which saves .* \(25\.[0-9]+%\)' report
+grep -E 'which saves .* \(25\.52%\)' report
 "$PROGRAM" check kept.img -c "$costs"
 "$PROGRAM" list watch.img | tail -n 8 | sed 's/ *;.*//' > before
 "$PROGRAM" list kept.img | tail -n 8 | sed 's/ *;.*//' > after
