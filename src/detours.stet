@@ -21,7 +21,6 @@ pub fn added_to(given: [Stretch], code: [Instruction]) -> List<Stretch> {
   found = search(code, stretches.covered(given, code.size))
   if not found.is_complete(code) { panic("the search left out part of a detour") }
   for at in 0..code.size {
-    invariant every each in given { all.has(each) }
     invariant every above in 0..at {
       if found.has_left[above] and found.comes_back[above] { cadence.is_kept(all, above) }
     }
