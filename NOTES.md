@@ -1,7 +1,7 @@
 # Notes
 
 ## Open questions about the spec
-None.
+- Should routines that share only an error handler count as one? For now they do, like any that jump into each other. So if a caller of one has a unit asleep, none of them gets a switch for it, and a waiting routine among them can still lose its saving. A `halt` of its own avoids that. Telling them apart would also change the listed distances, and what `check` accepts.
 
 ## Rules that must always hold
 1. No instruction uses a unit that is asleep or still waking, on any path.
