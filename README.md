@@ -33,7 +33,7 @@ A unit can also sleep inside a routine that never uses it, such as one that chec
 
 A table that doesn't end with a newline is refused, since it may have been cut off. It has no checksum, so a changed digit can't be seen: a number that's wrong but in range is believed.
 
-The exit code is 1 if an input is refused, 2 for a wrong command line or a file that can't be read, and 3 if a command's output or the help can't be written. That includes a report on standard error. A closed pipe on standard output ends it quietly with 141. Gating nearly 4 MiB of generated firmware takes about 2 seconds and 450 MB on four cores, and adds 3% to its size.
+The exit code is 1 if an input is refused, 2 for a wrong command line or a file that can't be read, and 3 if a command's output or the help can't be written. That includes a report on standard error, and an output that is one of the command's inputs. A closed pipe on standard output ends it quietly with 141. Gating nearly 4 MiB of generated firmware takes about 2 seconds and 450 MB on four cores, and adds 3% to its size.
 
 ## Loops that run a fixed number of times
 
@@ -77,6 +77,43 @@ A sleep or a wake takes cycles, which upsets code that keeps time by counting th
 - If a use comes too soon after a stretch that doesn't use the unit, the wake goes just after the stretch and stalls, within `--max-stall` and only if the shortest run through the stretch pays for that. Otherwise it goes before the stretch.
 
 A value that isn't two whole numbers joined by `-`, or whose FROM is above its TO, is a wrong command line. A stretch that ends past the image's last instruction is refused.
+
+## Limits
+
+**Routines that branch to one shared error handler count as one.** So a waiting routine among them gets no sleep if a caller of another has the unit asleep. Here the units are asleep at the call of `send`, so none sleeps in `wait`:
+
+          addi r1, r0, 7
+          mul r2, r1, r1
+          call wait
+          mul r3, r2, r2
+          out r3
+          delay 1000
+          call send
+          delay 1000
+          halt
+    wait: bz r1, die
+          delay 100000
+          ret
+    send: bz r1, die
+          out r2
+          ret
+    die:  halt
+
+With examples/costs.txt, that saves 0.51%. The remedy is to give each routine a `halt` of its own, and then it saves 27.15%.
+
+**With a long wake time, `--count-loops` can save less and add more time.** A stall below a loop only has to be paid for by the loop, so it's used even where a sleep in each pass would be better. Take this firmware, and examples/costs.txt with 300 as the multiplier's wake time:
+
+    top:  mul r2, r2, r2
+          addi r6, r0, 2
+    pass: delay 2600
+          delay 300
+          addi r6, r6, -1
+          bnz r6, pass
+          jump top
+
+Without the option, `gate` saves 26.42% and adds 0.07% to the time. With it, `gate` saves 23.07% and adds 5.16%. Adding `--max-stall 0` cures this example. For other firmware, try both ways and compare the reports.
+
+**`gate -o /dev/stdout 2>&1` spoils the image.** If the image goes to the same file as standard output, the report goes to standard error. Joining the two streams puts the report after the image, which is then refused, although `gate` exited with 0. Leave out `2>&1`, or give `-o` the name of a file.
 
 ## How sure it is
 
