@@ -972,3 +972,86 @@ test "a unit sleeps through a stretch and stalls after it, within --max-stall" w
     expect run_command("{command} --max-stall 5") == CommandResult { stdout: awake }
   })
 }
+
+const shared_handler = "addi r1, r0, 7 / mul r2, r1, r1 / call wait / mul r3, r2, r2 / out r3"
+  + " / delay 1000 / call send / delay 1000 / halt"
+  + " / wait: bz r1, die / delay 100000 / ret / send: bz r1, die / out r2 / ret / die: halt"
+
+test "routines that share an error handler count as one" with scenarios {
+  with_tool(() => {
+    make_image(shared_handler)
+    write_file("costs.txt", watch_table)
+    summary = """
+      Added 2 sleeps and 0 wakes: 8 bytes, or 12.50% more code.
+      In a trial run, the firmware halted after 15 instructions.
+
+      unit          break-even  sleeps  asleep      saved
+      multiplier     68 cycles       1   1.97%    4.93 nJ
+      divider       112 cycles       1   1.97%    3.50 nJ
+      vector        113 cycles       1   1.97%   11.47 nJ
+      checksum      136 cycles       1   1.97%    1.77 nJ
+      added cycles                              -82.40 pJ
+
+      Time:    2 cycles more (0.00%), with 0 stalled
+      Energy:  4.20 µJ before and 4.18 µJ after, which saves 21.59 nJ (0.51%)
+
+      """
+    expect run_command("gate a.img -c costs.txt -o g.img") == CommandResult { stdout: summary }
+    ran = run_command("run g.img -c costs.txt --steps 8")
+    expect ran.exit_code == 0 and ran.stdout == "2401\n"
+
+    expect saving(shared_handler.replace("send: bz r1, die", "send: bz r1, stop") + " / stop: halt")
+      == 27.15
+  })
+}
+
+test "a gated image can't be gated again or stripped in place, and strips to the same bytes"
+    with scenarios {
+  with_tool(() => {
+    make_image(shared_handler)
+    write_file("costs.txt", watch_table)
+    expect run_command("gate a.img -c costs.txt -o g.img").exit_code == 0
+    gated = scenarios.read_file_bytes("g.img")
+    expect run_command("gate g.img -c costs.txt -o h.img")
+      == complaint(1, "g.img: there's already a sleep or a wake at address 3, so strip it first")
+    expect scenarios.read_file_bytes("h.img") is none
+    expect run_command("strip g.img -o g.img")
+      == complaint(3, "g.img: the output would replace an input")
+    expect scenarios.read_file_bytes("g.img") == gated
+
+    expect run_command("strip g.img -o s.img") == CommandResult {}
+    expect scenarios.read_file_bytes("s.img") == scenarios.read_file_bytes("a.img")
+    listing = """
+        addi r1, r0, 7               ; 0
+        mul r2, r1, r1               ; 1
+        call L9                      ; 2
+        mul r3, r2, r2               ; 3
+        out r3                       ; 4
+        delay 1000                   ; 5
+        call L12                     ; 6
+        delay 1000                   ; 7
+        halt                         ; 8
+      L9:
+        bz r1, L15                   ; 9
+        delay 100000                 ; 10
+        ret                          ; 11
+      L12:
+        bz r1, L15                   ; 12
+        out r2                       ; 13
+        ret                          ; 14
+      L15:
+        halt                         ; 15
+
+      """
+    expect run_command("list s.img") == CommandResult { stdout: listing }
+  })
+}
+
+test "asm refuses a branch to a label that isn't there" with scenarios {
+  with_tool(() => {
+    write_file("bad.s", "in r1\nbz r1, nowhere\nhalt\n")
+    expect run_command("asm bad.s -o bad.img")
+      == complaint(1, `bad.s: line 2: expected an instruction's label, but found "nowhere"`)
+    expect scenarios.read_file_bytes("bad.img") is none
+  })
+}
