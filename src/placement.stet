@@ -28,14 +28,10 @@ import ./instructions { Instruction, Unit }
 import ./rewrite { Action, Switch }
 import ./routes { Edge, Gap, Role, Routes }
 import ./runs
+import ./short_times { ShortTimes, Time, max_revisions }
 import ./stretches { Kept }
-import ./timing { Cycles, Nearest, far }
+import ./timing { Cycles }
 import ./waiting
-
-// Each wake that comes nearer revises all the code above it, which can take quadratic time. So
-// after this many revisions, any more go straight to 0, or to the lowest time if they're below 0.
-// That's final, and can only cost a sleep.
-const max_revisions = 1 << 24
 
 type Planner {
   routes: read Routes,
@@ -50,19 +46,6 @@ type Planner {
   uses: ShortTimes,    // the fewest cycles from each node to a use
   newly_opened: List<u32> = [],
   uncounted: Set<u32> = Set(),  // the loops that were found to have a sleep in them
-}
-
-// The length of a sleep leaves out what pays for its stall, so late in a stretch it can be below 0.
-type Time = Int where -far <= it <= far
-
-// A time for each node, which only falls, and is none while it's too long to matter.
-type ShortTimes {
-  routes: read Routes,
-  lowest: Time = 0,
-  longest: Cycles,
-  left: List<Time?>,
-  shortened: Nearest = Nearest(),  // by how far each time is above the lowest
-  exact_revisions: Size,  // how many more times an item of `left` may fall by just what it has to
 }
 
 // All that a plan goes by, apart from the routines' roles.
@@ -168,18 +151,18 @@ fn tied_groups(routes: Routes) -> Components {
 fn Planner.new(job: Job, routes: Routes, ties: Components, runs: [Cycles?]) -> Planner {
   Job { costs, unit, max_stall, exact_revisions, .. } = job
   wake_cycles = costs.of(unit).wake_cycles
-  sleeps = ShortTimes {
+  sleeps = ShortTimes(
     routes,
+    List.filled(routes.node_count, none),
     lowest: -costs.stall_price(unit, wake_cycles),
     longest: costs.break_even(unit),
-    left: List.filled(routes.node_count, none),
     exact_revisions,
-  }
+  )
 
   to_use = routes
     .distances(job.code, instruction => instruction.needs(unit))
     .map(cycles => if cycles <= wake_cycles { some(Time(cycles)) } else { none })
-  uses = ShortTimes { routes, longest: wake_cycles, left: to_use, exact_revisions }
+  uses = ShortTimes(routes, to_use, lowest: 0, longest: wake_cycles, exact_revisions)
   is_awake = List.filled(routes.node_count, false)
   Planner { routes, costs, unit, max_stall, ties, runs, is_awake, sleeps, uses }
 }
@@ -276,32 +259,6 @@ fn Planner.spread_back(edit self, node: u32, left: Int) {
       @to_keep_awake.push(node)
     }
   }
-}
-
-fn ShortTimes.shorten(edit self, node: u32, left: Int) {
-  if left > @longest or (@left[node] is some(known) and known <= left) { return }
-  var bound = left
-  if @left[node] is not none {
-    if @exact_revisions == 0 {
-      bound = if left < 0 { @lowest } else { 0 }
-    }
-
-    // It will be spread along each edge that leads here, so it counts once for each.
-    @exact_revisions -= min(@exact_revisions, @routes.entering(node).size)
-  }
-
-  @left[node] = bound
-  @shortened.push(node, bound - @lowest)
-}
-
-// Returns the node with the shortest time of those that have yet to be spread.
-fn ShortTimes.next_shortened(edit self) -> (u32, Int)? {
-  while @shortened.pop() is some((node, above_lowest)) {
-    left = @lowest + above_lowest
-    if @left[node] == left { return (u32(node), left) }
-  }
-
-  none
 }
 
 fn Planner.switches(self) -> List<Switch> {
