@@ -8,7 +8,7 @@
 //
 // A counted loop that leaves the unit idle is a single edge too, from a node for its entry to the
 // gap below its closing `bnz`. Its own edges hang from that node, as those of an ordinary loop.
-import graph { Network }
+import graph { Components, Graph, Network }
 import ./flow { Flow }
 import ./instructions { Instruction, Unit }
 import ./loops { Loop, Loops }
@@ -170,6 +170,17 @@ pub fn Routes.close_gaps(edit self, is_closed: fn(Gap) -> Bool) {
   for edit edge in @edges {
     if edge.link is :gap(gap) and is_closed(gap) { edge.link = :closed }
   }
+}
+
+// The groups of nodes that have no gap between them, and so have the unit in one state.
+pub fn Routes.tied_groups(self) -> Components {
+  Graph
+    .filled_by(@node_count, (edit tied, node) => {
+      for index in @leaving(node) {
+        if @edges[index].link is :tied | :closed { tied.add(@edges[index].to) }
+      }
+    })
+    .connected_components()
 }
 
 // The node for the moment when the routine that holds this address has returned.
