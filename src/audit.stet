@@ -78,7 +78,7 @@ fn find_facts(code: [Instruction], flow: Flow, unit: Unit, tolls: [Toll]) -> Lis
   to_waking = sleep_margins(code, graph, unit, tolls)
   List.filled_by(code.size, at => {
     if not flow.is_reached[at] { return none }
-    is_active = graph.is_active[flow.routine[at]]
+    is_active = graph.roles[flow.routine[at]] is :active
     is_either = not is_active or (code[at] is :sleep(_) and code[at].switches(unit))
     power: Power = if is_either { :either } else { certificate.power(is_asleep[at]) }
     end = routes.return_node(flow, at)

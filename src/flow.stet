@@ -83,9 +83,9 @@ fn with_ordinary_loops(code: [Instruction]) -> Flow fails BadFlow {
 fn Flow.survey(self, code: [Instruction]) -> Survey {
   var own = code.map(instruction => effects.of(instruction))
   for unit in Unit.all {
-    is_active = @active_routines(code, unit)
+    roles = @roles(code, unit)
     for at, routine in @routine {
-      if is_active[routine] { own[at] |= Effect.touches(unit).bit() }
+      if roles[routine] is :active { own[at] |= Effect.touches(unit).bit() }
     }
   }
 
@@ -96,17 +96,36 @@ fn Flow.survey(self, code: [Instruction]) -> Survey {
 
 pub fn Flow.routine_count(self) -> Size { @calls.node_count }
 
-// Returns, for each routine, whether it or anything that it calls uses or switches the unit. The
-// first routine counts too, since it starts with the unit awake. The rest are *passive*: they leave
-// the unit as they find it, so each caller can have it asleep or awake.
-pub fn Flow.active_routines(self, code: [Instruction], unit: Unit) -> List<Bool> {
+// What a routine is to one unit.
+pub type Role =
+  | active     // It uses or switches the unit, or calls a routine that's active.
+  | passive    // It leaves the unit as it finds it, so each caller can have it asleep or awake.
+  | candidate  // It's passive, but the placement is seeing whether to make it active.
+
+// Returns each routine's role in the code as it stands. The first routine is always active, since
+// it starts with the unit awake.
+pub fn Flow.roles(self, code: [Instruction], unit: Unit) -> List<Role> {
   var touches = List.filled(@routine_count(), false)
   touches[@routine[0]] = true
   for at, instruction in code {
     if instruction.needs(unit) or instruction.switches(unit) { touches[@routine[at]] = true }
   }
 
-  @calls.ancestors(touches)
+  @with_active(List.filled(touches.size, Role.passive), touches)
+}
+
+// Makes the chosen routines active, and so too all that call them.
+pub fn Flow.with_active(self, take roles: List<Role>, is_chosen: [Bool]) -> List<Role> {
+  for routine, leads_to_one in @calls.ancestors(is_chosen) {
+    if leads_to_one { roles[routine] = :active }
+  }
+
+  roles
+}
+
+// Whether a path from reset calls an active routine from this address.
+pub fn Flow.calls_active(self, code: [Instruction], roles: [Role], at: Int) -> Bool {
+  @is_reached[at] and code[at] is :call(target) and roles[@routine[target]] is :active
 }
 
 // This is `to_return` as one unit sees it, for which a loop that touches it is ordinary.

@@ -31,8 +31,8 @@ test "a tail call joins two routines, but a call that never returns doesn't" {
 
 test "a routine is active if anything below it uses the unit" {
   code = program("call f / call h / halt / f: call g / ret / g: mul r1,r1,r1 / ret / h: ret")
-  expect Flow.of(code).active_routines(code, :multiplier) == [true, true, true, false]
-  expect Flow.of(code).active_routines(code, :divider) == [true, false, false, false]
+  expect Flow.of(code).roles(code, :multiplier) == [:active, :active, :active, :passive]
+  expect Flow.of(code).roles(code, :divider) == [:active, :passive, :passive, :passive]
 }
 
 test "code that can lose its way is refused, unless nothing reaches it" {

@@ -603,11 +603,14 @@ fn switches_below(code: [Instruction], gated: [Instruction], keep: [Stretch]) ->
 
   is_timed = flow.calls.descendants(is_called)
   Unit.all.any(unit => {
-    is_active = flow.active_routines(code, unit)
+    roles = flow.roles(code, unit)
     var address = 0
     for instruction in gated {
       routine = flow.routine[address]
-      if instruction.switches(unit) and is_timed[routine] and not is_active[routine] { return true }
+      if instruction.switches(unit) and is_timed[routine] and roles[routine] is :passive {
+        return true
+      }
+
       if not instruction.is_switch() { address += 1 }
     }
 

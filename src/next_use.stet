@@ -4,7 +4,7 @@
 // its callers. This carries the distances on from the callers into those routines.
 import ./credit
 import ./distance_check { Bounds }
-import ./flow { Call, Flow }
+import ./flow { Call, Flow, Role }
 import ./instructions { Instruction, Unit }
 import ./routes { Routes }
 import ./rules { AnyPath }
@@ -30,13 +30,13 @@ pub fn distances(code: [Instruction], flow: Flow, unit: Unit) -> List<Cycles?> {
 fn search(code: [Instruction], flow: Flow, unit: Unit) -> (List<Cycles?>, Bounds) {
   graph = Routes.of(code, flow, unit)
   along_routes = graph.distances(code, it => it.needs(unit))
-  after_passive = after_passive_returns(code, flow, graph.is_active, along_routes)
+  after_passive = after_passive_returns(code, flow, graph.roles, along_routes)
   ahead = flow.uses_ahead(code, unit)
   listed = List<Cycles?>.filled_by(code.size, at => {
     if along_routes[at] < far { return some(along_routes[at]) }
     has_use_ahead = flow.is_reached[at] and (ahead.before_return[at] or ahead.after_return[at])
     if not has_use_ahead { return none }
-    if graph.is_active[flow.routine[at]] { return some(far) }
+    if graph.roles[flow.routine[at]] is :active { return some(far) }
     run = flow.to_return[at] else panic("a passive routine has to return before a use")
     some(later(run, after_passive[flow.routine[at]]))
   })
@@ -48,7 +48,7 @@ fn search(code: [Instruction], flow: Flow, unit: Unit) -> (List<Cycles?>, Bounds
   after_return = List<Cycles?>.filled_by(code.size, at => {
     if not ahead.after_return[at] { return none }
     routine = flow.routine[at]
-    if graph.is_active[routine] {
+    if graph.roles[routine] is :active {
       along_routes[routes.return_node(flow, at)]
     } else {
       after_passive[routine]
@@ -64,15 +64,15 @@ fn search(code: [Instruction], flow: Flow, unit: Unit) -> (List<Cycles?>, Bounds
 fn after_passive_returns(
   code: [Instruction],
   flow: Flow,
-  is_active: [Bool],
+  roles: [Role],
   along_routes: [Cycles],
 ) -> List<Cycles> {
   var best = List<Cycles>.filled(flow.routine_count(), far), queue = Nearest()
   var nested_calls = Map<Int, List<Call>>()  // by the passive routine that makes them
   for call in flow.returning_calls(code) {
     (caller, callee) = (flow.routine[call.returns_to], flow.routine[call.target])
-    if is_active[callee] { continue }
-    if is_active[caller] {
+    if roles[callee] is :active { continue }
+    if roles[caller] is :active {
       queue.push(callee, along_routes[call.returns_to])
     } else {
       nested_calls.get_or_insert(caller, []).push(call)

@@ -12,12 +12,11 @@
 // The first, third and fourth each keep the rules by themselves. So a fifth could only save a
 // little more, and with a fixed number, no nesting of calls can make this slow.
 import ./costs { Costs }
-import ./flow { Flow }
+import ./flow { Flow, Role }
 import ./instructions { Instruction, Unit }
 import ./planner { Job, Plan }
 import ./plans
 import ./rewrite { Switch }
-import ./routes { Role }
 import ./short_times { max_revisions }
 import ./stretches { Kept }
 import ./waiting
@@ -35,31 +34,28 @@ pub fn place(
   if costs.of(unit).leak == 0 { return [] }
 
   job = Job { code, flow, costs, unit, max_stall, kept, exact_revisions }
-  is_active = flow.active_routines(code, unit)
-  usual = plans.make(job, is_active.map(it => routes.role(it)))
-  widest = widest_roles(job, is_active, usual) else return usual.switches
+  roles = flow.roles(code, unit)
+  usual = plans.make(job, roles)
+  widest = widest_roles(job, roles, usual) else return usual.switches
   switches = plans.make(job, widest).switches
 
   // An active routine has to suit all its callers, which is a loss if it has no switch.
-  needed = waiting.active_routines(flow, is_active, switches)
-  if needed == is_active { return usual.switches }
-  roles = needed.map(it => routes.role(it))
-  if roles == widest { switches } else { plans.make(job, roles).switches }
+  needed = waiting.with_switches(roles, flow, switches)
+  if needed == roles { return usual.switches }
+  if needed == widest { switches } else { plans.make(job, needed).switches }
 }
 
 // Makes each routine active that's only called with the unit awake. Returns none if the usual plan
 // already rules out all the passive ones.
-fn widest_roles(job: Job, is_active: [Bool], usual: Plan) -> List<Role>? {
+fn widest_roles(job: Job, roles: [Role], usual: Plan) -> List<Role>? {
   Job { code, flow, kept, .. } = job
-  on_trial = waiting.narrowed(waiting.candidates(code, flow, is_active, kept), code, flow, at => {
-    is_active[flow.routine[at]] and not usual.is_awake[at]
+  hopeful = waiting.narrowed(waiting.with_candidates(roles, code, flow, kept), code, flow, at => {
+    roles[flow.routine[at]] is :active and not usual.is_awake[at]
   })
 
-  if not on_trial.has(:on_trial) { return none }
+  if not hopeful.has(:candidate) { return none }
 
-  // No edge leads from a call into a routine that's on trial, so it takes the usual plan to show a
-  // halt in there.
-  preview = plans.make(job, on_trial, usual.call_limits(code))
-  passed = waiting.narrowed(on_trial, code, flow, at => not preview.is_awake[at])
-  passed.map(it => routes.role(it is not :passive))
+  // No edge leads from a call into a candidate, so it takes the usual plan to show a halt in there.
+  preview = plans.make(job, hopeful, usual.call_limits(code))
+  waiting.promoted(waiting.narrowed(hopeful, code, flow, at => not preview.is_awake[at]))
 }

@@ -1,6 +1,7 @@
 // Makes one plan for a unit, once each routine has its role.
+import ./flow { Role }
 import ./planner { CallLimits, Job, Plan }
-import ./routes { Role, Routes }
+import ./routes { Routes }
 import ./runs
 
 // A kept stretch that doesn't use the unit can pay for a stall just after it. But other paths may

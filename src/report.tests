@@ -44,13 +44,13 @@ test "a passive routine shows its run and its nearest caller's, but only with a 
   for seed in 0..1000 {
     code = tangled_program(u32(seed))
     flow = Flow.of(code)
-    is_active = flow.active_routines(code, :multiplier)
+    roles = flow.roles(code, :multiplier)
     shown = listed(code, :multiplier)
 
     // The search can only rule out a use if it followed every call.
     is_cut_short = samples.all_moves(code).any(it => code[it.at] is :call(_) and it.next.is_empty())
     for at, shortest in models.slow_distances(code, :multiplier) {
-      if is_active[flow.routine[at]] { continue }
+      if roles[flow.routine[at]] is :active { continue }
       if shortest < far {
         run = flow.to_return[at] else panic("the use is after a return")
         expect shown[at] == run + least_after_calls(code, flow, shown, flow.routine[at])

@@ -3,13 +3,13 @@
 // A call to a passive routine is a single edge, as long as that routine's shortest run. An active
 // routine is shared by its callers, so its returns lead to all of them.
 //
-// A routine that's on trial is a single edge to its callers too, so it makes no difference to them.
+// A candidate is a single edge to its callers too, so it makes no difference to them.
 // But it has gaps, starts with the unit awake, and looks ahead past its returns.
 //
 // A counted loop that leaves the unit idle is a single edge too, from a node for its entry to the
 // gap below its closing `bnz`. Its own edges hang from that node, as those of an ordinary loop.
 import graph { Components, Graph, Network }
-import ./flow { Flow }
+import ./flow { Flow, Role }
 import ./instructions { Instruction, Unit }
 import ./loops { Loop, Loops }
 import ./nesting { Nesting }
@@ -24,10 +24,7 @@ pub type Link =
   | tied      // There's no room for a switch, so the unit is the same at both ends.
   | closed    // This is like `tied`, but there would be a gap if the code's timing weren't kept.
   | passive   // This edge is in a passive routine, leads into one, or ends an idle loop.
-  | ahead     // This looks past the return of a routine that's on trial.
-
-// What a routine is to the unit. One that calls an active routine has to be active too.
-pub type Role = active | passive | on_trial
+  | ahead     // This looks past the return of a candidate.
 
 // `cycles` pass before the edge's gap is reached.
 pub data Edge { from: u32, to: u32, cycles: Cycles, link: Link }
@@ -38,23 +35,18 @@ pub type Routes {
   pub readonly edges: List<Edge>,
   pub readonly node_count: Size,
   pub readonly reset: u32,
-  pub readonly is_active: List<Bool>,  // for each routine
+  pub readonly roles: List<Role>,  // for each routine
   pub readonly nesting: Nesting,
   forward: Network,
   backward: Network,
 }
 
 pub fn Routes.of(code: [Instruction], flow: Flow, unit: Unit) -> Routes {
-  Routes.with_roles(code, flow, unit, flow.active_routines(code, unit).map(it => role(it)))
-}
-
-pub fn role(is_active: Bool) -> Role {
-  if is_active { :active } else { :passive }
+  Routes.with_roles(code, flow, unit, flow.roles(code, unit))
 }
 
 pub fn Routes.with_roles(code: [Instruction], flow: Flow, unit: Unit, roles: [Role]) -> Routes {
-  is_active = roles.map(it => it is :active)
-  idle = idle_loops(code, flow, unit, is_active)
+  idle = idle_loops(code, flow, unit, roles)
   reset = u32(code.size)
   var edges = List<Edge>(), node_count = code.size + 1 + flow.routine_count()
 
@@ -84,7 +76,7 @@ pub fn Routes.with_roles(code: [Instruction], flow: Flow, unit: Unit, roles: [Ro
       to = arrival[target]
       edges.push(match roles[flow.routine[target]] {
         :passive => Edge { from, to, cycles, link: :passive }
-        :on_trial if instruction is :call(_) => Edge { from: reset, to, cycles: far, link: :tied }
+        :candidate if instruction is :call(_) => Edge { from: reset, to, cycles: far, link: :tied }
         else => Edge { from, to, cycles, link: :tied }
       })
     }
@@ -95,7 +87,7 @@ pub fn Routes.with_roles(code: [Instruction], flow: Flow, unit: Unit, roles: [Ro
 
     if not flow.continues(instruction) { continue }
     if instruction is :call(target) {
-      if is_active[flow.routine[target]] {
+      if roles[flow.routine[target]] is :active {
         (from, cycles) = (return_node(flow, target), 0)
       } else {
         cycles = later(cycles, flow.to_return[target] else panic("a call that continues returns"))
@@ -117,7 +109,7 @@ pub fn Routes.with_roles(code: [Instruction], flow: Flow, unit: Unit, roles: [Ro
     }
 
     edges.push(Edge { from, to, cycles, link: link_below(at, has_gaps and not ends_idle_loop) })
-    if instruction is :call(target) and roles[flow.routine[target]] is :on_trial {
+    if instruction is :call(target) and roles[flow.routine[target]] is :candidate {
       edges.push(Edge { from: return_node(flow, target), to, cycles: 0, link: :ahead })
     }
   }
@@ -125,16 +117,14 @@ pub fn Routes.with_roles(code: [Instruction], flow: Flow, unit: Unit, roles: [Ro
   ends = edges.map(edge => (Int(edge.from), Int(edge.to)))
   forward = Network.from_edges(node_count, ends) else panic("each edge joins two nodes")
   backward = forward.reversed()
-  Routes { edges, node_count, reset, is_active, nesting: nested, forward, backward }
+  Routes { edges, node_count, reset, roles, nesting: nested, forward, backward }
 }
 
 // A loop that calls an active routine is ordinary, even if that routine never uses the unit.
-fn idle_loops(code: [Instruction], flow: Flow, unit: Unit, is_active: [Bool]) -> Loops {
+fn idle_loops(code: [Instruction], flow: Flow, unit: Unit, roles: [Role]) -> Loops {
   var calls = List<Size>()
-  for at, instruction in code {
-    if flow.is_reached[at] and instruction is :call(target) and is_active[flow.routine[target]] {
-      calls.push(at)
-    }
+  for at in 0..code.size {
+    if flow.calls_active(code, roles, at) { calls.push(at) }
   }
 
   Loops(flow.loops.all.filter(counted => {

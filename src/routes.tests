@@ -32,10 +32,10 @@ test "no path is shorter than its distance, and one is as short if nothing activ
 ) {
   code = random_program(seed, shape)
   flow = Flow.of(code)
-  is_active = flow.active_routines(code, unit)
+  roles = flow.roles(code, unit)
   found = to_next_use(code, unit)
   for at, distance in models.slow_distances(code, unit) {
-    if not is_active[flow.routine[at]] { continue }
+    if roles[flow.routine[at]] is :passive { continue }
     expect if shape is :tame { found[at] == distance } else { found[at] <= distance }
   }
 }

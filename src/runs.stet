@@ -1,5 +1,5 @@
 // How long a unit must have been in a stretch that doesn't use it. That can pay for a stall.
-import ./flow { Flow }
+import ./flow { Flow, Role }
 import ./instructions { Instruction, Unit }
 import ./routes { Routes }
 import ./stretches { Kept }
@@ -15,7 +15,7 @@ pub fn shortest(
   graph: Routes,
 ) -> List<Cycles?> {
   if kept.stretches.is_empty() { return [] }
-  is_idle = idle_stretches(code, flow, unit, kept, graph.is_active)
+  is_idle = idle_stretches(code, flow, unit, kept, graph.roles)
   var best = List<Cycles?>.filled(graph.node_count, none), queue = Nearest()
   for edge in graph.edges {
     enters = match edge.link {
@@ -48,14 +48,13 @@ fn idle_stretches(
   flow: Flow,
   unit: Unit,
   kept: Kept,
-  is_active: [Bool],
+  roles: [Role],
 ) -> List<Bool> {
   var is_idle = List<Bool>()
   addresses = List.filled_by(code.size, at => at)
   for part in addresses.chunks_by(at => kept.is_kept[at]) {
     uses_unit = part.any(at => {
-      calls_user = code[at] is :call(target) and is_active[flow.routine[target]]
-      flow.is_reached[at] and (code[at].needs(unit) or calls_user)
+      (flow.is_reached[at] and code[at].needs(unit)) or flow.calls_active(code, roles, at)
     })
 
     is_idle.grow_by(part.size, kept.is_kept[part[0]] and not uses_unit)

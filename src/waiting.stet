@@ -1,22 +1,22 @@
-// Chooses the routines that a unit may sleep inside, although they never use it.
-import ./flow { Flow }
+// The steps in choosing the routines that a unit may sleep inside, although they never use it. Each
+// takes every routine's role, and returns them all with some changed.
+import ./flow { Flow, Role }
 import ./instructions { Instruction }
 import ./rewrite { Switch }
-import ./routes { Role }
 import ./stretches { Kept }
 
-// Puts each passive routine on trial, unless nothing calls it or kept code can.
-pub fn candidates(code: [Instruction], flow: Flow, is_active: [Bool], kept: Kept) -> List<Role> {
+// Makes each passive routine a candidate, unless nothing calls it or kept code can.
+pub fn with_candidates(roles: [Role], code: [Instruction], flow: Flow, kept: Kept) -> List<Role> {
   // allow(slow-guard): the loop is over the one start.
   is_called = flow.calls.reached([flow.routine[0]])
   is_timed = below_calls(code, flow, (at, _) => kept.is_kept[at])
-  List.filled_by(is_active.size, routine => {
-    may_try = not is_active[routine] and is_called[routine] and not is_timed[routine]
-    if may_try { Role.on_trial } else { routes.role(is_active[routine]) }
+  List.filled_by(roles.size, routine => {
+    may_try = roles[routine] is :passive and is_called[routine] and not is_timed[routine]
+    if may_try { Role.candidate } else { roles[routine] }
   })
 }
 
-// Takes a routine off trial if a caller has the unit asleep, and so too all that it calls. A
+// Makes a candidate passive again if a caller has the unit asleep, and so too all that it calls. A
 // recursive call doesn't count, since it only runs in the state that the routine itself chooses.
 pub fn narrowed(
   roles: [Role],
@@ -26,7 +26,7 @@ pub fn narrowed(
 ) -> List<Role> {
   recursions = flow.calls.strongly_connected_components().labels
   is_slept_through = below_calls(code, flow, (at, callee) => {
-    roles[callee] is :on_trial
+    roles[callee] is :candidate
       and is_asleep(at)
       and recursions[flow.routine[at]] != recursions[callee]
   })
@@ -34,6 +34,22 @@ pub fn narrowed(
   List.filled_by(roles.size, routine => {
     if is_slept_through[routine] { Role.passive } else { roles[routine] }
   })
+}
+
+// Makes each candidate active. All its callers are either active or candidates.
+pub fn promoted(roles: [Role]) -> List<Role> {
+  roles.map(role => if role is :candidate { Role.active } else { role })
+}
+
+// Makes each routine active that has one of these switches, or calls a routine that does.
+pub fn with_switches(roles: [Role], flow: Flow, switches: [Switch]) -> List<Role> {
+  var has_switch = List.filled(roles.size, false)
+  for switch in switches {
+    :above_label(at) | :below_label(at) = switch.gap
+    has_switch[flow.routine[at]] = true
+  }
+
+  flow.with_active(roles, has_switch)
 }
 
 // Returns, for each routine, whether one of the chosen calls can run it, however deep.
@@ -46,15 +62,4 @@ fn below_calls(code: [Instruction], flow: Flow, is_chosen: fn(Int, u32) -> Bool)
   }
 
   flow.calls.descendants(is_called)
-}
-
-// Returns, for each routine, whether it's active once these switches are in.
-pub fn active_routines(flow: Flow, is_active: [Bool], switches: [Switch]) -> List<Bool> {
-  var touches: List<Bool> = copy is_active
-  for switch in switches {
-    :above_label(at) | :below_label(at) = switch.gap
-    touches[flow.routine[at]] = true
-  }
-
-  flow.calls.ancestors(touches)
 }
