@@ -8,6 +8,8 @@
 //
 // A counted loop that leaves the unit idle is a single edge too, from a node for its entry to the
 // gap below its closing `bnz`. Its own edges hang from that node, as those of an ordinary loop.
+part route_builder
+
 import graph { Components, Graph, Network }
 import ./flow { Flow, Role }
 import ./instructions { Instruction, Unit }
@@ -46,114 +48,13 @@ pub fn Routes.of(code: [Instruction], flow: Flow, unit: Unit) -> Routes {
 }
 
 pub fn Routes.with_roles(code: [Instruction], flow: Flow, unit: Unit, roles: [Role]) -> Routes {
-  idle = idle_loops(code, flow, unit, roles)
-  reset = u32(code.size)
-  var edges = List<Edge>(), node_count = code.size + 1 + flow.routine_count()
-
-  // This is the node that control arrives at for each address, which is its label if it has one.
-  var arrival = List.filled_by(code.size, at => u32(at))
-  for at, is_target in instructions.targets(code) {
-    if not is_target or not flow.is_reached[at] { continue }
-    arrival[at] = u32(node_count)
-    node_count += 1
-    has_gaps = roles[flow.routine[at]] is not :passive
-    link: Link = if has_gaps { :gap(:below_label(u32(at))) } else { :passive }
-    edges.push(Edge { from: arrival[at], to: u32(at), cycles: 0, link })
-  }
-
-  edges.push(Edge { from: reset, to: arrival[0], cycles: 0, link: :gap(:above_label(0)) })
-  var nested = Nesting(), entry: u32? = none
-  for at, instruction in code {
-    if not flow.is_reached[at] { continue }
-    if entry is some(around) {
-      nested.add(around, u32(at))
-      if arrival[at] != at { nested.add(around, arrival[at]) }
-    }
-
-    has_gaps = roles[flow.routine[at]] is not :passive
-    var from = u32(at), cycles: Cycles = instruction.cycles()
-    if instruction.target() is some(target) {
-      to = arrival[target]
-      edges.push(match roles[flow.routine[target]] {
-        :passive => Edge { from, to, cycles, link: :passive }
-        :candidate if instruction is :call(_) => Edge { from: reset, to, cycles: far, link: :tied }
-        else => Edge { from, to, cycles, link: :tied }
-      })
-    }
-
-    if instruction is :ret and has_gaps {
-      edges.push(Edge { from, to: return_node(flow, at), cycles, link: :tied })
-    }
-
-    if not flow.continues(instruction) { continue }
-    if instruction is :call(target) {
-      if roles[flow.routine[target]] is :active {
-        (from, cycles) = (return_node(flow, target), 0)
-      } else {
-        cycles = later(cycles, flow.to_return[target] else panic("a call that continues returns"))
-      }
-    }
-
-    var to = arrival[at + 1]
-    if idle.entered_by(at) is some(counted) {
-      to = u32(node_count)
-      node_count += 1
-      edges.extend(from_entry(code, counted, to, arrival, has_gaps))
-      if entry is some(around) { nested.add(around, to) }
-      entry = to
-    }
-
-    ends_idle_loop = idle.closed_by(at) is not none
-    if ends_idle_loop {
-      entry = nested.around(entry else panic("a loop is entered before it ends"))
-    }
-
-    edges.push(Edge { from, to, cycles, link: link_below(at, has_gaps and not ends_idle_loop) })
-    if instruction is :call(target) and roles[flow.routine[target]] is :candidate {
-      edges.push(Edge { from: return_node(flow, target), to, cycles: 0, link: :ahead })
-    }
-  }
-
+  var builder = Builder(code, flow, unit, roles)
+  builder.add_all()
+  Builder { edges, node_count, reset, nesting: nested, .. } = take builder
   ends = edges.map(edge => (Int(edge.from), Int(edge.to)))
   forward = Network.from_edges(node_count, ends) else panic("each edge joins two nodes")
   backward = forward.reversed()
   Routes { edges, node_count, reset, roles, nesting: nested, forward, backward }
-}
-
-// A loop that calls an active routine is ordinary, even if that routine never uses the unit.
-fn idle_loops(code: [Instruction], flow: Flow, unit: Unit, roles: [Role]) -> Loops {
-  var calls = List<Size>()
-  for at in 0..code.size {
-    if flow.calls_active(code, roles, at) { calls.push(at) }
-  }
-
-  Loops(flow.loops.all.filter(counted => {
-    next_call = calls.get(calls.partition_point(at => at < counted.start))
-    counted.leaves_idle(unit) and (next_call is not some(at) or at > counted.end)
-  }))
-}
-
-// The edges from an idle loop's entry, one into the loop and one right through it.
-fn from_entry(
-  code: [Instruction],
-  counted: Loop,
-  entry: u32,
-  arrival: [u32],
-  has_gaps: Bool,
-) -> [Edge; 2] {
-  Loop { start, label, end, shortest_pass, .. } = counted
-  repeats = counted.repeats(shortest_pass)
-  first_pass = later(code[start..label].sum(it => Int(it.cycles())), shortest_pass)
-  whole = later(first_pass, repeats)
-  inward: Link = if has_gaps { :tied } else { :passive }
-  [
-    Edge { from: entry, to: arrival[start], cycles: repeats, link: inward },
-    Edge { from: entry, to: arrival[end + 1], cycles: whole, link: link_below(end, has_gaps) },
-  ]
-}
-
-fn link_below(at: Size, may_switch: Bool) -> Link {
-  if may_switch { :gap(:above_label(u32(at + 1))) } else { :passive }
 }
 
 pub fn Routes.close_gaps(edit self, is_closed: fn(Gap) -> Bool) {
