@@ -1,7 +1,7 @@
 // What it means for gated code to keep the timing of its stretches. None of this runs.
 part proofs/cadence
 
-import ./datasheet
+import ./datasheet { cycles_at }
 import ./instructions { Instruction }
 import ./padding { is_added, old_address, pads }
 import ./rules { State }
@@ -93,8 +93,8 @@ pub proof fn kept_code_takes_as_long(
 
   spec old_start = old_address(gated, start)
   claim cycles_along(gated, start, path) == cycles_along(original, old_start, path)
-  claim old_address(gated, place_after(gated, start, path).at)
-    == place_after(original, old_start, path).at
+  claim old_address(gated, place_from(gated, start, path).at)
+    == place_from(original, old_start, path).at
 
   they_keep_in_step(gated, original, keep, start, path)
 }
@@ -103,26 +103,22 @@ pub proof fn kept_code_takes_as_long(
 pub spec fn stays_kept(code: [Instruction], keep: [Stretch], start: Int, path: [Bool]) -> Bool {
   if path.size == 0 { return true }
   earlier = path[..path.size - 1]
-  stays_kept(code, keep, start, earlier) and is_kept(keep, place_after(code, start, earlier).at)
+  stays_kept(code, keep, start, earlier) and is_kept(keep, place_from(code, start, earlier).at)
 }
 
 pub spec fn cycles_along(code: [Instruction], start: Int, path: [Bool]) -> Int {
   if path.size == 0 { return 0 }
   earlier = path[..path.size - 1]
-  cycles_along(code, start, earlier) + cycles_at(code, place_after(code, start, earlier).at)
-}
-
-pub spec fn cycles_at(code: [Instruction], at: Int) -> Int {
-  if code.get(at) is some(instruction) { datasheet.cycles(instruction) } else { 0 }
+  cycles_along(code, start, earlier) + cycles_at(code, place_from(code, start, earlier).at)
 }
 
 // A path goes no further than the return from the routine that it starts in. Every unit sees the
 // same address and stack, so any one will do.
-pub spec fn place_after(code: [Instruction], start: Int, path: [Bool]) -> State {
+pub spec fn place_from(code: [Instruction], start: Int, path: [Bool]) -> State {
   if path.size == 0 {
     return State { at: start, stack: [], is_asleep: false, since: 0 }
   }
 
-  earlier = place_after(code, start, path[..path.size - 1])
+  earlier = place_from(code, start, path[..path.size - 1])
   rules.step(code, :multiplier, earlier, path[path.size - 1])
 }

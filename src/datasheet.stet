@@ -24,6 +24,11 @@ pub spec fn cycles(instruction: Instruction) -> Int {
   }
 }
 
+// An address outside the code takes no time.
+pub spec fn cycles_at(code: [Instruction], at: Int) -> Int {
+  if code.get(at) is some(instruction) { cycles(instruction) } else { 0 }
+}
+
 pub spec fn needs(instruction: Instruction, unit: Unit) -> Bool {
   instruction is :compute(operation, _, _, _) and match unit {
     :multiplier => operation is :multiply | :vector_dot

@@ -3,7 +3,7 @@
 part proofs/distance_check
 
 import ./credit
-import ./datasheet
+import ./datasheet { cycles_at }
 import ./instructions { Instruction, Unit }
 import ./loops { Loops }
 import ./passes
@@ -24,10 +24,6 @@ spec fn duration(code: [Instruction], unit: Unit, path: [Bool]) -> Int {
   if path.size == 0 { return 0 }
   earlier = path[..path.size - 1]
   duration(code, unit, earlier) + cycles_at(code, state_after(code, unit, earlier).at)
-}
-
-spec fn cycles_at(code: [Instruction], at: Int) -> Int {
-  if code.get(at) is some(instruction) { datasheet.cycles(instruction) } else { 0 }
 }
 
 // The limits make no difference to where a path leads.

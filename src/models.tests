@@ -112,7 +112,7 @@ fn until_kept(code: [Instruction], kept: Set<Int>, starts: [Int]) -> List<Int> {
   seen.keys()
 }
 
-// Tries the ticket's five conditions on every branch of some code that has no sleeps or wakes.
+// Tries README.md's five conditions on every branch of some code that has no sleeps or wakes.
 // Returns the passes of each counted loop, by the address of its closing `bnz`.
 pub fn slow_loops(code: [Instruction]) -> Map<Int, Int> {
   var returning = Set<Int>()

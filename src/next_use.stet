@@ -1,7 +1,7 @@
 // The distance from every instruction to a unit's next use, for the listing.
 //
-// A unit's routes end at the returns of a passive routine, since the pass leaves such a routine to
-// its callers. This carries the distances on from the callers into those routines.
+// A unit's routes end at the returns of a passive routine, since each call of it is a single edge.
+// This carries the distances on from the callers into those routines.
 import ./credit
 import ./distance_check { Bounds }
 import ./flow { Call, Flow, Role }

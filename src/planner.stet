@@ -58,8 +58,8 @@ pub fn Plan.gave_up_a_stall(self) -> Bool {
 type Planner {
   job: read Job,
   routes: read Routes,
-  ties: read Components,  // groups of nodes that have no gap between them
-  runs: [Cycles?],        // how long each node must have been in an idle stretch
+  ties: read Components,       // groups of nodes that have no gap between them
+  time_in_stretch: [Cycles?],  // how long each node must have been in an idle stretch
   is_awake: List<Bool>,
   to_keep_awake: List<u32> = [],
   sleeps: ShortTimes,  // the shortest that a sleep can last from each node
@@ -75,10 +75,10 @@ pub fn search(
   job: Job,
   routes: Routes,
   ties: Components,
-  runs: [Cycles?],
+  time_in_stretch: [Cycles?],
   limits: CallLimits,
 ) -> Plan {
-  var planner = Planner(job, routes, ties, runs)
+  var planner = Planner(job, routes, ties, time_in_stretch)
   planner.to_keep_awake.push(routes.reset)
   for at, instruction in job.code {
     if not job.flow.is_reached[at] { continue }
@@ -97,7 +97,7 @@ pub fn search(
   }
 }
 
-fn Planner.new(job: Job, routes: Routes, ties: Components, runs: [Cycles?]) -> Planner {
+fn Planner.new(job: Job, routes: Routes, ties: Components, time_in_stretch: [Cycles?]) -> Planner {
   Job { costs, unit, exact_revisions, .. } = job
   wake_cycles = costs.of(unit).wake_cycles
   sleeps = ShortTimes(
@@ -113,7 +113,7 @@ fn Planner.new(job: Job, routes: Routes, ties: Components, runs: [Cycles?]) -> P
     .map(cycles => if cycles <= wake_cycles { some(Time(cycles)) } else { none })
   uses = ShortTimes(routes, to_use, lowest: 0, longest: wake_cycles, exact_revisions)
   is_awake = List.filled(routes.node_count, false)
-  Planner { job, routes, ties, runs, is_awake, sleeps, uses }
+  Planner { job, routes, ties, time_in_stretch, is_awake, sleeps, uses }
 }
 
 // Waking comes first, so that the search doesn't spread distances that are about to fall again.
@@ -159,8 +159,8 @@ fn Planner.end_sleep(edit self, index: Size) {
   if @is_awake[edge.from] { return }
   stall: u16 = if edge.link is :passive { 0 } else { @stall_before(edge.to) }
   price = @job.costs.stall_price(@job.unit, stall)
-  run = if @runs.get(edge.from) is some(some(cycles)) { cycles } else { 0 }
-  if stall == 0 or (stall <= @job.max_stall and run + edge.cycles > price) {
+  spent = if @time_in_stretch.get(edge.from) is some(some(cycles)) { cycles } else { 0 }
+  if stall == 0 or (stall <= @job.max_stall and spent + edge.cycles > price) {
     @sleeps.shorten(edge.from, edge.cycles - price)
   } else {
     @to_keep_awake.push(edge.from)

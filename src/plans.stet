@@ -2,7 +2,7 @@
 import ./flow { Role }
 import ./planner { CallLimits, Job, Plan }
 import ./routes { Routes }
-import ./runs
+import ./stretch_times
 
 // A kept stretch that doesn't use the unit can pay for a stall just after it. But other paths may
 // join the stretch on its way there. If one of them can't pay, the search gives up the stall,
@@ -16,13 +16,13 @@ pub fn make(job: Job, roles: [Role], limits: CallLimits = Map()) -> Plan {
   var graph = Routes.with_roles(code, flow, unit, roles)
   graph.close_gaps(gap => kept.closes(gap))
   ties = graph.tied_groups()
-  var idle_runs = runs.shortest(code, flow, unit, kept, graph)
-  first = planner.search(job, graph, ties, idle_runs, limits)
+  var time_in_stretch = stretch_times.shortest(code, flow, unit, kept, graph)
+  first = planner.search(job, graph, ties, time_in_stretch, limits)
   if not first.gave_up_a_stall() { return first }
 
   for node, is_awake in first.is_awake {
-    if is_awake { idle_runs[node] = none }
+    if is_awake { time_in_stretch[node] = none }
   }
 
-  planner.search(job, graph, ties, idle_runs, limits)
+  planner.search(job, graph, ties, time_in_stretch, limits)
 }

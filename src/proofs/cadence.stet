@@ -49,8 +49,8 @@ proof fn they_keep_in_step(
   claim are_in_step(
     gated,
     keep,
-    place_after(gated, start, path),
-    place_after(original, old_start, path),
+    place_from(gated, start, path),
+    place_from(original, old_start, path),
   )
 
   if path.size > 0 {
@@ -60,8 +60,8 @@ proof fn they_keep_in_step(
       gated,
       original,
       keep,
-      place_after(gated, start, earlier),
-      place_after(original, old_start, earlier),
+      place_from(gated, start, earlier),
+      place_from(original, old_start, earlier),
       path[path.size - 1],
     )
   }
