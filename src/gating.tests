@@ -2,97 +2,110 @@ import ./machine { Run, Trial }
 import ./models
 import ./samples { Shape, program, random_costs, random_program, round_costs }
 
-// The multiplier takes 5 cycles to wake, and breaks even at 100. No other unit leaks.
-fn multiplier_only() -> Costs {
+// The multiplier breaks even at 100 cycles, and no other unit leaks.
+fn multiplier_only(wake_cycles: u16 = 5) -> Costs {
   var table = round_costs()
   table.core += 30
+  table.units[Int(Unit.multiplier)].wake_cycles = wake_cycles
   table.units[Int(Unit.divider)].leak = 0
   table.units[Int(Unit.vector)].leak = 0
   table
 }
 
-// Whether the pass puts back exactly the sleeps and wakes that this text has.
-fn is_placed(source: Str, max_stall: u16 = 65535, count_loops: Bool = false) -> Bool {
-  expected = samples.shorthand(source)
-  expect gate(
-    rewrite.strip(expected) else panic("it strips"),
-    multiplier_only(),
-    max_stall,
-    count_loops,
-  ) == expected
-  true
+// Expects the pass to put back exactly the sleeps and wakes that this text has. Each stretch to
+// keep is between "[ " and " ]".
+fn expect_placed(
+  source: Str,
+  max_stall: u16 = 65535,
+  count_loops: Bool = false,
+  wake_cycles: u16 = 5,
+) {
+  expected = samples.shorthand(source.replace("[ ", "").replace(" ]", ""))
+  code = rewrite.strip(expected) else panic("it strips")
+  table = multiplier_only(wake_cycles)
+  expect gate(code, table, max_stall, count_loops, marked_stretches(source)) == expected
+}
+
+// Each bracket is assembled as a switch of no units, to find its address.
+fn marked_stretches(source: Str) -> List<Stretch> {
+  marked = samples.shorthand(source.replace("[ ", "sleep none / ").replace(" ]", " / wake none"))
+  var keep = List<Stretch>(), first = 0, address = 0
+  for instruction in marked {
+    match instruction {
+      :sleep(0) => first = address
+      :wake(0, _) => keep.push(Stretch { first, last: address - 1 })
+      else => if not instruction.is_switch() { address += 1 }
+    }
+  }
+
+  keep
 }
 
 test "a unit wakes just in time, and sleeps only for more than its break-even time" {
-  expect is_placed("USE / OFF / delay 101 / ON / delay 2 / delay 3 / USE / halt")
-  expect is_placed("USE / delay 100 / delay 2 / delay 3 / USE / halt")
+  expect_placed("USE / OFF / delay 101 / ON / delay 2 / delay 3 / USE / halt")
+  expect_placed("USE / delay 100 / delay 2 / delay 3 / USE / halt")
 }
 
 // Each cycle of a stall takes ten cycles of sleep to pay for.
 test "a unit sleeps through a long delay and then stalls, if the sleep pays for that too" {
-  expect is_placed("USE / OFF / delay 151 / ON, 5 / USE / halt")
-  expect is_placed("USE / delay 150 / USE / halt")
-  expect is_placed("USE / OFF / call f / ON, 2 / delay 3 / USE / halt / f: delay 500 / ret")
+  expect_placed("USE / OFF / delay 151 / ON, 5 / USE / halt")
+  expect_placed("USE / delay 150 / USE / halt")
+  expect_placed("USE / OFF / call f / ON, 2 / delay 3 / USE / halt / f: delay 500 / ret")
 }
 
 test "a unit wakes early where that's cheaper than a stall, or the stall isn't allowed" {
-  expect is_placed("OFF / delay 500 / ON / delay 50 / USE / halt")
-  expect is_placed("OFF / delay 500 / delay 51 / ON, 5 / USE / halt", max_stall: 5)
-  expect is_placed("OFF / delay 500 / ON / delay 51 / USE / halt", max_stall: 4)
+  expect_placed("OFF / delay 500 / ON / delay 50 / USE / halt")
+  expect_placed("OFF / delay 500 / delay 51 / ON, 5 / USE / halt", max_stall: 5)
+  expect_placed("OFF / delay 500 / ON / delay 51 / USE / halt", max_stall: 4)
 }
 
 test "a unit that's done with sleeps for good, unless a halt is near" {
-  expect is_placed("USE / OFF / top: in r1 / jump top")
-  expect is_placed("OFF / delay 101 / halt")
-  expect is_placed("delay 100 / halt")
+  expect_placed("USE / OFF / top: in r1 / jump top")
+  expect_placed("OFF / delay 101 / halt")
+  expect_placed("delay 100 / halt")
 }
 
 test "only the long arm of a branch sleeps" {
-  expect is_placed("USE / bz r1,join / OFF / delay 500 / ON / join: delay 5 / USE / halt")
+  expect_placed("USE / bz r1,join / OFF / delay 500 / ON / join: delay 5 / USE / halt")
 }
 
 test "only the arm that uses the unit wakes it" {
-  expect is_placed("OFF / top: delay 500 / bz r1,top / ON / delay 5 / USE / OFF / jump top")
+  expect_placed("OFF / top: delay 500 / bz r1,top / ON / delay 5 / USE / OFF / jump top")
 }
 
 test "a unit isn't woken just to meet a path that's about to sleep" {
-  expect is_placed("bz r1,rest / USE / OFF / delay 500 / rest: OFF / delay 500 / halt")
+  expect_placed("bz r1,rest / USE / OFF / delay 500 / rest: OFF / delay 500 / halt")
 }
 
 test "a wake comes before a loop that may end at any time, and not in it" {
-  expect is_placed("OFF / delay 500 / ON / top: in r1 / delay 9 / bnz r1,top / USE / halt")
+  expect_placed("OFF / delay 500 / ON / top: in r1 / delay 9 / bnz r1,top / USE / halt")
 }
 
 test "a loop that uses the unit keeps it awake, and it sleeps on the way out" {
-  expect is_placed("top: USE / delay 50 / bnz r1,top / OFF / delay 500 / halt")
+  expect_placed("top: USE / delay 50 / bnz r1,top / OFF / delay 500 / halt")
 }
 
 test "a passive routine is slept through by one caller, and left alone for another" {
-  expect is_placed(
+  expect_placed(
     "USE / call f / USE / OFF / call f / call f / ON / delay 5 / USE / halt"
       + " / f: delay 60 / ret"
   )
 }
 
 test "the caller wakes the unit for a short routine, and a long one wakes it for itself" {
-  expect is_placed(
-    "OFF / delay 500 / ON / delay 3 / call f / delay 500 / halt / f: USE / OFF / ret"
-  )
-  expect is_placed("OFF / top: call f / jump top / f: delay 500 / ON / delay 5 / USE / OFF / ret")
+  expect_placed("OFF / delay 500 / ON / delay 3 / call f / delay 500 / halt / f: USE / OFF / ret")
+  expect_placed("OFF / top: call f / jump top / f: delay 500 / ON / delay 5 / USE / OFF / ret")
 }
 
 const checking = "f: bz r1,stop / OFF / delay 500 / ON, 3 / ret / stop: halt"
 
 test "a unit sleeps inside a routine that never uses it, if it's awake at every call" {
-  expect is_placed("USE / call f / USE / call f / USE / halt / {checking}")
-  expect is_placed("USE / call g / USE / halt / g: call f / ret / {checking.replace("3", "1")}")
-  expect is_placed(
-    "USE / OFF / call f / USE / halt / f: delay 500 / ON / delay 3 / ret",
-    max_stall: 0,
-  )
+  expect_placed("USE / call f / USE / call f / USE / halt / {checking}")
+  expect_placed("USE / call g / USE / halt / g: call f / ret / {checking.replace("3", "1")}")
+  expect_placed("USE / OFF / call f / USE / halt / f: delay 500 / ON / delay 3 / ret", max_stall: 0)
 
   // This only pays because it goes on past the return.
-  expect is_placed(
+  expect_placed(
     "USE / call f / delay 60 / ON / delay 5 / USE / halt / f: bz r1,stop / OFF / delay 60 / ret"
       + " / stop: halt"
   )
@@ -100,8 +113,8 @@ test "a unit sleeps inside a routine that never uses it, if it's awake at every 
 
 test "a routine gets no switch if any caller has the unit asleep, and nor does one that it calls" {
   callers = "OFF / delay 500 / call g / delay 500 / ON, 5 / USE / call g / USE / halt"
-  expect is_placed("{callers} / g: call f / ret / f: bz r1,stop / delay 500 / ret / stop: halt")
-  expect is_placed(
+  expect_placed("{callers} / g: call f / ret / f: bz r1,stop / delay 500 / ret / stop: halt")
+  expect_placed(
     "USE / call g / USE / call f / USE / halt"
       + " / f: bz r1,stop / OFF / delay 500 / call g / delay 500 / ON, 3 / ret / stop: halt"
       + " / g: bz r1,done / delay 500 / done: ret"
@@ -109,21 +122,21 @@ test "a routine gets no switch if any caller has the unit asleep, and nor does o
 }
 
 test "a unit sleeps inside a recursive routine" {
-  expect is_placed(
+  expect_placed(
     "USE / call f / USE / halt" + " / f: bz r1,done / OFF / delay 500 / ON / call f / done: ret"
   )
-  expect is_placed(
+  expect_placed(
     "call f / delay 500 / halt"
       + " / f: bz r1,stop / OFF / delay 500 / bz r2,done / ON / call f / done: ret / stop: halt"
   )
 }
 
 test "a routine that gets no switch still returns only to its caller" {
-  expect is_placed("OFF / delay 500 / ON / call f / in r1 / USE / call f / USE / halt / f: ret")
+  expect_placed("OFF / delay 500 / ON / call f / in r1 / USE / call f / USE / halt / f: ret")
 }
 
 test "code that nothing reaches is left alone, and doesn't keep a unit awake" {
-  expect is_placed("OFF / top: jump top / USE / delay 500 / delay 5 / USE / jump top")
+  expect_placed("OFF / top: jump top / USE / delay 500 / delay 5 / USE / jump top")
 }
 
 test "units that switch at one place share an instruction" {
@@ -226,66 +239,68 @@ test "multiplying every energy by the same number moves no sleep or wake" (seed:
   }
 }
 
-fn is_placed_counting(source: Str, max_stall: u16 = 65535) -> Bool {
-  is_placed(source, max_stall, count_loops: true)
-}
-
 // FOR takes 1 cycle, and NEXT takes 3.
 test "a unit sleeps through a counted loop whose passes outlast its break-even time" {
-  expect is_placed_counting("USE / OFF / FOR 25 / in r1 / NEXT / ON / delay 5 / USE / halt")
-  expect is_placed_counting("USE / FOR 33 / NEXT / delay 5 / USE / halt")
-  expect is_placed_counting("USE / OFF / call f / ON, 5 / USE / halt / f: FOR 50 / NEXT / ret")
-  expect is_placed("USE / FOR 1000 / in r1 / NEXT / delay 5 / USE / halt")
+  expect_placed("USE / OFF / FOR 25 / in r1 / NEXT / ON / delay 5 / USE / halt", count_loops: true)
+  expect_placed("USE / FOR 33 / NEXT / delay 5 / USE / halt", count_loops: true)
+  expect_placed(
+    "USE / OFF / call f / ON, 5 / USE / halt / f: FOR 50 / NEXT / ret",
+    count_loops: true,
+  )
+  expect_placed("USE / FOR 1000 / in r1 / NEXT / delay 5 / USE / halt")
 }
 
 test "a wake stalls below a counted loop only if the loop itself pays for that" {
-  expect is_placed_counting("OFF / delay 500 / FOR 17 / NEXT / ON, 5 / USE / halt")
-  expect is_placed_counting(
-    "OFF / delay 500 / addi r5,r0,10 / ON / top: delay 2 / addi r5,r5,-1 / bnz r5,top / USE / halt"
+  expect_placed("OFF / delay 500 / FOR 17 / NEXT / ON, 5 / USE / halt", count_loops: true)
+  expect_placed(
+    "OFF / delay 500 / addi r5,r0,10 / ON / top: delay 2 / addi r5,r5,-1 / bnz r5,top / USE / halt",
+    count_loops: true,
   )
-  expect is_placed_counting("USE / OFF / FOR 50 / NEXT / ON, 5 / USE / halt")
-  expect is_placed_counting("USE / delay 2 / FOR 49 / NEXT / USE / halt")
+  expect_placed("USE / OFF / FOR 50 / NEXT / ON, 5 / USE / halt", count_loops: true)
+  expect_placed("USE / delay 2 / FOR 49 / NEXT / USE / halt", count_loops: true)
 }
 
 test "a unit that can't sleep through a loop gets the sleep that fits in each pass" {
-  expect is_placed_counting(
+  expect_placed(
     "USE / OFF / FOR 9 / delay 500 / delay 2 / NEXT / ON, 5 / USE / halt",
     max_stall: 5,
+    count_loops: true,
   )
-  expect is_placed_counting(
+  expect_placed(
     "USE / FOR 9 / OFF / delay 500 / ON / delay 2 / NEXT / USE / halt",
     max_stall: 4,
+    count_loops: true,
   )
-  expect is_placed_counting(
+  expect_placed(
     "USE / FOR 9 / OFF / FOR 99 / NEXT / ON, 2 / NEXT / USE / halt",
     max_stall: 4,
+    count_loops: true,
   )
 
   // Here it's the shortest passes that don't add up to enough.
-  expect is_placed_counting(
-    "USE / FOR 3 / bz r1,end / OFF / delay 500 / ON / end: NEXT / delay 2 / USE / halt"
+  expect_placed(
+    "USE / FOR 3 / bz r1,end / OFF / delay 500 / ON / end: NEXT / delay 2 / USE / halt",
+    count_loops: true,
   )
 }
 
 test "a counted loop is ordinary once a routine that it calls has a sleep" {
-  var table = multiplier_only()
-  table.units[Int(Unit.multiplier)].wake_cycles = 20
-  expected = samples.shorthand(
+  expect_placed(
     "OFF / delay 500 / ON / delay 10 / FOR 9 / call f / NEXT / USE / halt"
-      + " / f: bz r1,done / OFF / delay 500 / ON / delay 15 / done: ret"
+      + " / f: bz r1,done / OFF / delay 500 / ON / delay 15 / done: ret",
+    max_stall: 0,
+    count_loops: true,
+    wake_cycles: 20,
   )
-  expect gate(rewrite.strip(expected) else panic("it strips"), table, 0, true) == expected
 }
 
 test "a wake above a loop relies on all its passes only if there's no sleep in it" {
-  var table = multiplier_only()
-  table.units[Int(Unit.multiplier)].wake_cycles = 12
   for source in [
     "OFF / delay 500 / delay 9 / addi r5,r0,3 / ON / top: bz r1,end / delay 50 / delay 9",
     "OFF / delay 500 / ON / delay 9 / addi r5,r0,3 / top: bz r1,end / OFF / delay 500 / ON / delay 9",
   ] {
-    expected = samples.shorthand("{source} / end: addi r5,r5,-1 / bnz r5,top / USE / halt")
-    expect gate(rewrite.strip(expected) else panic("it strips"), table, 0, true) == expected
+    whole = "{source} / end: addi r5,r5,-1 / bnz r5,top / USE / halt"
+    expect_placed(whole, max_stall: 0, count_loops: true, wake_cycles: 12)
   }
 }
 
@@ -360,101 +375,67 @@ test "a unit that's awake at a call sleeps just as if the routine were written i
   }
 }
 
-// Like `is_placed`, where each stretch to keep is between "[ " and " ]".
-fn is_placed_keeping(
-  source: Str,
-  max_stall: u16 = 65535,
-  count_loops: Bool = false,
-  table: Costs = multiplier_only(),
-) -> Bool {
-  marked = samples.shorthand(source.replace("[ ", "sleep none / ").replace(" ]", " / wake none"))
-  var keep = List<Stretch>(), first = 0, address = 0
-  for instruction in marked {
-    match instruction {
-      :sleep(0) => first = address
-      :wake(0, _) => keep.push(Stretch { first, last: address - 1 })
-      else => if not instruction.is_switch() { address += 1 }
-    }
-  }
-
-  expected = samples.shorthand(source.replace("[ ", "").replace(" ]", ""))
-  code = rewrite.strip(expected) else panic("it strips")
-  expect gate(code, table, max_stall, count_loops, keep) == expected
-  true
-}
-
 test "a sleep moves to just after a stretch, and a wake to just before it" {
-  expect is_placed_keeping("[ USE / delay 500 ] / OFF / delay 101 / halt")
-  expect is_placed_keeping("OFF / delay 101 / ON / [ delay 500 / delay 5 / USE ] / halt")
-  expect is_placed_keeping("OFF / delay 500 / ON, 3 / [ delay 2 / USE ] / halt")
-  expect is_placed_keeping("OFF / delay 500 / ON / delay 9 / [ USE ] / halt", max_stall: 0)
-  expect is_placed_keeping(
-    "[ USE / bz r1,out / in r1 ] / OFF / delay 500 / out: OFF / delay 500 / halt"
-  )
+  expect_placed("[ USE / delay 500 ] / OFF / delay 101 / halt")
+  expect_placed("OFF / delay 101 / ON / [ delay 500 / delay 5 / USE ] / halt")
+  expect_placed("OFF / delay 500 / ON, 3 / [ delay 2 / USE ] / halt")
+  expect_placed("OFF / delay 500 / ON / delay 9 / [ USE ] / halt", max_stall: 0)
+  expect_placed("[ USE / bz r1,out / in r1 ] / OFF / delay 500 / out: OFF / delay 500 / halt")
 }
 
 test "a sleep that a stretch leaves too short is dropped" {
-  expect is_placed_keeping("[ USE / delay 500 ] / delay 100 / halt")
-  expect is_placed_keeping("delay 100 / [ delay 500 / delay 5 / USE ] / halt")
-  expect is_placed_keeping("[ USE / delay 500 / delay 5 / USE / delay 500 / halt ]")
+  expect_placed("[ USE / delay 500 ] / delay 100 / halt")
+  expect_placed("delay 100 / [ delay 500 / delay 5 / USE ] / halt")
+  expect_placed("[ USE / delay 500 / delay 5 / USE / delay 500 / halt ]")
 }
 
 test "a unit sleeps right through a stretch that doesn't use it" {
-  expect is_placed_keeping("USE / OFF / [ delay 60 / delay 60 ] / ON / delay 5 / USE / halt")
-  expect is_placed_keeping("USE / OFF / [ in r1 / delay 500 ] / ON, 5 / USE / halt")
-  expect is_placed_keeping("OFF / [ top: delay 500 / out r1 / jump top ]")
+  expect_placed("USE / OFF / [ delay 60 / delay 60 ] / ON / delay 5 / USE / halt")
+  expect_placed("USE / OFF / [ in r1 / delay 500 ] / ON, 5 / USE / halt")
+  expect_placed("OFF / [ top: delay 500 / out r1 / jump top ]")
 }
 
 test "a wake stalls after a stretch if the shortest run pays, and otherwise goes before it" {
-  expect is_placed_keeping("OFF / delay 500 / [ delay 50 / out r1 ] / ON, 5 / USE / halt")
-  expect is_placed_keeping("OFF / delay 500 / ON / [ delay 49 / out r1 ] / USE / halt")
-  expect is_placed_keeping(
-    "OFF / delay 500 / ON / [ delay 500 / out r1 ] / USE / halt",
-    max_stall: 4,
-  )
+  expect_placed("OFF / delay 500 / [ delay 50 / out r1 ] / ON, 5 / USE / halt")
+  expect_placed("OFF / delay 500 / ON / [ delay 49 / out r1 ] / USE / halt")
+  expect_placed("OFF / delay 500 / ON / [ delay 500 / out r1 ] / USE / halt", max_stall: 4)
 
   // The sleep as a whole still has to outlast the break-even time, besides paying for the stall.
-  expect is_placed_keeping("USE / OFF / [ delay 150 / out r1 ] / ON, 5 / USE / halt")
-  expect is_placed_keeping("USE / [ delay 149 / out r1 ] / USE / halt")
+  expect_placed("USE / OFF / [ delay 150 / out r1 ] / ON, 5 / USE / halt")
+  expect_placed("USE / [ delay 149 / out r1 ] / USE / halt")
 
   // With nothing kept, this loop would have the unit awake.
-  expect is_placed_keeping("OFF / delay 500 / [ top: delay 60 / bz r1,top ] / ON, 5 / USE / halt")
+  expect_placed("OFF / delay 500 / [ top: delay 60 / bz r1,top ] / ON, 5 / USE / halt")
 }
 
 test "a run through a stretch may start in its middle, or take a detour" {
-  expect is_placed_keeping(
+  expect_placed(
     "OFF / delay 500 / ON / bz r1,middle / [ delay 500 / middle: delay 9 ] / USE / halt"
   )
   source = "[ bz r1,arm / delay 500 / back: out r1 ]"
-  expect is_placed_keeping(
-    "OFF / delay 500 / {source} / ON, 5 / USE / halt / arm: delay 46 / jump back"
-  )
-  expect is_placed_keeping(
-    "OFF / delay 500 / ON / {source} / USE / halt / arm: delay 45 / jump back"
-  )
+  expect_placed("OFF / delay 500 / {source} / ON, 5 / USE / halt / arm: delay 46 / jump back")
+  expect_placed("OFF / delay 500 / ON / {source} / USE / halt / arm: delay 45 / jump back")
 }
 
 test "a run through a stretch may start at a counted loop's label, or in its last pass" {
   ending = "addi r5,r5,-1 / bnz r5,top / out r1 ] / ON, 5 / USE / halt"
   for start in ["addi r5,r0,9 / [ top: delay 3", "addi r5,r0,9 / top: in r1 / [ delay 47"] {
-    expect is_placed_keeping("OFF / delay 500 / {start} / {ending}", count_loops: true)
+    expect_placed("OFF / delay 500 / {start} / {ending}", count_loops: true)
   }
 }
 
 test "a wake stalls wherever a stretch's jump or return leads" {
-  expect is_placed_keeping("OFF / [ delay 500 / jump on ] / halt / on: ON, 5 / USE / halt")
-  expect is_placed_keeping("call f / ON, 5 / USE / halt / f: USE / OFF / [ delay 500 / ret ]")
+  expect_placed("OFF / [ delay 500 / jump on ] / halt / on: ON, 5 / USE / halt")
+  expect_placed("call f / ON, 5 / USE / halt / f: USE / OFF / [ delay 500 / ret ]")
 }
 
 test "a wake stalls at a label that other paths share only if they can all pay" {
-  expect is_placed_keeping(
-    "OFF / delay 150 / in r1 / top: ON, 5 / USE / OFF / [ delay 500 / jump top ]"
-  )
-  expect is_placed_keeping("OFF / delay 120 / ON / delay 5 / top: USE / [ delay 500 / jump top ]")
+  expect_placed("OFF / delay 150 / in r1 / top: ON, 5 / USE / OFF / [ delay 500 / jump top ]")
+  expect_placed("OFF / delay 120 / ON / delay 5 / top: USE / [ delay 500 / jump top ]")
 }
 
 test "a stretch that calls a routine that uses the unit doesn't pay for a stall" {
-  expect is_placed_keeping("[ call f / delay 500 / out r1 ] / USE / halt / f: USE / ret")
+  expect_placed("[ call f / delay 500 / out r1 ] / USE / halt / f: USE / ret")
 }
 
 test "a wake stalls just after an idle stretch exactly if that's allowed and the stretch pays" {
@@ -485,71 +466,65 @@ test "a wake stalls just after an idle stretch exactly if that's allowed and the
 }
 
 test "a switch goes below a stretch's first label, unless kept code leads there" {
-  expect is_placed_keeping("bz r1,rest / USE / halt / rest: OFF / [ delay 500 / halt ]")
-  expect is_placed_keeping("[ bz r1,rest ] / USE / halt / [ rest: delay 500 / halt ]")
-  expect is_placed_keeping("[ USE / call f ] / halt / f: OFF / delay 500 / ON, 5 / USE / ret")
-  expect is_placed_keeping("[ USE / call f ] / halt / [ f: delay 500 ] / USE / ret", max_stall: 0)
-  expect is_placed_keeping("[ USE / call f ] / halt / [ f: delay 500 / USE / ret ]")
+  expect_placed("bz r1,rest / USE / halt / rest: OFF / [ delay 500 / halt ]")
+  expect_placed("[ bz r1,rest ] / USE / halt / [ rest: delay 500 / halt ]")
+  expect_placed("[ USE / call f ] / halt / f: OFF / delay 500 / ON, 5 / USE / ret")
+  expect_placed("[ USE / call f ] / halt / [ f: delay 500 ] / USE / ret", max_stall: 0)
+  expect_placed("[ USE / call f ] / halt / [ f: delay 500 / USE / ret ]")
 }
 
 test "a routine that a stretch calls is gated as usual" {
-  expect is_placed_keeping(
+  expect_placed(
     "OFF / [ call f / out r1 / call f ] / delay 500 / halt"
       + " / f: delay 500 / ON / delay 5 / USE / OFF / ret"
   )
-  expect is_placed_keeping(
-    "[ USE / call f / USE ] / halt / f: USE / OFF / delay 500 / ON / delay 3 / ret"
-  )
+  expect_placed("[ USE / call f / USE ] / halt / f: USE / OFF / delay 500 / ON / delay 3 / ret")
 
   // One that never uses the unit gets no switch, however deep it is.
-  expect is_placed_keeping("[ USE / call f / USE ] / halt / f: delay 500 / ret")
-  expect is_placed_keeping(
+  expect_placed("[ USE / call f / USE ] / halt / f: delay 500 / ret")
+  expect_placed(
     "[ call g ] / halt / g: USE / call f / USE / ret / f: bz r1,done / delay 500 / done: ret"
   )
-  expect is_placed_keeping(
+  expect_placed(
     "[ USE / bz r1,arm / back: USE / halt ] / arm: call f / jump back / f: delay 500 / ret"
   )
 }
 
 test "a unit that's awake at a kept jump is awake at every jump to the same label" {
-  expect is_placed_keeping(
+  expect_placed(
     "bz r1,other / [ USE / jump rest ] / [ other: delay 500 / jump rest ] / halt"
       + " / rest: OFF / delay 500 / halt"
   )
 }
 
 test "a detour is kept, but a new visit is gated as usual" {
-  expect is_placed_keeping("[ top: USE / next: bz r1,arm / halt ] / arm: delay 500 / jump next")
-  expect is_placed_keeping(
-    "[ top: USE / bz r1,arm / halt ] / arm: OFF / delay 500 / ON, 3 / jump top"
-  )
+  expect_placed("[ top: USE / next: bz r1,arm / halt ] / arm: delay 500 / jump next")
+  expect_placed("[ top: USE / bz r1,arm / halt ] / arm: OFF / delay 500 / ON, 3 / jump top")
 }
 
 test "a unit sleeps through a kept counted loop, or else gets no sleep in its passes" {
-  expect is_placed_keeping(
+  expect_placed(
     "USE / OFF / [ FOR 9 / delay 500 / delay 2 / NEXT ] / ON, 5 / USE / halt",
     count_loops: true,
   )
-  expect is_placed_keeping(
+  expect_placed(
     "OFF / delay 500 / ON / [ FOR 9 / delay 500 / delay 2 / NEXT ] / USE / halt",
     max_stall: 4,
     count_loops: true,
   )
-  expect is_placed_keeping(
+  expect_placed(
     "USE / FOR 9 / OFF / delay 500 / ON / delay 2 / [ NEXT / USE ] / halt",
     count_loops: true,
   )
 }
 
 test "a wake still relies on one pass of a loop that has a sleep in it, and whose end is kept" {
-  var table = multiplier_only()
-  table.units[Int(Unit.multiplier)].wake_cycles = 12
-  expect is_placed_keeping(
+  expect_placed(
     "OFF / delay 500 / ON / delay 7 / addi r5,r0,3 / top: bz r1,end / OFF / delay 500 / ON / delay 9"
       + " / end: addi r5,r5,-1 / [ bnz r5,top / USE ] / halt",
     max_stall: 0,
     count_loops: true,
-    table,
+    wake_cycles: 12,
   )
 }
 
