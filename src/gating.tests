@@ -158,8 +158,8 @@ fn try_out(code: [Instruction], table: Costs, seed: u64) -> (Run, List<u32>) {
 
 // The passes of the original's loops, by the new address of each closing `bnz`.
 fn moved_loops(code: [Instruction], gated: [Instruction]) -> Map<Int, Int> {
-  new_addresses = List.filled_by(gated.size, at => at).filter(at => not gated[at].is_switch())
-  Map.of(models.slow_loops(code).entry_list(), it => (new_addresses[it.key], it.value))
+  moved = models.new_addresses(gated)
+  Map.of(models.slow_loops(code).entry_list(), it => (moved[it.key], it.value))
 }
 
 // Returns how many instructions the pass added.
@@ -577,19 +577,13 @@ fn switches_below(code: [Instruction], gated: [Instruction], keep: [Stretch]) ->
   }
 
   is_timed = flow.calls.descendants(is_called)
+  moved = models.new_addresses(gated)
   Unit.all.any(unit => {
     roles = flow.roles(code, unit)
-    var address = 0
-    for instruction in gated {
-      routine = flow.routine[address]
-      if instruction.switches(unit) and is_timed[routine] and roles[routine] is :passive {
-        return true
-      }
-
-      if not instruction.is_switch() { address += 1 }
+    any at, routine in flow.routine {
+      just_above = gated[(if at == 0 { 0 } else { moved[at - 1] + 1 })..moved[at]]
+      is_timed[routine] and roles[routine] is :passive and just_above.any(it => it.switches(unit))
     }
-
-    false
   })
 }
 

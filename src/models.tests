@@ -1,9 +1,51 @@
 // Slow and plain versions of the rules, for the tests of several modules.
 import ./costs { Costs }
 import ./instructions { Instruction, Register, Unit }
-import ./samples
 import ./stretches { Stretch }
 import ./timing { far }
+
+// An address with one particular stack, and the positions of the moves that can follow it.
+pub data Move { at: Int, next: List<Int> }
+
+// `repeats` has a loop's closing `bnz` once for each time that it's been taken since the entry.
+data Place { at: Int = 0, stack: List<Int> = [], repeats: List<Int> = [] }
+
+// Lists all that a program can do with up to four calls open, starting from reset. If a branch's
+// address is in `passes`, it closes a loop that makes exactly that many.
+pub fn all_moves(code: [Instruction], passes: Map<Int, Int> = Map()) -> List<Move> {
+  var states: List<Place> = [Place {}], positions = Map.of_pairs([(states[0], 0)])
+  var moves = List<Move>()
+  while moves.size < states.size {
+    Place { at, stack, repeats } = copy states[moves.size]
+    below = Place { at: at + 1, stack, repeats }
+    following: List<Place> = match code[at] {
+      :halt => []
+      :jump(target) => [Place { ..below, at: target }]
+      :branch(_, _, target) if passes.get(at) is some(count) => {
+        if repeats.count(it => it == at) + 1 < count {
+          [Place { at: target, stack, repeats: repeats + [at] }]
+        } else {
+          [Place { ..below, repeats: repeats.filter(it => it != at) }]
+        }
+      }
+      :branch(_, _, target) => [Place { ..below, at: target }, below]
+      :call(_) if stack.size == 4 => []
+      :call(target) => [Place { at: target, stack: stack + [at + 1], repeats }]
+      :ret => [Place { at: stack[stack.size - 1], stack: copy stack[..stack.size - 1], repeats }]
+      else => [below]
+    }
+
+    for state in following {
+      if positions.has(state) { continue }
+      positions[state] = states.size
+      states.push(state)
+    }
+
+    moves.push(Move { at, next: following.map(state => positions.get(state) else panic("added")) })
+  }
+
+  moves
+}
 
 // Searches forward from every sleep and wake, along every path with up to four calls open.
 pub fn keeps_rules(
@@ -14,7 +56,7 @@ pub fn keeps_rules(
 ) -> Bool {
   own = costs.of(unit)
   cycle_energy = Int(costs.core) + costs.units.sum(it => Int(it.leak))
-  moves = samples.all_moves(code, passes)
+  moves = all_moves(code, passes)
 
   // For each move, awake and asleep, this is the least time since the last switch.
   var least = Map<(Int, Bool), Int>(), pending = Deque<(Int, Bool, Int)>()
@@ -48,7 +90,7 @@ pub fn slow_distances(
   unit: Unit,
   passes: Map<Int, Int> = Map(),
 ) -> Map<Int, Int> {
-  moves = samples.all_moves(code, passes)
+  moves = all_moves(code, passes)
   var best = List.filled(moves.size, far), is_changed = true
   while is_changed {
     is_changed = false
@@ -68,9 +110,14 @@ pub fn slow_distances(
   shortest
 }
 
+// Returns the address in the gated code of each of the original's instructions.
+pub fn new_addresses(gated: [Instruction]) -> List<Int> {
+  List.filled_by(gated.size, at => at).filter(at => not gated[at].is_switch())
+}
+
 // Whether the kept instructions are still side by side, and still lead straight to each other.
 pub fn keeps_stretches(code: [Instruction], gated: [Instruction], keep: [Stretch]) -> Bool {
-  moved = List.filled_by(gated.size, at => at).filter(at => not gated[at].is_switch())
+  moved = new_addresses(gated)
   kept = addresses(keep)
   kept.all(at => {
     if kept.has(at + 1) and moved[at + 1] != moved[at] + 1 { return false }

@@ -1,6 +1,24 @@
 import ./audit
 import ./models
 import ./samples { busy_program, random_costs, random_program }
+import ./stretches { Stretch }
+
+// Places every unit with this many exact revisions, and returns the new code once it has passed its
+// audit, which includes that each sleep pays its way.
+fn audited(
+  code: [Instruction],
+  table: Costs,
+  revisions: Size,
+  max_stall: u16 = 65535,
+  count_loops: Bool = false,
+  keep: [Stretch] = [],
+) -> List<Instruction> {
+  (flow, kept) = (Flow.of(code, count_loops), Kept.of(code, keep))
+  switches = Unit.all.flat_map(unit => place(code, flow, table, unit, max_stall, kept, revisions))
+  padded = rewrite.insert(code, switches)
+  expect audit.audit(padded.code, table, padded.payers, count_loops) succeeds
+  padded.code
+}
 
 test "a placement that runs out of exact revisions still keeps the rules and pays its way" {
   set_time_limit(120s)
@@ -8,14 +26,9 @@ test "a placement that runs out of exact revisions still keeps the rules and pay
   for seed in 0..1500 {
     table = random_costs(u32(seed))
     for code in [busy_program(u32(seed)), random_program(u32(seed), :wild)] {
-      (flow, kept) = (Flow.of(code), Kept.of(code, []))
-      switches = Unit.all.flat_map(unit => place(code, flow, table, unit, 65535, kept, seed % 3))
-      padded = rewrite.insert(code, switches)
-      audit.audit(padded.code, table, padded.payers)
-      for unit in Unit.all { expect models.keeps_rules(padded.code, table, unit) }
-
-      exact = Unit.all.flat_map(unit => place(code, flow, table, unit, 65535, kept))
-      if switches != exact { coarser += 1 }
+      gated = audited(code, table, revisions: seed % 3)
+      for unit in Unit.all { expect models.keeps_rules(gated, table, unit) }
+      if gated != audited(code, table, max_revisions) { coarser += 1 }
     }
   }
 
@@ -26,11 +39,7 @@ test "a placement that runs out of exact revisions among counted loops passes it
   set_time_limit(120s)
   for seed in 0..1000 {
     (code, table) = (samples.looping_program(u32(seed), :tame), random_costs(u32(seed)))
-    (flow, kept) = (Flow.of(code, count_loops: true), Kept.of(code, []))
-    max_stall = u16(seed % 20)
-    switches = Unit.all.flat_map(unit => place(code, flow, table, unit, max_stall, kept, seed % 3))
-    padded = rewrite.insert(code, switches)
-    expect audit.audit(padded.code, table, padded.payers, count_loops: true) succeeds
+    _ = audited(code, table, revisions: seed % 3, max_stall: u16(seed % 20), count_loops: true)
   }
 }
 
@@ -38,9 +47,7 @@ test "a placement that runs out of exact revisions among kept stretches passes i
   set_time_limit(120s)
   for seed in 0..2000 {
     (code, table) = (busy_program(u32(seed)), random_costs(u32(seed)))
-    (flow, kept) = (Flow.of(code), Kept.of(code, samples.random_stretches(u32(seed), code.size)))
-    switches = Unit.all.flat_map(unit => place(code, flow, table, unit, 65535, kept, seed % 3))
-    padded = rewrite.insert(code, switches)
-    expect audit.audit(padded.code, table, padded.payers) succeeds
+    keep = samples.random_stretches(u32(seed), code.size)
+    _ = audited(code, table, revisions: seed % 3, keep: keep)
   }
 }

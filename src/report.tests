@@ -48,7 +48,7 @@ test "a passive routine shows its run and its nearest caller's, but only with a 
     shown = listed(code, :multiplier)
 
     // The search can only rule out a use if it followed every call.
-    is_cut_short = samples.all_moves(code).any(it => code[it.at] is :call(_) and it.next.is_empty())
+    is_cut_short = models.all_moves(code).any(it => code[it.at] is :call(_) and it.next.is_empty())
     for at, shortest in models.slow_distances(code, :multiplier) {
       if roles[flow.routine[at]] is :active { continue }
       if shortest < far {

@@ -263,49 +263,6 @@ pub fn with_stray_switches(code: [Instruction], seed: u32) -> List<Instruction> 
 
 fn pick(edit rng: random.Rng, choices: [Text]) -> Text { choices[rng.below(choices.size)] }
 
-// An address with one particular stack, and the positions of the moves that can follow it.
-pub data Move { at: Int, next: List<Int> }
-
-// `repeats` has a loop's closing `bnz` once for each time that it's been taken since the entry.
-data Place { at: Int = 0, stack: List<Int> = [], repeats: List<Int> = [] }
-
-// Lists all that a program can do with up to four calls open, starting from reset. If a branch's
-// address is in `passes`, it closes a loop that makes exactly that many.
-pub fn all_moves(code: [Instruction], passes: Map<Int, Int> = Map()) -> List<Move> {
-  var states: List<Place> = [Place {}], positions = Map.of_pairs([(states[0], 0)])
-  var moves = List<Move>()
-  while moves.size < states.size {
-    Place { at, stack, repeats } = copy states[moves.size]
-    below = Place { at: at + 1, stack, repeats }
-    following: List<Place> = match code[at] {
-      :halt => []
-      :jump(target) => [Place { ..below, at: target }]
-      :branch(_, _, target) if passes.get(at) is some(count) => {
-        if repeats.count(it => it == at) + 1 < count {
-          [Place { at: target, stack, repeats: repeats + [at] }]
-        } else {
-          [Place { ..below, repeats: repeats.filter(it => it != at) }]
-        }
-      }
-      :branch(_, _, target) => [Place { ..below, at: target }, below]
-      :call(_) if stack.size == 4 => []
-      :call(target) => [Place { at: target, stack: stack + [at + 1], repeats }]
-      :ret => [Place { at: stack[stack.size - 1], stack: copy stack[..stack.size - 1], repeats }]
-      else => [below]
-    }
-
-    for state in following {
-      if positions.has(state) { continue }
-      positions[state] = states.size
-      states.push(state)
-    }
-
-    moves.push(Move { at, next: following.map(state => positions.get(state) else panic("added")) })
-  }
-
-  moves
-}
-
 // Like `program`, with OFF, ON and USE for the multiplier's instructions. `FOR N` and `NEXT` are
 // the two ends of a counted loop.
 pub fn shorthand(source: Str) -> List<Instruction> {
