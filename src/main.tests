@@ -21,13 +21,13 @@ const watch_table = """
 
   """
 
-// Runs a test's commands on a machine that has a table of costs, square.s, and its image in
-// square.img.
+// Runs a test's commands on a machine that has square.s, and its image in square.img. It has the
+// table of round numbers in costs, and the watch's in costs.txt.
 fn with_tool(scene: fn()) {
   scenarios.run(
     main,
     autostart: false,
-    files: [("square.s", square), ("costs", round_table)],
+    files: [("square.s", square), ("costs", round_table), ("costs.txt", watch_table)],
     () => {
       expect run_command("asm square.s -o square.img") == CommandResult {}
       scene()
@@ -39,10 +39,23 @@ fn complaint(exit_code: Int, message: Str) -> CommandResult {
   CommandResult { exit_code, stderr: "doze: {message}\n" }
 }
 
+// Assembles text whose lines may be joined by " / " into a.img, or the image with this name.
+fn make_image(source: Str, name: Str = "a.img") {
+  write_file("a.s", source.replace(" / ", "\n"))
+  expect run_command("asm a.s -o {name}") == CommandResult {}
+}
+
+// Returns the percentage of the energy that gate saves, with the watch's table.
+fn saving(source: Str, options: Str = "") -> F64 {
+  make_image(source)
+  summary = run_command("gate a.img -c costs.txt -o g.img --steps 10000 {options}").stdout
+  (_, some(last)) = summary.cut_last('(') else panic("the report ends with a percentage")
+  last.trim_suffix("%)\n").to_float() else panic("that's a number")
+}
+
 test "list shows what asm wrote" with scenarios {
   with_tool(() => {
-    write_file("spin.s", "top: in r1\nbz r1, top\nhalt")
-    expect run_command("asm spin.s -o spin.img") == CommandResult {}
+    make_image("top: in r1 / bz r1, top / halt", "spin.img")
     expect run_command("list spin.img").stdout == """
       L0:
         in r1                        ; 0
@@ -105,8 +118,7 @@ test "whatever fails, gate and strip leave the old image or the new one" with sc
   set_time_limit(120s)
   command = each("gate square.img -c costs -o new.img", "strip square.img -o new.img")
   with_tool(() => {
-    write_file("other.s", "halt")
-    expect run_command("asm other.s -o new.img") == CommandResult {}
+    make_image("halt", "new.img")
     check_all_or_nothing(command, reads: ["list new.img"])
   })
 }
@@ -198,8 +210,7 @@ test "whatever byte of an input changes, it's either accepted or refused" (place
 
 test "run prints the output, and then the time and energy" with scenarios {
   with_tool(() => {
-    write_file("nine.s", "addi r1, r0, 3\nmul r1, r1, r1\nout r1\nhalt")
-    expect run_command("asm nine.s -o nine.img") == CommandResult {}
+    make_image("addi r1, r0, 3 / mul r1, r1, r1 / out r1 / halt", "nine.img")
     expect run_command("run nine.img -c costs") == CommandResult {
       stdout: "9\n",
       stderr: "The firmware halted after 4 instructions, 5 cycles and 500 fJ.\n",
@@ -212,8 +223,7 @@ test "run prints the output, and then the time and energy" with scenarios {
 
 test "run reports a fault and a bad table" with scenarios {
   with_tool(() => {
-    write_file("bad.s", "sleep divider\nrem r1, r1, r1")
-    expect run_command("asm bad.s -o bad.img") == CommandResult {}
+    make_image("sleep divider / rem r1, r1, r1", "bad.img")
     expect run_command("run bad.img -c costs")
       == complaint(1, "bad.img: the firmware used the divider unit before it was ready, at 1")
     write_file("square.s", "{square}\n")
@@ -232,12 +242,6 @@ test "list shows the distance to each unit's next use" with scenarios {
       "  out r2                       ; 4",
     ]
   })
-}
-
-// Assembles text whose lines are joined by " / " into a.img.
-fn make_image(source: Str) {
-  write_file("a.s", source.replace(" / ", "\n"))
-  expect run_command("asm a.s -o a.img") == CommandResult {}
 }
 
 fn listed_distances(source: Str) -> Text {
@@ -307,7 +311,6 @@ test "list goes by each unit's nearest caller, while gate suits each caller" wit
 
       """
 
-    write_file("costs.txt", watch_table)
     expect run_command("gate a.img -c costs.txt -o g.img").stdout == """
       Added 2 sleeps and 2 wakes: 16 bytes, or 44.44% more code.
       In a trial run, the firmware halted after 11 instructions.
@@ -346,8 +349,7 @@ test "list goes by each unit's nearest caller, while gate suits each caller" wit
 test "check names the instruction that breaks a rule" with scenarios {
   with_tool(() => {
     expect run_command("check square.img -c costs").stdout.starts_with("On every path")
-    write_file("late.s", "sleep vector\ndelay 999\nwake vector\nvadd r1, r1, r1\nhalt")
-    expect run_command("asm late.s -o late.img") == CommandResult {}
+    make_image("sleep vector / delay 999 / wake vector / vadd r1, r1, r1 / halt", "late.img")
     expect run_command("check late.img -c costs")
       == complaint(1, "late.img: at address 2, the vector unit is woken too late for its next use")
   })
@@ -355,8 +357,10 @@ test "check names the instruction that breaks a rule" with scenarios {
 
 test "strip removes the sleeps and wakes" with scenarios {
   with_tool(() => {
-    write_file("napping.s", square.replace("delay 1000", "sleep vector\ndelay 1000\nwake vector"))
-    expect run_command("asm napping.s -o napping.img") == CommandResult {}
+    make_image(
+      square.replace("delay 1000", "sleep vector / delay 1000 / wake vector"),
+      "napping.img",
+    )
     expect run_command("strip napping.img -o plain.img") == CommandResult {}
     expect run_command("list plain.img") == run_command("list square.img")
   })
@@ -366,8 +370,7 @@ test "strip removes the sleeps and wakes" with scenarios {
 // sleeps for the 1,000 of the long delay. A full cycle costs 100 fJ.
 test "gate writes the new image, and reports a saving that was worked out by hand" with scenarios {
   with_tool(() => {
-    write_file("slow.s", "mul r1, r1, r1\ndelay 1000\ndelay 5\nmul r1, r1, r1\nhalt")
-    expect run_command("asm slow.s -o slow.img") == CommandResult {}
+    make_image("mul r1, r1, r1 / delay 1000 / delay 5 / mul r1, r1, r1 / halt", "slow.img")
     expect run_command("gate slow.img -c costs -o new.img").stdout == """
       Added 2 sleeps and 1 wake: 12 bytes, or 60.00% more code.
       In a trial run, the firmware halted after 5 instructions.
@@ -391,8 +394,7 @@ test "gate writes the new image, and reports a saving that was worked out by han
 
 test "gate refuses firmware that can lose its way, and won't replace the table" with scenarios {
   with_tool(() => {
-    write_file("open.s", "in r1")
-    expect run_command("asm open.s -o open.img") == CommandResult {}
+    make_image("in r1", "open.img")
     expect run_command("gate open.img -c costs -o new.img")
       == complaint(1, "open.img: a path runs past the last instruction")
     expect read_file("new.img") is none
@@ -467,7 +469,6 @@ test "gate leaves out a stall that's over the limit, and run continues a CRC" wi
       "addi r1, r0, 5 / crc r2, r0, r1 / crc r2, r2, r1 / out r2"
         + " / vdot r3, r1, r1 / delay 2000 / vdot r3, r1, r1 / halt"
     )
-    write_file("costs.txt", watch_table)
     summary = """
       Added 3 sleeps and 1 wake: 16 bytes, or 50.00% more code.
       In a trial run, the firmware halted after 8 instructions.
@@ -643,7 +644,6 @@ test "gate sleeps through counted loops, which check accepts only if it counts t
     with scenarios {
   with_tool(() => {
     make_image(grid_sum)
-    write_file("costs.txt", watch_table)
     summary = """
       Added 3 sleeps and 2 wakes: 20 bytes, or 33.33% more code.
       In a trial run, the firmware halted after 5,086 instructions.
@@ -703,7 +703,6 @@ test "gate --keep leaves a loop that sends bits as it was" with scenarios {
         + " / bit: out r1 / delay 391 / crc r4, r4, r1 / shr r1, r1, r5 / addi r2, r2, -1 / bnz r2, bit"
         + " / delay 4999 / halt"
     )
-    write_file("costs.txt", watch_table)
     summary = """
       Added 2 sleeps and 1 wake: 12 bytes, or 25.00% more code.
       In a trial run, the firmware halted after 54 instructions.
@@ -749,7 +748,6 @@ const two_pulses = "delay 1000 / addi r1, r0, 7 / out r1 / delay 30 / mul r2, r1
 test "--keep may be repeated, and stretches that touch are one" with scenarios {
   with_tool(() => {
     make_image(two_pulses)
-    write_file("costs.txt", watch_table)
     summary = """
       Added 3 sleeps and 2 wakes: 20 bytes, or 35.71% more code.
       In a trial run, the firmware halted after 14 instructions.
@@ -849,7 +847,6 @@ test "gate --keep keeps the arm that a kept loop branches out to" with scenarios
       "addi r2, r0, 8 / bit: out r1 / bz r1, zero / delay 394 / back: addi r2, r2, -1 / bnz r2, bit"
         + " / halt / zero: delay 388 / crc r4, r4, r1 / jump back"
     )
-    write_file("costs.txt", watch_table)
     summary = """
       Added 1 sleep and 0 wakes: 4 bytes, or 10.00% more code.
       In a trial run, the firmware halted after 58 instructions.
@@ -870,15 +867,6 @@ test "gate --keep keeps the arm that a kept loop branches out to" with scenarios
   })
 }
 
-// Returns the percentage of the energy that gate saves, with the watch's table.
-fn saving(source: Str, options: Str = "") -> F64 {
-  make_image(source)
-  write_file("costs.txt", watch_table)
-  summary = run_command("gate a.img -c costs.txt -o g.img --steps 10000 {options}").stdout
-  (_, some(last)) = summary.cut_last('(') else panic("the report ends with a percentage")
-  last.trim_suffix("%)\n").to_float() else panic("that's a number")
-}
-
 test "a check in a waiting routine doesn't cost the saving" with scenarios {
   target = each("die", "done")
   with_tool(() => {
@@ -895,7 +883,6 @@ test "gate puts units to sleep inside a routine that never uses them" with scena
       "addi r1, r0, 1 / vdot r2, r1, r1 / call wait / vdot r3, r2, r2 / halt"
         + " / wait: bz r1, die / bz r2, done / delay 100000 / done: ret / die: halt"
     )
-    write_file("costs.txt", watch_table)
     summary = """
       Added 1 sleep and 1 wake: 8 bytes, or 20.00% more code.
       In a trial run, the firmware halted after 9 instructions.
@@ -936,7 +923,6 @@ test "gate puts units to sleep inside a routine that never uses them" with scena
 test "a unit sleeps through a stretch and stalls after it, within --max-stall" with scenarios {
   with_tool(() => {
     make_image("mul r1, r1, r1 / delay 100000 / out r1 / mul r1, r1, r1 / halt")
-    write_file("costs.txt", watch_table)
     stalling = """
       Added 2 sleeps and 1 wake: 12 bytes, or 60.00% more code.
       In a trial run, the firmware halted after 5 instructions.
@@ -980,7 +966,6 @@ const shared_handler = "addi r1, r0, 7 / mul r2, r1, r1 / call wait / mul r3, r2
 test "routines that share an error handler count as one" with scenarios {
   with_tool(() => {
     make_image(shared_handler)
-    write_file("costs.txt", watch_table)
     summary = """
       Added 2 sleeps and 0 wakes: 8 bytes, or 12.50% more code.
       In a trial run, the firmware halted after 15 instructions.
@@ -1009,7 +994,6 @@ test "a gated image can't be gated again or stripped in place, and strips to the
     with scenarios {
   with_tool(() => {
     make_image(shared_handler)
-    write_file("costs.txt", watch_table)
     expect run_command("gate a.img -c costs.txt -o g.img").exit_code == 0
     gated = scenarios.read_file_bytes("g.img")
     expect run_command("gate g.img -c costs.txt -o h.img")
