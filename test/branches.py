@@ -1,20 +1,11 @@
 #!/usr/bin/env python3
-# Runs the built program, $PROGRAM, with --count-loops on nearly full images in which many branches
-# lead far upward. Each command takes a few seconds, and would take minutes if it went over the code
-# between each branch and its label.
-import os
+# Firmware in which many branches lead far upward. With --count-loops, a command would take minutes
+# if it went over the code between each branch and its label.
 import random
-import subprocess
-import time
-from pathlib import Path
 
-COSTS = Path(__file__).parent / "../examples/costs.txt"
+from tool import WATCH_COSTS, count_loops, write_costs
+
 MASK = ["addi r5, r0, 15", "and r5, r1, r5", "bnz r5, top"]
-
-
-def doze(*arguments):
-    command = [os.environ["PROGRAM"], *arguments]
-    return subprocess.run(command, check=True, timeout=45, stdout=subprocess.PIPE, text=True).stdout
 
 
 def masks():
@@ -44,12 +35,17 @@ def drawn(seed):
     return lines + [f"a{size}: mul r2, r1, r1", "halt"]
 
 
+def many_closings():
+    """Each branch could be taken for the end of the same long loop."""
+    lines = ["addi r1, r0, 32767", "top:"] + ["in r2"] * 500_000 + ["addi r1, r1, -1"]
+    return lines + ["bnz r1, top"] * 500_001 + ["vdot r0, r0, r0", "halt"]
+
+
 for make, *arguments in [(drawn, 0), (drawn, 1), (masks,), (shared_handler,)]:
-    Path("in.s").write_text("\n".join(make(*arguments)))
-    doze("asm", "in.s", "-o", "in.img")
-    start = time.monotonic()
-    listing = doze("list", "in.img", "--count-loops")
-    doze("gate", "in.img", "-c", COSTS, "-o", "out.img", "--steps", "100", "--count-loops")
-    doze("check", "out.img", "-c", COSTS, "--count-loops")
-    print(f"{make.__name__}: {time.monotonic() - start:.1f} s for all three")
+    listing, _ = count_loops(make.__name__, make(*arguments), WATCH_COSTS, gate_options=["--steps", "100"])
     assert ("passes" in listing) == (make is drawn)
+
+write_costs("costs")
+listing, _ = count_loops("many_closings", many_closings(), "costs", ["--distances"])
+assert "passes" not in listing
+assert listing[: listing.index("\n")].endswith("vector 1500004"), listing[:99]

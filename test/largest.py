@@ -1,19 +1,12 @@
 #!/usr/bin/env python3
-# Runs the built program, $PROGRAM, on images that nearly fill the address space.
-import os
+# Large firmware of the usual kinds, and images at the limit of the address space.
 import random
-import subprocess
-import time
 from pathlib import Path
+
+from tool import assemble, doze, timed, write_costs
 
 ADDRESSES = 1 << 20
 USES = ["mul", "div", "vadd", "vdot", "crc"]
-
-
-def doze(*arguments, exit_code=0):
-    done = subprocess.run([os.environ["PROGRAM"], *arguments], capture_output=True, text=True)
-    assert done.returncode == exit_code, (arguments, done.returncode, done.stderr)
-    return done
 
 
 def routines():
@@ -65,25 +58,14 @@ def tangle():
     return lines + ["halt"]
 
 
-def assemble(lines):
-    Path("in.s").write_text("\n".join(lines))
-    doze("asm", "in.s", "-o", "in.img")
-
-
-def write_costs(name, wake_energy):
-    rows = [f"{unit} 2000 12 {wake_energy}" for unit in ["multiplier", "divider", "vector", "checksum"]]
-    Path(name).write_text("\n".join(["core 30000"] + rows) + "\n")
-
-
-write_costs("cheap", 100_000)
-write_costs("dear", 100_000_000)
+write_costs("cheap")
+write_costs("dear", wake_energy=100_000_000)
 for make in [routines, deep_calls, tangle]:
     assemble(make())
     for costs in ["cheap", "dear"]:
-        start = time.monotonic()
-        report = doze("gate", "in.img", "-c", costs, "-o", "out.img").stdout
-        print(f"{make.__name__}, {costs}: {time.monotonic() - start:.1f} s. {report.splitlines()[0]}")
-        assert costs == "dear" or not report.startswith("Added 0 sleeps")
+        with timed(f"{make.__name__}, {costs}"):
+            report = doze("gate", "in.img", "-c", costs, "-o", "out.img").stdout
+        assert costs == "dear" or not report.startswith("Added 0 sleeps"), report
         doze("check", "out.img", "-c", costs)
         doze("strip", "out.img", "-o", "stripped.img")
         assert Path("stripped.img").read_bytes() == Path("in.img").read_bytes()
@@ -95,11 +77,10 @@ size = len(lines) - 1  # The first line is only a label.
 apart = [(first, first + 20) for first in range(0, size - 20, 50)]
 overlapping = [(first, size - 96) for first in range(20_000)]
 for stretches in [apart, overlapping]:
-    start = time.monotonic()
     keep = [f"--keep={first}-{last}" for first, last in stretches]
-    report = doze("gate", "in.img", "-c", "cheap", "-o", "out.img", "--count-loops", *keep).stdout
-    print(f"{len(keep)} stretches: {time.monotonic() - start:.1f} s. {report.splitlines()[0]}")
-    assert stretches is overlapping or not report.startswith("Added 0 sleeps")
+    with timed(f"{len(keep)} stretches"):
+        report = doze("gate", "in.img", "-c", "cheap", "-o", "out.img", "--count-loops", *keep).stdout
+    assert stretches is overlapping or not report.startswith("Added 0 sleeps"), report
     doze("check", "out.img", "-c", "cheap", "--count-loops")
     listed = [line.split()[0] for line in doze("list", "out.img").stdout.splitlines() if ";" in line]
     moved = [at for at, name in enumerate(listed) if name not in ["sleep", "wake"]]
@@ -122,5 +103,4 @@ assemble(full)
 assert doze("list", "in.img", "--distances").stdout.count("\n") == ADDRESSES
 assert "would need 1048577" in doze("gate", "in.img", "-c", "cheap", "-o", "no.img", exit_code=1).stderr
 assert not Path("no.img").exists()
-Path("in.s").write_text("\n".join(full + ["halt"]))
-assert "more instructions than addresses" in doze("asm", "in.s", "-o", "no.img", exit_code=1).stderr
+assert "more instructions than addresses" in assemble(full + ["halt"], "no.img", exit_code=1).stderr

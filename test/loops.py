@@ -1,18 +1,10 @@
 #!/usr/bin/env python3
-# Runs the built program, $PROGRAM, with --count-loops on images that nearly fill the address space.
-# Each command takes a few seconds, and would take hours if it went over each loop's code or calls.
-import os
-import subprocess
-import time
-from pathlib import Path
+# Firmware with counted loops that are long, deep or many. With --count-loops, a command would take
+# hours if it went over each loop's code or calls.
+from tool import count_loops, write_costs
 
 USE = "vdot r0, r0, r0"
 CAP = 1 << 60
-
-
-def doze(*arguments):
-    command = [os.environ["PROGRAM"], *arguments]
-    return subprocess.run(command, check=True, timeout=90, stdout=subprocess.PIPE, text=True).stdout
 
 
 def opening(name, counter=1, passes=32767):
@@ -53,13 +45,7 @@ def shared_calls():
     return lines + [f"f{depth}: ret"], count, 1 + 32767 * (4 * (depth + 1) + 3)
 
 
-def many_closings():
-    """Each branch could be taken for the end of the same long loop."""
-    lines = opening("top") + ["in r2"] * 500_000 + closing("top") + ["bnz r1, top"] * 500_000
-    return lines + [USE, "halt"], 0, 1_500_004
-
-
-def cascade():
+def loops_in_turn():
     """With slow wakes, each loop only needs a sleep inside once the one below has stopped counting.
     Long code branches to all of them, and each brings the use a little nearer to it."""
     count, lines = 4_000, []
@@ -74,22 +60,13 @@ def cascade():
     return lines + [USE, "halt"], count, 36 + 7 * (count - 1) + 3 + 5 * 32767
 
 
-for wake_cycles in [12, 65535]:
-    rows = [f"{unit} 2000 {wake_cycles} 100000\n" for unit in ["multiplier", "divider", "vector", "checksum"]]
-    Path(f"costs{wake_cycles}").write_text("core 30000\n" + "".join(rows))
-
-for make in [long_body, deep_nest, shared_calls, many_closings, cascade]:
+write_costs("quick")
+write_costs("slow", wake_cycles=65535)
+for make in [long_body, deep_nest, shared_calls, loops_in_turn]:
     lines, loops, distance = make()
-    Path("in.s").write_text("\n".join(lines))
-    doze("asm", "in.s", "-o", "in.img")
-    start = time.monotonic()
-    listing = doze("list", "in.img", "--distances", "--count-loops")
+    costs, max_stall = ("slow", "0") if make is loops_in_turn else ("quick", "65535")
+    listing, report = count_loops(make.__name__, lines, costs, ["--distances"], ["--max-stall", max_stall])
     assert listing.count("passes") == loops
     assert listing[: listing.index("\n")].endswith(f"vector {distance}"), listing[:99]
-
-    costs, max_stall = ("costs65535", "0") if make is cascade else ("costs12", "65535")
-    report = doze("gate", "in.img", "-c", costs, "-o", "out.img", "--max-stall", max_stall, "--count-loops")
-    doze("check", "out.img", "-c", costs, "--count-loops")
-    print(f"{make.__name__}: {time.monotonic() - start:.1f} s for all three. {report.splitlines()[0]}")
-    if make in [shared_calls, cascade]:
-        assert f" and {loops:,} wakes" in report
+    if make in [shared_calls, loops_in_turn]:
+        assert f" and {loops:,} wakes" in report, report

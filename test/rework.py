@@ -1,17 +1,9 @@
 #!/usr/bin/env python3
-# Runs the built program, $PROGRAM, on firmware that makes the placement go over the same code again
-# and again. Each takes a few seconds, and would take many minutes if nothing limited that.
-import os
-import subprocess
-import time
-from pathlib import Path
+# Firmware that makes the placement go over the same code again and again. Each would take many
+# minutes if nothing limited that.
+from tool import assemble, doze, timed, write_costs
 
 USE = "mul r1, r1, r1"
-
-
-def doze(*arguments):
-    command = [os.environ["PROGRAM"], *arguments]
-    return subprocess.run(command, check=True, timeout=40, stdout=subprocess.PIPE, text=True).stdout
 
 
 def choice(count):
@@ -73,12 +65,10 @@ def nested_waits(count):
 
 
 # The multiplier breaks even at about 2,000,000 cycles.
-Path("costs").write_text("core 0\nmultiplier 2000 0 4000000000\ndivider 0 0 0\nvector 0 0 0\nchecksum 0 0 0\n")
+write_costs("costs", core=0, wake_cycles=0, wake_energy=4_000_000_000, units=["multiplier"])
 for make in [handlers, cascade, ladder, hub, nested_waits]:
-    Path("in.s").write_text("\n".join(make(100_000)))
-    doze("asm", "in.s", "-o", "in.img")
-    start = time.monotonic()
-    report = doze("gate", "in.img", "-c", "costs", "-o", "out.img", "--steps", "100")
-    print(f"{make.__name__}: {time.monotonic() - start:.1f} s")
+    assemble(make(100_000))
+    with timed(make.__name__):
+        report = doze("gate", "in.img", "-c", "costs", "-o", "out.img", "--steps", "100").stdout
     if make is nested_waits:
-        assert report.startswith("Added 1 sleep and 1 wake")
+        assert report.startswith("Added 1 sleep and 1 wake"), report
