@@ -9,8 +9,9 @@
 // 3. The widest plan has every routine active that's still called only with the unit awake.
 // 4. The last makes those passive again that got no switch from it.
 //
-// The first, third and fourth each keep the rules by themselves. So a fifth could only save a
-// little more, and with a fixed number, no nesting of calls can make this slow.
+// The first, third and fourth each keep the rules by themselves. If a routine loses its last
+// switch in the fourth, that can only cost some of the saving, so there's no fifth. With a fixed
+// number of plans, no nesting of calls can make this slow.
 import ./costs { Costs }
 import ./flow { Flow, Role }
 import ./instructions { Instruction, Unit }

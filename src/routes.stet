@@ -3,8 +3,8 @@
 // A call to a passive routine is a single edge, as long as that routine's shortest run. An active
 // routine is shared by its callers, so its returns lead to all of them.
 //
-// A candidate is a single edge to its callers too, so it makes no difference to them.
-// But it has gaps, starts with the unit awake, and looks ahead past its returns.
+// A candidate routine is a single edge to its callers too, so it makes no difference to them. But
+// it has gaps, starts with the unit awake, and looks ahead past its returns.
 //
 // A counted loop that leaves the unit idle is a single edge too, from a node for its entry to the
 // gap below its closing `bnz`. Its own edges hang from that node, as those of an ordinary loop.
