@@ -1,6 +1,10 @@
 # doze
 
-Inserts `sleep` and `wake` instructions into a smartwatch's firmware, so that its multiplier, divider, vector unit and checksum unit are switched off while they're idle. It finds the shortest distance to each unit's next use, across branches, loops and calls. Then it wakes each unit in time, and skips the gaps that are too short to save energy. [PROCESSOR.md](PROCESSOR.md) describes the processor and the files.
+doze saves energy in a smartwatch's firmware. It inserts `sleep` and `wake` instructions, so that the processor's four *units* (its multiplier, divider, vector unit and checksum unit) are switched off while they're idle. That's called *gating* the firmware. You give it an image of the firmware and a table of what each unit costs. [PROCESSOR.md](PROCESSOR.md) describes the processor and those files.
+
+## Gating an image
+
+From the top of this project, these commands build doze, assemble the example and gate it:
 
     stet build -o tmp/doze
     tmp/doze asm examples/watch.s -o tmp/watch.img
@@ -21,9 +25,15 @@ That writes the new image, and estimates the saving by running both images in a 
     Time:    6,047,902 cycles more (0.75%), with 4,489,229 stalled
     Energy:  33.11 mJ before and 24.65 mJ after, which saves 8.45 mJ (25.53%)
 
-A unit can also sleep inside a routine that never uses it, such as one that checks for an error and then waits. That's done where the unit would otherwise be awake at every call of the routine.
+doze finds the shortest distance to each unit's next use, across branches, loops and calls, and places its sleeps and wakes by that. The report has two terms that need explaining:
+- A unit leaks energy while it's awake, but a sleep and a wake cost energy too. Its *break-even time* is the longest sleep that saves nothing. A unit is put to sleep only if every path leaves it asleep for longer than that before a wake or a `halt`.
+- A unit takes some cycles to wake, so its wake usually goes that far ahead of the next use. Sometimes there's no place for it there, as when the use comes right after a long `delay`. The wake can then come late and *stall*, which holds up the processor until the unit will be ready in time. doze does that only where the sleep saves more than the stall costs.
 
-`--max-stall 0` rules out stalls, and `--steps` and `--seed` choose the trial run. The other commands are for looking at the result:
+`--max-stall N` allows no stall of more than N cycles, so `--max-stall 0` rules them out. The estimate is for one trial run, whose length is set by `--steps` and whose sensor readings are chosen by `--seed`.
+
+A unit can also sleep inside a *waiting routine*, which is one that never uses it, such as one that checks for an error and then waits. That's done only where the unit would otherwise be awake at every call of the routine.
+
+The other commands are for looking at the result:
 
     tmp/doze list tmp/gated.img                              # as assembly text
     tmp/doze list tmp/watch.img --distances                  # with the cycles to each next use
@@ -33,11 +43,13 @@ A unit can also sleep inside a routine that never uses it, such as one that chec
 
 A table that doesn't end with a newline is refused, since it may have been cut off. It has no checksum, so a changed digit can't be seen: a number that's wrong but in range is believed.
 
-The exit code is 1 if an input is refused, 2 for a wrong command line or a file that can't be read, and 3 if a command's output or the help can't be written. That includes a report on standard error, and an output that is one of the command's inputs. A closed pipe on standard output ends it quietly with 141. Gating nearly 4 MiB of generated firmware takes about 2 seconds and 450 MB on four cores, and adds 3% to its size.
+The exit code is 1 if an input is refused, and 2 for a wrong command line or a file that can't be read. It's 3 if a command's output or the help can't be written, which includes a report on standard error, and if the output would replace one of the command's inputs. A closed pipe on standard output ends the command quietly with 141.
+
+Gating nearly 4 MiB of generated firmware takes about 2 seconds and 480 MB on four cores, and adds 3% to its size.
 
 ## Loops that run a fixed number of times
 
-A loop usually counts for one pass. With `--count-loops`, which `gate`, `check` and `list` take, a *counted loop* counts for all of them:
+Any branch may go either way, so a loop usually counts for just its shortest pass. With `--count-loops`, which `gate`, `check` and `list` take, a *counted loop* counts for all of them:
 
     tmp/doze gate tmp/watch.img -c examples/costs.txt -o tmp/gated.img --count-loops
     tmp/doze check tmp/gated.img -c examples/costs.txt --count-loops
@@ -60,7 +72,7 @@ A counted loop runs from a label down to a closing `bnz rC` back to that label. 
 
 Counted loops may be nested, or in routines. For a unit that the loop and its calls neither use nor switch, entering it counts for N times its shortest pass. From inside, the current pass may be the last. For any other unit it's an ordinary loop, though loops inside it may still count.
 
-If a use comes too soon after a loop that a unit sleeps through, the wake goes below the closing `bnz` and stalls, within `--max-stall` and only if the loop pays for that. Otherwise the unit gets any sleep that fits inside each pass. `check --count-loops` finds the counts from the image alone, and accepts whatever `gate` writes for that table. Without the option, `check` may refuse an image that was gated with it. The largest images take up to twice as long with the option, and gating one with 330,000 loops takes about 950 MB.
+If a use comes too soon after a loop that a unit sleeps through, the wake goes below the closing `bnz` and stalls, within `--max-stall` and only if the loop pays for that. Otherwise the unit gets any sleep that fits inside each pass. `check --count-loops` finds the counts from the image alone, and accepts whatever `gate` writes for that table. Without the option, `check` may refuse an image that was gated with it. The largest images take up to about twice as long with the option, and gating one with 330,000 loops takes about 1.6 seconds and 900 MB.
 
 ## Code that keeps time
 
@@ -135,7 +147,7 @@ The rules have their numbers from [NOTES.md](NOTES.md). A *path* is any way thro
 
 The searches for sleeps, wakes and distances aren't proved. Each command checks their answers, and it's proved that an answer that passes keeps the rules below. If a check failed, the command would crash, and save or list nothing.
 - The image that `gate` saves keeps rules 1 and 2, for the table that it read. Stripping it gives back the original, and no stall is longer than `--max-stall`.
-- With that image, a run that halts takes no more energy than before, on any path and in the simulator (rule 5). One that's stopped, however late, has lost at most the cost of putting each unit to sleep once. `check` doesn't check this.
+- With that image, a run that halts takes no more energy than before, on any path and in the simulator (rule 5). One that's stopped, however late, has lost at most the cost of putting each unit to sleep once. `check` doesn't check this, since it covers only rules 1 and 2.
 - Every instruction on a detour is kept. The image has no sleep or wake inside kept code, or in the way of a jump, branch or call between kept instructions. So a stretch and its detours take exactly their old cycles, on any path, until it leaves them or returns from the routine that it started in (rule 12).
 - `list --distances` finds a distance for every instruction on a path from reset to a unit's use, and it's never longer than the rest of that path (rules 7 and 8).
 - With `--count-loops`, the search for loops has allowed for all the code that can run, and all that each call can do. Rule 10 rests on that.
@@ -143,21 +155,22 @@ The searches for sleeps, wakes and distances aren't proved. Each command checks 
 **Only tested**
 
 Adding no sleeps, listing only zeros or counting no loops would keep every rule. So it's only tested that the answers are good, and that they pass their checks:
-- The placement and the distances, on cases worked by hand, on random firmware against a plain search of the paths, and on images that fill the address space.
-- That every loop that meets the five conditions is found, and counts for all its passes. That a unit sleeps through it or in each pass where that pays, and that `check --count-loops` accepts all that `check` does.
-- That a unit sleeps inside a routine that never uses it, just as if the routine were written in place of its call, and never in one that kept code can call.
-- That nothing is kept but the stretches and their detours.
-- That units still sleep around and through kept stretches, and stall after one just where that pays. That apart from those stalls, stretches change an image only if a sleep or a wake would have gone inside one, or in a routine that it calls and that never uses the unit.
-- That `gate` allows a stall of just `--max-stall`, and takes only seconds on the largest images, even those built to slow it down. So do `check` and `list` with `--count-loops`, wherever the branches lead.
+- The placement and the distances are tested on cases worked by hand, on random firmware against a plain search of the paths, and on images that fill the address space.
+- Every loop that meets the five conditions is found, and counts for all its passes. A unit sleeps through it, or in each pass, where that pays. `check --count-loops` accepts all that `check` does.
+- A unit sleeps inside a waiting routine just as if the routine were written in place of its call, and never in one that kept code can call.
+- Nothing is kept but the stretches and their detours.
+- Units still sleep around and through kept stretches, and stall after one just where that pays. Apart from those stalls, stretches change an image only if a sleep or a wake would have gone inside one, or in a waiting routine that it calls.
+- `gate` allows a stall of exactly `--max-stall` cycles.
+- `gate` takes only seconds on the largest images, even those built to slow it down. So do `check` and `list` with `--count-loops`, wherever the branches lead.
 
-These are only tested too:
-- Reading the command line, including the stretches in `--keep`, and that `list` counts loops only when it's asked to.
-- The assembler, and all that's printed. So the distances and the passes are proved as numbers, but not as the listing shows them.
-- The exit codes, that an output never replaces an input, and that no report gets into an image.
-- That the cycles and units are the ones in PROCESSOR.md, by a test that reads its table, and that each opcode keeps its number.
-- The simulator's arithmetic, against a plain model of every operation. Also that it passes on the value of each `out`, and the exact cycle at which it reports a unit that isn't ready.
-- That a good table is accepted, and the message for a bad one. That the placement and the reports use the whole of each number in it (rule 9).
-- That a kill, a power cut or a failing disk leaves the old image or the new one, for `asm`, `gate` and `strip`.
+The rest of the program is only tested too:
+- The command line is read correctly, including the stretches in `--keep`, and `list` counts loops only when it's asked to.
+- The assembler is only tested, and so is all that's printed. So the distances and the passes are proved as numbers, but not as the listing shows them.
+- Each failure has its exit code, an output never replaces an input, and no report gets into an image unless you join the two streams.
+- The cycles and units are the ones in PROCESSOR.md, whose table a test reads, and each opcode keeps its number.
+- The simulator's arithmetic agrees with a plain model of every operation. The simulator also passes on the value of each `out`, and reports a unit that isn't ready at exactly the right cycle.
+- A good table is accepted, and a bad one gets the right message. The placement and the reports use the whole of each number in it (rule 9).
+- A kill, a power cut or a failing disk leaves the old image or the new one, for `asm`, `gate` and `strip`.
 
 For the exact terms, see these files in src/: rules.stet (rules 1 and 2), padding.stet (3), execution.stet (4), energy.stet (5), image.stet (6), distance_check.stet (7 and 8), table_text.stet (9), passes.stet (10 and 11) and cadence.stet (12).
 
@@ -166,11 +179,16 @@ For the exact terms, see these files in src/: rules.stet (rules 1 and 2), paddin
 | In src/ | |
 |-|-|
 | instructions, encoding, image, assembly, costs | the processor and its files |
-| flow, routes, nesting, next_use, timing | routines, and distances along every path |
+| flow, routes, route_builder, nesting, next_use, timing | routines, and distances along every path |
 | effects, survey, loop_search, loops | counted loops |
-| stretches, detours, runs, waiting, placement, rewrite, gating | the pass |
+| stretches, detours, stretch_times | kept stretches |
+| placement, waiting | choosing the routines that may have a unit's sleeps and wakes |
+| plans, planner, short_times | finding where those go, once the routines are chosen |
+| rewrite, gating | putting them in, and the whole pass |
 | datasheet, table_text, rules, padding, execution, energy, passes, cadence | what the claims mean, none of which runs |
 | certificate, payment, distance_check | the proved checks |
 | audit | the search for a certificate |
 | equivalence, credit, proofs/ | the proof of rule 4, why passes may be counted ahead, and other modules' lemmas |
 | machine, comparison, report, main | the simulator and the commands |
+
+A module's tests are in the .tests file beside it, and each command's are in src/commands/. samples.tests makes firmware for the tests, and models.tests has slow, plain versions of the rules. The scripts in test/ run the built program, and test/tool.py says which of them a new large image belongs in. To check everything, run `stet prove --thorough`, and then `stet test --thorough --scripts`.
